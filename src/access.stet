@@ -1,0 +1,60 @@
+// Who is calling, and which rows they may reach. Every statement gets its tables from here.
+import error
+import json { Json }
+import keys
+import sql { Row }
+import server/auth
+import server/db { Tx }
+import server/http { SignedIn }
+import server/tables
+import server/verbs
+
+// ## Callers
+
+pub type Role = assistant | manager
+pub Role is Json
+pub Role is Row
+
+// The first migration adds this manager, whose token is the setting ADMIN_TOKEN.
+const admin_id = 1
+
+data TokenOwner is Row { id: Int }
+
+// This gives no role, since a request's own transaction reads it.
+pub fn sign_in(request: http.SignInRequest, admin_token: keys.Key) -> auth.SignIn<Text> {
+  proof = auth.verify_key("ADMIN_TOKEN", request.bearer(), admin_token) catch e {
+    return auth.key_unavailable(e)
+  }
+
+  if proof is not none {
+    return auth.by_proof_lookup(proof, _ => :found("{admin_id}", 0))
+  }
+
+  auth.by_hash(request.bearer(), hash => {
+    owner = Staff.whole().find_by_token<TokenOwner>("token_hash", hash) else return :unknown
+    :found("{owner.id}", 0)
+  })
+}
+
+fn current_role(edit tx: Tx, caller: SignedIn<Text>) -> Role {
+  id = caller.id.to_int() else panic("sign_in only gives out numbers as ids")
+  tx.one<Role>("select role from {Staff.rows()} where id = {id} and status <> 'left'")
+    else fail error.new(401)
+}
+
+pub check Manager {}
+
+pub Manager is verbs.Caller<Text> {
+  checks = ["employed", "manager"]
+  fn admit(take by: SignedIn<Text>, _given: (), edit tx: Tx) -> Manager {
+    if current_role(edit tx, by) is not :manager { fail error.forbidden() }
+    Manager {}
+  }
+}
+
+// ## Tables
+
+pub type Staff {}
+Staff is tables.Shared { name = "staff" }
+
+pub fn editable_staff(_: Manager) -> sql.Writable<Staff, sql.Everyone> { Staff.rows() }
