@@ -33,6 +33,15 @@ pub spec fn follows(methods: [Method], held: [Int], asset: Int) -> Bool {
   }
 }
 
+// None of these assets is held, and each way into one of them needs one of them.
+spec fn is_ring(methods: [Method], held: [Int], ring: Set<Int>) -> Bool {
+  (every asset in held { not ring.has(asset) }) and every method in methods {
+    if ring.has(method.account) {
+      ring.has(method.first) or method.second is some(second) and ring.has(second)
+    }
+  }
+}
+
 // Methods, indexed by what they need.
 pub type Chains { pub readonly methods: List<Method>, by_need: Map<Int, List<Method>> }
   claim every method in @methods {
@@ -94,6 +103,12 @@ pub fn Chains.extend(self, edit reached: Set<Int>, gained: [Int]) {
     }
   }
 
+  claim every ring: Set<Int> {
+    if is_ring(@methods, gained, ring) and not (old reached).has_any(ring) {
+      not reached.has_any(ring)
+    }
+  }
+
   var waiting = copy gained
   while not waiting.is_empty() {
     invariant reached.has_all(old reached)
@@ -105,6 +120,12 @@ pub fn Chains.extend(self, edit reached: Set<Int>, gained: [Int]) {
     invariant every closed: Set<Int> {
       if is_closed(@methods, closed) and closed.has_all(old reached) and has_each(closed, gained) {
         closed.has_all(reached) and has_each(closed, waiting)
+      }
+    }
+
+    invariant every ring: Set<Int> {
+      if is_ring(@methods, gained, ring) and not (old reached).has_any(ring) {
+        not reached.has_any(ring) and every asset in waiting { not ring.has(asset) }
       }
     }
 
@@ -133,6 +154,11 @@ fn Chains.opened_by(self, asset: Int, reached: Set<Int>) -> List<Int> {
 pub fn Chains.regainable(self, held: [Int]) -> Set<Int> {
   claim every asset: Int { result.has(asset) == follows(@methods, held, asset) }
   claim is_closed(@methods, result)
+
+  // Accounts that can only recover one another are never regained.
+  claim every ring: Set<Int> {
+    if is_ring(@methods, held, ring) { not result.has_any(ring) }
+  }
 
   var reached = Set<Int>()
   @extend(edit reached, held)

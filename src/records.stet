@@ -1,0 +1,76 @@
+// What's known about one owner's ways in, and how safe that leaves each account. An owner is a
+// client, or the agency itself.
+import json { Json }
+import ./chains { Chains, Method, follows }
+
+// What a device is worth to the owner.
+pub table Custody | works_today: Bool | lasts: Bool {
+  with_owner      | true              | true
+  with_staff      | true              | true
+  returnable      | true              | false  // It's the owner's, but someone who's leaving holds it.
+  leaving         | true              | false  // Someone who's leaving holds it, and the owner can't ask for it.
+  gone            | false             | false  // It's lost, or its holder has left.
+}
+
+// Whether the people who are leaving are still there to help.
+pub type Horizon = today | after_departures
+
+pub data Device { id: Int, custody: Custody, is_phone: Bool }
+
+pub fn Device.works(self, horizon: Horizon) -> Bool {
+  match horizon {
+    :today => @custody.works_today
+    :after_departures => @custody.lasts
+  }
+}
+
+// `accounts` has only the owner's own. A client's `devices` and `methods` include the agency's,
+// since a chain may pass through the agency's accounts.
+pub data Records { devices: List<Device>, accounts: List<Int>, methods: List<Method> }
+
+pub fn Records.held(self, horizon: Horizon) -> List<Int> {
+  @devices.filter(device => device.works(horizon)).map(device => device.id)
+}
+
+// An account that's at risk can be regained today, but not once the leavers have gone.
+pub type Standing = safe | at_risk | locked_out
+pub Standing is Json
+
+// Everything that the owner can regain.
+pub type Reach { pub readonly today: Set<Int>, pub readonly after_departures: Set<Int> }
+
+pub fn Records.reach(self) -> Reach {
+  claim every account: Int {
+    (result.standing(account) is :safe) == follows(@methods, @held(:after_departures), account)
+  }
+
+  claim every account: Int {
+    (result.standing(account) is :locked_out) == not follows(@methods, @held(:today), account)
+  }
+
+  links = Chains(@methods)
+  Reach {
+    today: links.regainable(@held(:today)),
+    after_departures: links.regainable(@held(:after_departures)),
+  }
+}
+
+pub fn Reach.standing(self, account: Int) -> Standing {
+  if @after_departures.has(account) { return :safe }
+  if @today.has(account) { :at_risk } else { :locked_out }
+}
+
+// Whether the owner would lose anything without this method, either today or after the departures.
+pub fn Records.is_last_way(self, method_id: Int) -> Bool {
+  claim result == any horizon: Horizon {
+    any asset: Int {
+      follows(@methods, @held(horizon), asset)
+        and not follows(@methods.filter(method => method.id != method_id), @held(horizon), asset)
+    }
+  }
+
+  before = @reach()
+  after = Records { ..self, methods: @methods.filter(method => method.id != method_id) }.reach()
+  not (after.today.has_all(before.today)
+    and after.after_departures.has_all(before.after_departures))
+}
