@@ -8,7 +8,7 @@ pub fn Method.needs(self) -> List<Int> {
   if @second is some(second) { [@first, second] } else { [@first] }
 }
 
-fn Method.works_with(self, assets: Set<Int>) -> Bool {
+pub fn Method.works_with(self, assets: Set<Int>) -> Bool {
   assets.has(@first) and assets.has(@second else @first)
 }
 
