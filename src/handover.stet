@@ -1,7 +1,7 @@
 // Works out one owner's handover list.
 import graph
-import ./chains { Chains, Method }
-import ./records { Records }
+import ./chains { Chains, Method, has_each, is_closed }
+import ./records { Horizon, Records }
 
 // Stands for the phone of a `get_phone` step, which has no id yet. Stored ids start at 1.
 pub const new_phone = 0
@@ -13,10 +13,75 @@ pub type Step =
   | reclaim(account: Int, phone: Int)  // Ask the provider for the account, and then add the phone.
   | remove_method(Method)
 
+// ## What a list does
+// These define the claims' terms, and never run.
+
+// Whether `assets` has what this step gives the owner.
+spec fn has_gain(assets: Set<Int>, step: Step) -> Bool {
+  match step {
+    :hand_over(device) => assets.has(device)
+    :get_phone => assets.has(new_phone)
+    :add_method(account, phone) | :reclaim(account, phone) =>
+      not assets.has(phone) or assets.has(account)
+    :remove_method(_) => true
+  }
+}
+
+spec fn has_gains(assets: Set<Int>, steps: [Step]) -> Bool {
+  every step in steps { has_gain(assets, step) }
+}
+
+// Once these steps are done, no device, new method or remaining method adds anything to `assets`.
+spec fn is_settled(records: Records, done: [Step], horizon: Horizon, assets: Set<Int>) -> Bool {
+  has_devices(assets, records, horizon)
+    and has_gains(assets, done)
+    and every method in records.methods {
+      if method.works_with(assets) and not done.has(:remove_method(method)) {
+        assets.has(method.account)
+      }
+    }
+}
+
+spec fn has_devices(assets: Set<Int>, records: Records, horizon: Horizon) -> Bool {
+  every device in records.devices {
+    if device.works(horizon) { assets.has(device.id) }
+  }
+}
+
+// This is `chains.follows`, for the records as they are once these steps are done.
+spec fn can_regain(records: Records, done: [Step], horizon: Horizon, asset: Int) -> Bool {
+  every assets: Set<Int> {
+    if is_settled(records, done, horizon, assets) { assets.has(asset) }
+  }
+}
+
+// Whatever could be regained before the step can be after it, with or without the leavers.
+spec fn loses_nothing(records: Records, done: [Step], step: Step) -> Bool {
+  every horizon: Horizon {
+    every asset: Int {
+      if can_regain(records, done, horizon, asset) {
+        can_regain(records, done + [step], horizon, asset)
+      }
+    }
+  }
+}
+
+spec fn no_step_loses_anything(records: Records, steps: [Step]) -> Bool {
+  opaque
+  every at in 0..steps.size { loses_nothing(records, steps[..at], steps[at]) }
+}
+
+// ## Planning
+
 // Returns the steps that leave all of the owner's accounts safe, and closed to whoever has a lost
 // device or a leaver's. A provider may take weeks over a reclaim, or refuse it, so the accounts
 // that can be entered today are finished before the first one.
 pub fn plan(records: Records) -> List<Step> {
+  claim no_step_loses_anything(records, result)
+  claim every account in records.accounts {
+    can_regain(records, result, :after_departures, account)
+  }
+
   reach = records.reach()
   returnable =
     records.devices.filter(device => device.custody is :returnable).map(device => device.id)
@@ -28,15 +93,17 @@ pub fn plan(records: Records) -> List<Step> {
   var planner = Planner(records, kept)
   for device in returnable { planner.gain(:hand_over(device), device) }
 
-  phone = owners_phone(records) else new_phone
-  if not planner.safe.has(phone) and not planner.safe.has_all(own) {
-    planner.gain(:get_phone, new_phone)
-  }
-
+  phone = planner.choose_phone()
   planner.secure(records.accounts.filter(account => reach.today.has(account)), phone)
   planner.remove(obsolete.filter(method => reach.today.has(method.account)))
   planner.secure(records.accounts, phone)
   planner.remove(obsolete.filter(method => not reach.today.has(method.account)))
+  prove every account in records.accounts {
+    can_regain(records, planner.steps, :after_departures, account)
+  } by {
+    safe_is_regainable(planner, planner.steps, account)
+  }
+
   planner.steps
 }
 
@@ -66,8 +133,23 @@ type Planner {
   open: Set<Int>,
   recorded: Chains,
 }
+  claim is_closed(@kept.methods, @safe) and is_closed(@recorded.methods, @open)
+  claim every method in @kept.methods {
+    @records.methods.has(method) and not @steps.has(:remove_method(method))
+  }
+  claim every assets: Set<Int> {
+    if has_devices(assets, @records, :after_departures)
+        and has_gains(assets, @steps)
+        and is_closed(@kept.methods, assets) {
+      assets.has_all(@safe)
+    }
+  }
+  claim no_step_loses_anything(@records, @steps)
 
 fn Planner.new(take records: Records, take methods: List<Method>) -> Planner {
+  proved require every method in methods { records.methods.has(method) }
+  claim result.records == records and result.kept.methods == methods and result.steps.is_empty()
+
   (kept, recorded) = (Chains(methods), Chains(records.methods))
   safe = kept.regainable(records.held(:after_departures))
   open = recorded.regainable(records.held(:today))
@@ -76,15 +158,40 @@ fn Planner.new(take records: Records, take methods: List<Method>) -> Planner {
 
 // Adds a step that makes `asset` safe.
 fn Planner.gain(edit self, step: Step, asset: Int) {
+  proved require step is not :remove_method(_)
+  proved require every assets: Set<Int> {
+    if assets.has_all(@safe) and has_gain(assets, step) { assets.has(asset) }
+  }
+
+  claim @safe.has(asset) and @safe.has_all(old @safe)
+  claim @steps == old @steps + [step]
+
+  proof gaining_loses_nothing(@records, @steps, step)
+  proof one_more_step(@records, @steps, step)
   @steps.push(step)
   @kept.extend(edit @safe, [asset])
   @recorded.extend(edit @open, [asset])
 }
 
+// Returns the phone for new methods to use, and has the owner get one if that's needed.
+fn Planner.choose_phone(edit self) -> Int {
+  claim @safe.has(result) or has_each(@safe, @records.accounts)
+
+  if owners_phone(@records) is some(phone) and @safe.has(phone) { return phone }
+  if @records.accounts.any(account => not @safe.has(account)) { @gain(:get_phone, new_phone) }
+  new_phone
+}
+
 // Makes these accounts safe.
 fn Planner.secure(edit self, accounts: [Int], phone: Int) {
+  proved require @safe.has(phone) or has_each(@safe, accounts)
+  claim has_each(@safe, accounts) and @safe.has_all(old @safe)
+
   unsafe = accounts.filter(account => not @safe.has(account))
-  for account in upstream_first(unsafe, @records.methods) {
+  ordered = upstream_first(unsafe, @records.methods)
+  for at, account in ordered {
+    invariant @safe.has_all(old @safe) and has_each(@safe, ordered[..at])
+
     if @safe.has(account) { continue }
     step: Step = if @open.has(account) {
       :add_method(account, phone)
@@ -97,12 +204,29 @@ fn Planner.secure(edit self, accounts: [Int], phone: Int) {
 }
 
 fn Planner.remove(edit self, methods: [Method]) {
-  for method in methods { @steps.push(:remove_method(method)) }
+  proved require every method in methods {
+    @safe.has(method.account) and not @kept.methods.has(method)
+  }
+
+  for method in methods { @remove_one(method) }
+}
+
+fn Planner.remove_one(edit self, method: Method) {
+  proved require @safe.has(method.account) and not @kept.methods.has(method)
+  claim @steps == old @steps + [:remove_method(method)]
+
+  step = Step.remove_method(method)
+  proof safe_is_regainable(self, @steps + [step], method.account)
+  proof removing_a_spare_loses_nothing(@records, @steps, method)
+  proof one_more_step(@records, @steps, step)
+  @steps.push(step)
 }
 
 // Puts each account before those that it helps to recover, unless they recover it too. Securing a
 // mailbox then saves a step for each account behind it.
 fn upstream_first(accounts: [Int], methods: [Method]) -> List<Int> {
+  claim every account: Int { result.has(account) == accounts.has(account) }
+
   among = Set.of(accounts)
   var edges = List<(Int, Int)>()
   for method in methods {
@@ -113,4 +237,71 @@ fn upstream_first(accounts: [Int], methods: [Method]) -> List<Int> {
 
   order = Set.of(graph.strongly_connected_components(accounts, edges).flat_map(ring => ring))
   accounts.sorted_by(account => order.position(account) else panic("each node is in a component"))
+}
+
+// ## Lemmas
+
+// Before its first step, a list's claims agree with the standings that are reported.
+pub proof fn a_list_starts_from_the_records(records: Records, horizon: Horizon, asset: Int) {
+  claim can_regain(records, [], horizon, asset)
+    == chains.follows(records.methods, records.held(horizon), asset)
+
+  prove every assets: Set<Int> {
+    is_settled(records, [], horizon, assets)
+      == (has_each(assets, records.held(horizon)) and is_closed(records.methods, assets))
+  }
+}
+
+proof fn one_more_step(records: Records, done: [Step], step: Step) {
+  require no_step_loses_anything(records, done), loses_nothing(records, done, step)
+  claim no_step_loses_anything(records, done + [step])
+
+  prove every at in 0..=done.size { (done + [step])[..at] == done[..at] }
+}
+
+proof fn gaining_loses_nothing(records: Records, done: [Step], step: Step) {
+  require step is not :remove_method(_)
+  claim loses_nothing(records, done, step)
+
+  prove every horizon: Horizon {
+    every assets: Set<Int> {
+      if is_settled(records, done + [step], horizon, assets) {
+        is_settled(records, done, horizon, assets)
+      }
+    }
+  }
+}
+
+// If a method's own account doesn't need it, then nor does anything further down the chain.
+proof fn removing_a_spare_loses_nothing(records: Records, done: [Step], method: Method) {
+  require every horizon: Horizon {
+    can_regain(records, done + [:remove_method(method)], horizon, method.account)
+  }
+
+  claim loses_nothing(records, done, :remove_method(method))
+
+  prove every horizon: Horizon {
+    every assets: Set<Int> {
+      if is_settled(records, done + [:remove_method(method)], horizon, assets) {
+        is_settled(records, done, horizon, assets)
+      }
+    }
+  }
+}
+
+proof fn safe_is_regainable(planner: Planner, done: [Step], asset: Int) {
+  require planner.safe.has(asset)
+  require every step in planner.steps { done.has(step) }
+  require every method in planner.kept.methods { not done.has(:remove_method(method)) }
+  claim every horizon: Horizon { can_regain(planner.records, done, horizon, asset) }
+
+  prove every horizon: Horizon {
+    every assets: Set<Int> {
+      if is_settled(planner.records, done, horizon, assets) {
+        has_devices(assets, planner.records, :after_departures)
+          and has_gains(assets, planner.steps)
+          and is_closed(planner.kept.methods, assets)
+      }
+    }
+  }
 }
