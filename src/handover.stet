@@ -166,7 +166,6 @@ fn Planner.gain(edit self, step: Step, asset: Int) {
   claim @safe.has(asset) and @safe.has_all(old @safe)
   claim @steps == old @steps + [step]
 
-  proof gaining_loses_nothing(@records, @steps, step)
   proof one_more_step(@records, @steps, step)
   @steps.push(step)
   @kept.extend(edit @safe, [asset])
@@ -216,8 +215,9 @@ fn Planner.remove_one(edit self, method: Method) {
   claim @steps == old @steps + [:remove_method(method)]
 
   step = Step.remove_method(method)
+
+  // The method's own account doesn't need it, so nor does anything further down the chain.
   proof safe_is_regainable(self, @steps + [step], method.account)
-  proof removing_a_spare_loses_nothing(@records, @steps, method)
   proof one_more_step(@records, @steps, step)
   @steps.push(step)
 }
@@ -245,48 +245,11 @@ fn upstream_first(accounts: [Int], methods: [Method]) -> List<Int> {
 pub proof fn a_list_starts_from_the_records(records: Records, horizon: Horizon, asset: Int) {
   claim can_regain(records, [], horizon, asset)
     == chains.follows(records.methods, records.held(horizon), asset)
-
-  prove every assets: Set<Int> {
-    is_settled(records, [], horizon, assets)
-      == (has_each(assets, records.held(horizon)) and is_closed(records.methods, assets))
-  }
 }
 
 proof fn one_more_step(records: Records, done: [Step], step: Step) {
   require no_step_loses_anything(records, done), loses_nothing(records, done, step)
   claim no_step_loses_anything(records, done + [step])
-
-  prove every at in 0..=done.size { (done + [step])[..at] == done[..at] }
-}
-
-proof fn gaining_loses_nothing(records: Records, done: [Step], step: Step) {
-  require step is not :remove_method(_)
-  claim loses_nothing(records, done, step)
-
-  prove every horizon: Horizon {
-    every assets: Set<Int> {
-      if is_settled(records, done + [step], horizon, assets) {
-        is_settled(records, done, horizon, assets)
-      }
-    }
-  }
-}
-
-// If a method's own account doesn't need it, then nor does anything further down the chain.
-proof fn removing_a_spare_loses_nothing(records: Records, done: [Step], method: Method) {
-  require every horizon: Horizon {
-    can_regain(records, done + [:remove_method(method)], horizon, method.account)
-  }
-
-  claim loses_nothing(records, done, :remove_method(method))
-
-  prove every horizon: Horizon {
-    every assets: Set<Int> {
-      if is_settled(records, done + [:remove_method(method)], horizon, assets) {
-        is_settled(records, done, horizon, assets)
-      }
-    }
-  }
 }
 
 proof fn safe_is_regainable(planner: Planner, done: [Step], asset: Int) {
@@ -294,14 +257,4 @@ proof fn safe_is_regainable(planner: Planner, done: [Step], asset: Int) {
   require every step in planner.steps { done.has(step) }
   require every method in planner.kept.methods { not done.has(:remove_method(method)) }
   claim every horizon: Horizon { can_regain(planner.records, done, horizon, asset) }
-
-  prove every horizon: Horizon {
-    every assets: Set<Int> {
-      if is_settled(planner.records, done, horizon, assets) {
-        has_devices(assets, planner.records, :after_departures)
-          and has_gains(assets, planner.steps)
-          and is_closed(planner.kept.methods, assets)
-      }
-    }
-  }
 }

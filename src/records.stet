@@ -48,6 +48,9 @@ pub fn Records.reach(self) -> Reach {
     (result.standing(account) is :locked_out) == not follows(@methods, @held(:today), account)
   }
 
+  // A device that lasts also works today, so no account is both safe and locked out.
+  prove every device in @held(:after_departures) { @held(:today).has(device) }
+
   links = Chains(@methods)
   Reach {
     today: links.regainable(@held(:today)),
