@@ -15,8 +15,12 @@ pub type Role = assistant | manager
 pub Role is Json
 pub Role is Row
 
+pub type Status = active | leaving | left
+pub Status is Json
+pub Status is Row
+
 // The first migration adds this manager, whose token is the setting ADMIN_TOKEN.
-const admin_id = 1
+pub const admin_id = 1
 
 data TokenOwner is Row { id: Int }
 
@@ -42,13 +46,24 @@ fn current_role(edit tx: Tx, caller: SignedIn<Text>) -> Role {
     else fail error.new(401)
 }
 
-pub check Manager {}
+// Anyone who works at the agency, even if they're leaving.
+pub check Member {}
+
+pub Member is verbs.Caller<Text> {
+  checks = ["employed"]
+  fn admit(take by: SignedIn<Text>, _given: (), edit tx: Tx) -> Member {
+    _ = current_role(edit tx, by)
+    Member {}
+  }
+}
+
+pub check Manager { pub member: Member }
 
 pub Manager is verbs.Caller<Text> {
   checks = ["employed", "manager"]
   fn admit(take by: SignedIn<Text>, _given: (), edit tx: Tx) -> Manager {
     if current_role(edit tx, by) is not :manager { fail error.forbidden() }
-    Manager {}
+    Manager { member: Member {} }
   }
 }
 
@@ -56,5 +71,7 @@ pub Manager is verbs.Caller<Text> {
 
 pub type Staff {}
 Staff is tables.Shared { name = "staff" }
+
+pub fn staff(_: Member) -> sql.Rows<Staff> { Staff.rows().read_only() }
 
 pub fn editable_staff(_: Manager) -> sql.Writable<Staff, sql.Everyone> { Staff.rows() }

@@ -29,6 +29,11 @@ fn hire(name: Str, role: Str = "assistant") -> (TestClient, Int) {
   (with_token(name, reply.text_at("token")), reply.int_at("id"))
 }
 
+fn set_status(person: Int, status: Str) {
+  body = json.object().put("status", status).finish()
+  expect admin().put("/staff/{person}/status", body).status() == 204
+}
+
 test "only managers add staff" {
   with_server(() => {
     ((ann, _), (meg, _)) = (hire("ann"), hire("meg", "manager"))
@@ -37,5 +42,36 @@ test "only managers add staff" {
     expect ann.post("/staff", body).status() == 403
     expect meg.post("/staff", body).status() == 201
     expect meg.post("/staff", `{"name":" ","role":"assistant"}`).status() == 400
+  })
+}
+
+test "a token works until its holder has left, and doesn't come back with them" {
+  with_server(() => {
+    (ann, id) = hire("ann")
+    set_status(id, "leaving")
+    expect ann.get("/staff").text_at("items.1.status") == "leaving"
+    expect ann.put("/staff/{id}/status", `{"status":"active"}`).status() == 403
+
+    set_status(id, "left")
+    expect ann.get("/staff").status() == 401
+    expect admin().post("/staff/{id}/token", "").text_at("code") == "has_left"
+
+    set_status(id, "active")
+    expect ann.get("/staff").status() == 401
+  })
+}
+
+test "a new token ends the last one" {
+  with_server(() => {
+    (ann, id) = hire("ann")
+    renewed = with_token("ann", admin().post("/staff/{id}/token", "").text_at("token"))
+    expect ann.get("/staff").status() == 401 and renewed.get("/staff").status() == 200
+  })
+}
+
+test "the admin can't be dismissed, or given a second token" {
+  with_server(() => {
+    expect admin().put("/staff/1/status", `{"status":"left"}`).text_at("code") == "is_admin"
+    expect admin().post("/staff/1/token", "").text_at("code") == "is_admin"
   })
 }
