@@ -75,3 +75,10 @@ Staff is tables.Shared { name = "staff" }
 pub fn staff(_: Member) -> sql.Rows<Staff> { Staff.rows().read_only() }
 
 pub fn editable_staff(_: Manager) -> sql.Writable<Staff, sql.Everyone> { Staff.rows() }
+
+pub type Clients {}
+Clients is tables.Shared { name = "client" }
+
+pub fn clients(_: Member) -> sql.Rows<Clients> { Clients.rows().read_only() }
+
+pub fn editable_clients(_: Manager) -> sql.Writable<Clients, sql.Everyone> { Clients.rows() }

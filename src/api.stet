@@ -1,4 +1,6 @@
 // Types that several routes share.
+import json { Json }
+import sql { Row }
 import unicode
 import server/owned
 
@@ -8,3 +10,7 @@ pub type Name = Text
 
 // Reads a list's `after` and `limit` from the query string.
 pub type Paging = owned.Wanted<100>
+
+pub data Added { id: Int }
+pub Added is Json
+pub Added is Row

@@ -23,5 +23,6 @@ pub Migrations is db.Schema {
         insert into staff (name, role) values ('admin', 'manager')
         """,
     ),
+    db.step("create_client", "create table client (id bigserial primary key, name text not null)"),
   ]
 }

@@ -75,3 +75,28 @@ test "the admin can't be dismissed, or given a second token" {
     expect admin().post("/staff/1/token", "").text_at("code") == "is_admin"
   })
 }
+
+// ## Clients
+
+// Returns the client's path.
+fn add_client(name: Str) -> Text {
+  "/clients/{admin().post("/clients", json.object().put("name", name).finish()).int_at("id")}"
+}
+
+test "managers add clients, and all staff see them" {
+  with_server(() => {
+    (ann, _) = hire("ann")
+    _ = add_client("Acme")
+    expect ann.post("/clients", `{"name":"Bolt"}`).status() == 403
+    expect ann.get("/clients").json_at("items") == `[{"id":1,"name":"Acme"}]`
+  })
+}
+
+test "a retry doesn't add a client twice, even if a reply is lost" {
+  with_server(() => {
+    manager = admin().with_header("idempotency-key", "k")
+    _ = simulate(only: [:lost_reply], () => manager.post("/clients", `{"name":"Acme"}`))
+    expect manager.post("/clients", `{"name":"Acme"}`).status() == 201
+    expect admin().get("/clients").int_at("items.size") == 1
+  })
+}
