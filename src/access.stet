@@ -82,3 +82,16 @@ Clients is tables.Shared { name = "client" }
 pub fn clients(_: Member) -> sql.Rows<Clients> { Clients.rows().read_only() }
 
 pub fn editable_clients(_: Manager) -> sql.Writable<Clients, sql.Everyone> { Clients.rows() }
+
+pub type Assets {}
+
+Assets is tables.Shared {
+  name = "asset"
+  fixed = ["client_id"]
+}
+
+pub fn assets(_: Member) -> sql.Writable<Assets, sql.Everyone> { Assets.rows() }
+
+pub fn devices(member: Member) -> sql.Writable<Assets, sql.Everyone> {
+  assets(member).where("kind <> 'account'")
+}

@@ -14,3 +14,7 @@ pub type Paging = owned.Wanted<100>
 pub data Added { id: Int }
 pub Added is Json
 pub Added is Row
+
+// A list that a quota keeps short enough to send whole.
+pub data Items<T> { items: List<T> }
+pub Items<T: Json> is Json

@@ -10,11 +10,13 @@ import server/http
 import ./access
 import ./clients
 import ./database
+import ./devices
 import ./staff
 
 fn add_routes(edit router: http.Router<Text>) {
   staff.add_routes(edit router)
   clients.add_routes(edit router)
+  devices.add_routes(edit router)
   router.health("/healthz", () => true)
 }
 

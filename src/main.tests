@@ -100,3 +100,56 @@ test "a retry doesn't add a client twice, even if a reply is lost" {
     expect admin().get("/clients").int_at("items.size") == 1
   })
 }
+
+// ## Devices
+
+const agency: Str = "/agency"
+
+// The phone is with the client, unless a member of staff is named.
+fn add_phone(owner: Str, name: Str, staff: Int? = none, is_personal: Bool = false) -> Int {
+  body = json.object()
+    .put("name", name)
+    .put("kind", "phone")
+    .put("holder", devices.Holder.of(staff))
+    .put("is_personal", is_personal)
+    .finish()
+  admin().post("{owner}/devices", body).int_at("id")
+}
+
+fn change_device(id: Int, patch: Str) {
+  expect admin().patch("/devices/{id}", patch).status() == 204
+}
+
+test "a device changes hands, is lost and is deleted" {
+  with_server(() => {
+    ((ann, ann_id), acme) = (hire("ann"), add_client("Acme"))
+    phone = add_phone(acme, "Shop phone", ann_id)
+    expect ann.get("{acme}/devices").json_at("items.0.holder") == `{"staff":2}`
+    expect ann.get("{agency}/devices").int_at("items.size") == 0
+
+    change_device(phone, `{"is_lost":true}`)
+    change_device(phone, `{"holder":"client"}`)
+    expect ann.get("{acme}/devices").json_at("items.0")
+      == `{"id":1,"name":"Shop phone","kind":"phone","holder":"client","is_personal":false,"is_lost":true}`
+
+    change_device(phone, `{"holder":{"staff":1}}`)
+    expect ann.get("{acme}/devices").int_at("items.0.holder.staff") == 1
+    expect ann.delete("/devices/{phone}").status() == 204
+    expect ann.patch("/devices/{phone}", `{"is_lost":false}`).status() == 404
+  })
+}
+
+test "a device needs a real owner, a holder who can have it, and a name of its own" {
+  with_server(() => {
+    acme = add_client("Acme")
+    with_client = `{"name":"KEY","kind":"security_key","holder":"client"}`
+    expect admin().post("/clients/9/devices", with_client).status() == 404
+    expect admin().post("{agency}/devices", with_client).text_at("code") == "bad_holder"
+    expect admin().post("{acme}/devices", `{"name":"Key","kind":"other"}`).status() == 400
+
+    id = add_phone(acme, "Key")
+    expect admin().post("{acme}/devices", with_client).status() == 409
+    expect admin().patch("/devices/{id}", `{"holder":{"staff":9}}`).text_at("code") == "bad_holder"
+    expect admin().patch("/devices/{id}", `{"is_personal":true}`).text_at("code") == "not_personal"
+  })
+}

@@ -1,0 +1,40 @@
+// What devices and accounts have in common: an owner, and a name that the owner uses only once.
+import error
+import sql
+import server/db { Tx }
+import server/row
+import ./access { Assets, Member }
+import ./clients { Client }
+
+const max_assets_per_owner = 2_000
+
+// The agency's assets are those that aren't any one client's, such as a shared mailbox or an
+// assistant's phone.
+pub type Owner = agency | client(Int)
+
+pub fn Owner.of(client_id: Int?) -> Owner {
+  if client_id is some(id) { :client(id) } else { :agency }
+}
+
+pub fn Owner.client_id(self) -> Int? {
+  if self is :client(id) { id } else { none }
+}
+
+// Fails with 404 if there's no such client.
+pub fn client(member: Member, edit tx: Tx, id: Int) -> Owner {
+  :client(error.found(tx.find<Client>(access.clients(member), id)).id)
+}
+
+pub fn owned_by(member: Member, owner: Owner) -> sql.Writable<Assets, sql.Everyone> {
+  access.assets(member).where(match owner {
+    :agency => "client_id is null"
+    :client(id) => "client_id = {id}"
+  })
+}
+
+pub fn check_quota(member: Member, edit tx: Tx, owner: Owner) {
+  count = row.required(tx.one<Int>("select count(*) from {owned_by(member, owner)}"))
+  if count >= max_assets_per_owner {
+    fail error.conflict("This owner has too many devices and accounts.", code: "quota")
+  }
+}

@@ -1,0 +1,138 @@
+// Devices, and who holds each one.
+import error
+import format
+import json { Json }
+import sql { Row }
+import server/db { Tx }
+import server/http { Created }
+import server/row
+import server/verbs { Verbs }
+import ./access { Member }
+import ./api { Added, Items, Name }
+import ./assets { Owner }
+
+pub fn add_routes(edit router: http.Router<Text>) {
+  router.query("GET /clients/:id/devices", list_for_client)
+  router.query("GET /agency/devices", list_for_agency)
+  router.change("POST /clients/:id/devices", add_for_client)
+  router.change("POST /agency/devices", add_for_agency)
+  router.change("PATCH /devices/:id", change)
+  router.change("DELETE /devices/:id", delete)
+}
+
+type Kind = phone | security_key | backup_codes | other
+Kind is Json
+Kind is Row
+
+pub type Holder = client | staff(Int)
+pub Holder is Json
+
+pub fn Holder.of(staff_id: Int?) -> Holder {
+  if staff_id is some(id) { :staff(id) } else { :client }
+}
+
+fn Holder.staff_id(self) -> Int? {
+  if self is :staff(id) { id } else { none }
+}
+
+// What staff record about a device. A personal one is its holder's own, and leaves with them.
+data Details is Json {
+  name: Name,
+  kind: Kind,
+  holder: Holder,
+  is_personal: Bool = false,
+  is_lost: Bool = false,
+}
+
+data Stored is Row {
+  id: Int,
+  client_id: Int?,
+  name: Name,
+  kind: Kind,
+  holder_id: Int?,
+  is_personal: Bool,
+  is_lost: Bool,
+}
+
+fn Stored.details(self) -> Details {
+  Details {
+    name: @name,
+    kind: @kind,
+    holder: Holder.of(@holder_id),
+    is_personal: @is_personal,
+    is_lost: @is_lost,
+  }
+}
+
+data Listed is Json { id: Int, details: format.Flat<Details> }
+
+fn list_for_client(member: Member, edit tx: Tx, id: Int) -> Items<Listed> {
+  owner = assets.client(member, edit tx, id)
+  list(member, edit tx, owner)
+}
+
+fn list_for_agency(member: Member, edit tx: Tx) -> Items<Listed> { list(member, edit tx, :agency) }
+
+fn list(member: Member, edit tx: Tx, owner: Owner) -> Items<Listed> {
+  stored = tx.all<Stored>(
+    "select * from {assets.owned_by(member, owner)} where kind <> 'account' order by id"
+  )
+  Items {
+    items: stored.map(device => Listed { id: device.id, details: format.Flat(device.details()) }),
+  }
+}
+
+fn add_for_client(member: Member, edit tx: Tx, id: Int, new: Details) -> Created<Added> {
+  owner = assets.client(member, edit tx, id)
+  add(member, edit tx, owner, new)
+}
+
+fn add_for_agency(member: Member, edit tx: Tx, new: Details) -> Created<Added> {
+  add(member, edit tx, :agency, new)
+}
+
+fn add(member: Member, edit tx: Tx, owner: Owner, new: Details) -> Created<Added> {
+  check_details(member, edit tx, owner, new)
+  assets.check_quota(member, edit tx, owner)
+  Created(row.required(tx.execute_one<Added>("""
+    insert into {access.assets(member)} (client_id, name, kind, holder_id, is_personal, is_lost)
+    values ({owner.client_id()}, {new.name}, {new.kind}, {new.holder.staff_id()},
+      {new.is_personal}, {new.is_lost})
+    returning id
+    """)))
+}
+
+// A loss or a change of hands is a fact, so it's recorded even if it locks a client out.
+fn change(member: Member, edit tx: Tx, id: Int, patch: http.Patch<Details>) {
+  stored = error.found(tx.find<Stored>(access.devices(member), id))
+  new = patch.applied_to(stored.details())
+  check_details(member, edit tx, Owner.of(stored.client_id), new)
+  tx.must_change("""
+    update {access.devices(member)}
+    set name = {new.name}, kind = {new.kind}, holder_id = {new.holder.staff_id()},
+      is_personal = {new.is_personal}, is_lost = {new.is_lost}
+    where id = {id}
+    """)
+}
+
+fn check_details(member: Member, edit tx: Tx, owner: Owner, details: Details) {
+  if owner is :agency and details.holder is :client {
+    fail error.bad_request(
+      "Only staff can hold a device that isn't a client's.",
+      code: "bad_holder",
+    )
+  }
+
+  if owner is not :agency and details.is_personal {
+    fail error.bad_request("Record a personal device under the agency.", code: "not_personal")
+  }
+
+  if details.holder is :staff(id)
+      and tx.one<Int>("select id from {access.staff(member)} where id = {id}") is none {
+    fail error.bad_request("There's no such member of staff.", code: "bad_holder")
+  }
+}
+
+fn delete(member: Member, edit tx: Tx, id: Int) {
+  tx.must_change("delete from {access.devices(member)} where id = {id}")
+}
