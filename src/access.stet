@@ -95,3 +95,12 @@ pub fn assets(_: Member) -> sql.Writable<Assets, sql.Everyone> { Assets.rows() }
 pub fn devices(member: Member) -> sql.Writable<Assets, sql.Everyone> {
   assets(member).where("kind <> 'account'")
 }
+
+pub fn accounts(member: Member) -> sql.Writable<Assets, sql.Everyone> {
+  assets(member).where("kind = 'account'")
+}
+
+pub type Methods {}
+Methods is tables.Shared { name = "method" }
+
+pub fn methods(_: Member) -> sql.Writable<Methods, sql.Everyone> { Methods.rows() }

@@ -38,3 +38,14 @@ pub fn check_quota(member: Member, edit tx: Tx, owner: Owner) {
     fail error.conflict("This owner has too many devices and accounts.", code: "quota")
   }
 }
+
+// Deletes one of `rows`, unless an account's recovery needs it.
+pub fn delete(member: Member, edit tx: Tx, rows: sql.Writable<Assets, sql.Everyone>, id: Int) {
+  _ = error.found(tx.one<Int>("select id from {rows} where id = {id}"))
+  needing = access.methods(member).where_any(["first_id = {id}", "second_id = {id}"])
+  if tx.one<Int>("select id from {needing} limit 1") is not none {
+    fail error.conflict("A recovery method needs this.", code: "in_use")
+  }
+
+  tx.must_change("delete from {rows} where id = {id}")
+}

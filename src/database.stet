@@ -1,5 +1,6 @@
 // The tables.
 import server/db
+import server/db_rules
 import server/idempotency_sql
 
 pub type Migrations {}
@@ -46,6 +47,38 @@ pub Migrations is db.Schema {
           constraint personal_is_not_clients check (client_id is null or not is_personal));
         create index asset_by_owner on asset (client_id, id);
         create unique index asset_name on asset (coalesce(client_id, 0), lower(name))
+        """,
+    ),
+
+    // A method's client_id is its account's. Its needs are in order, so that it has one spelling.
+    db.step(
+      "create_method",
+      """
+        create table method (
+          id bigserial primary key,
+          client_id bigint references client,
+          account_id bigint not null references asset on delete cascade,
+          first_id bigint not null references asset,
+          second_id bigint references asset,
+          constraint needs_in_order check (first_id < second_id));
+        create unique index method_once on method (account_id, first_id, coalesce(second_id, 0));
+        create index method_by_owner on method (client_id, id);
+        create index method_by_first on method (first_id);
+        create index method_by_second on method (second_id)
+        """,
+    ),
+
+    // This is what lets each client's list be worked out, and followed, apart from the others'.
+    db_rules.always(
+      "method_keeps_to_its_owner",
+      "method",
+      """
+        exists (select 1 from asset where asset.id = method.account_id
+          and asset.kind = 'account' and asset.client_id is not distinct from method.client_id)
+        and not exists (select 1 from asset where asset.id = method.first_id
+          and asset.client_id is not null and asset.client_id is distinct from method.client_id)
+        and not exists (select 1 from asset where asset.id = method.second_id
+          and asset.client_id is not null and asset.client_id is distinct from method.client_id)
         """,
     ),
   ]

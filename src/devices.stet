@@ -134,5 +134,5 @@ fn check_details(member: Member, edit tx: Tx, owner: Owner, details: Details) {
 }
 
 fn delete(member: Member, edit tx: Tx, id: Int) {
-  tx.must_change("delete from {access.devices(member)} where id = {id}")
+  assets.delete(member, edit tx, access.devices(member), id)
 }

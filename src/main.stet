@@ -8,15 +8,19 @@ import server/config
 import server/db { Db }
 import server/http
 import ./access
+import ./accounts
 import ./clients
 import ./database
 import ./devices
+import ./methods
 import ./staff
 
 fn add_routes(edit router: http.Router<Text>) {
   staff.add_routes(edit router)
   clients.add_routes(edit router)
   devices.add_routes(edit router)
+  accounts.add_routes(edit router)
+  methods.add_routes(edit router)
   router.health("/healthz", () => true)
 }
 

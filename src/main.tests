@@ -1,8 +1,9 @@
 // These tests run the real server beside an empty database, on a simulated network and clock.
+import error
 import json
 import keys { FakeKeys }
 import server/db { Schema }
-import server/scenarios { TestClient, anonymous, as_user }
+import server/scenarios { Reply, TestClient, anonymous, as_user }
 import server/test_db
 
 with scenarios
@@ -151,5 +152,90 @@ test "a device needs a real owner, a holder who can have it, and a name of its o
     expect admin().post("{acme}/devices", with_client).status() == 409
     expect admin().patch("/devices/{id}", `{"holder":{"staff":9}}`).text_at("code") == "bad_holder"
     expect admin().patch("/devices/{id}", `{"is_personal":true}`).text_at("code") == "not_personal"
+  })
+}
+
+// ## Accounts and methods
+
+fn add_account(owner: Str, name: Str) -> Int {
+  admin().post("{owner}/accounts", json.object().put("name", name).finish()).int_at("id")
+}
+
+fn try_link(account: Int, take needs: List<Int>) -> Reply {
+  admin().post("/accounts/{account}/methods", json.object().put("needs", needs).finish())
+}
+
+fn link(account: Int, take needs: List<Int>) -> Int { try_link(account, needs).int_at("id") }
+
+test "a password is refused, and isn't kept or sent back" {
+  with_server(() => {
+    reply = admin().post("{agency}/accounts", `{"name":"Mail","password":"hunter2"}`)
+    expect reply.status() == 400 and not reply.contains("hunter2")
+    expect test_db.rows("select * from asset").is_empty()
+  })
+}
+
+test "a method needs one or two things, each of them its own client's or the agency's" {
+  with_server(() => {
+    (acme, bolt) = (add_client("Acme"), add_client("Bolt"))
+    (shop, phone) = (add_account(acme, "Shop"), add_phone(acme, "Phone"))
+    (shared, foreign) = (add_account(agency, "Mail"), add_account(bolt, "Mail"))
+    refused: List<List<Int>> = [
+      [],
+      [shop],
+      [99],
+      [foreign],
+      [phone, foreign],
+      [phone, phone],
+      [phone, shared, 99],
+    ]
+    for needs in refused { expect try_link(shop, needs).status() == 400 }
+    expect try_link(shared, [phone]).status() == 400
+    expect try_link(phone, [shop]).status() == 404
+
+    expect try_link(shop, [shared, phone]).status() == 201
+    expect try_link(shop, [phone, shared]).text_at("code") == "duplicate"
+  })
+}
+
+test "the database itself refuses a link between clients" {
+  with_server(() => {
+    (acme, bolt) = (add_client("Acme"), add_client("Bolt"))
+    _ = link(add_account(acme, "Shop"), [add_phone(acme, "Phone")])
+    foreign = add_account(bolt, "Mail")
+    with db.Pool = db.new_pool(), db.Db = test_db.of_scene() {
+      expect db.execute("update method set first_id = {foreign}") fails error.Error {
+        status: 500,
+        ..,
+      }
+
+      expect db.execute("update method set second_id = {foreign}") fails error.Error {
+        status: 500,
+        ..,
+      }
+
+      expect db.execute("update method set account_id = {foreign}") fails error.Error {
+        status: 500,
+        ..,
+      }
+
+      expect db.execute("update method set second_id = null") == 1
+    }
+  })
+}
+
+test "nothing that a method needs can be deleted" {
+  with_server(() => {
+    ((ann, _), acme) = (hire("ann"), add_client("Acme"))
+    (shop, mail, phone) =
+      (add_account(acme, "Shop"), add_account(acme, "Mail"), add_phone(acme, "Phone"))
+    _ = link(shop, [mail, phone])
+    expect admin().delete("/accounts/{mail}").text_at("code") == "in_use"
+    expect admin().delete("/devices/{phone}").text_at("code") == "in_use"
+    expect ann.delete("/accounts/{shop}").status() == 403
+    expect ann.delete("/devices/{shop}").status() == 404
+
+    expect admin().delete("/accounts/{shop}").status() == 204
+    expect admin().delete("/accounts/{mail}").status() == 204
   })
 }

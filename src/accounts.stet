@@ -1,0 +1,44 @@
+// Online accounts, including mailboxes. There's nowhere to put a password.
+import json { Json }
+import server/db { Tx }
+import server/http { Created }
+import server/row
+import server/verbs { Verbs }
+import ./access { Manager, Member }
+import ./api { Added, Name }
+import ./assets { Owner }
+
+pub fn add_routes(edit router: http.Router<Text>) {
+  router.change("POST /clients/:id/accounts", add_for_client)
+  router.change("POST /agency/accounts", add_for_agency)
+  router.change("PATCH /accounts/:id", rename)
+  router.change("DELETE /accounts/:id", delete)
+}
+
+data Details is Json { name: Name }
+
+fn add_for_client(member: Member, edit tx: Tx, id: Int, new: Details) -> Created<Added> {
+  owner = assets.client(member, edit tx, id)
+  add(member, edit tx, owner, new)
+}
+
+fn add_for_agency(member: Member, edit tx: Tx, new: Details) -> Created<Added> {
+  add(member, edit tx, :agency, new)
+}
+
+fn add(member: Member, edit tx: Tx, owner: Owner, new: Details) -> Created<Added> {
+  assets.check_quota(member, edit tx, owner)
+  Created(row.required(tx.execute_one<Added>("""
+    insert into {access.assets(member)} (client_id, name, kind)
+    values ({owner.client_id()}, {new.name}, 'account') returning id
+    """)))
+}
+
+fn rename(member: Member, edit tx: Tx, id: Int, new: Details) {
+  tx.must_change("update {access.accounts(member)} set name = {new.name} where id = {id}")
+}
+
+// This is for managers, since it takes the account off every handover list.
+fn delete(manager: Manager, edit tx: Tx, id: Int) {
+  assets.delete(manager.member, edit tx, access.accounts(manager.member), id)
+}

@@ -1,0 +1,66 @@
+// Recovery methods, which are the links of the chains.
+import error
+import json { Json }
+import sql { Row }
+import server/db { Tx }
+import server/http { Created }
+import server/row
+import server/verbs { Verbs }
+import ./access { Member, Methods }
+import ./api { Added }
+import ./assets { Owner }
+
+const max_methods_per_owner = 10_000
+
+pub fn add_routes(edit router: http.Router<Text>) {
+  router.change("POST /accounts/:id/methods", add)
+}
+
+// The methods that recover this owner's accounts.
+pub fn owned_by(member: Member, owner: Owner) -> sql.Writable<Methods, sql.Everyone> {
+  access.methods(member).where(match owner {
+    :agency => "client_id is null"
+    :client(id) => "client_id = {id}"
+  })
+}
+
+data Asset is Row { id: Int, client_id: Int? }
+
+type Needs = List<Int>
+  where it.size == 1 or it.size == 2 and it[0] != it[1], "must be one id, or two different ones"
+
+data NewMethod is Json { needs: Needs }
+
+fn add(member: Member, edit tx: Tx, id: Int, new: NewMethod) -> Created<Added> {
+  account = error.found(tx.find<Asset>(access.accounts(member), id))
+  for need in new.needs { check_need(member, edit tx, account, need) }
+
+  existing = owned_by(member, Owner.of(account.client_id))
+  if row.required(tx.one<Int>("select count(*) from {existing}")) >= max_methods_per_owner {
+    fail error.conflict("This owner has too many methods.", code: "quota")
+  }
+
+  needs = new.needs.sorted()
+  second: Int? = needs.get(1)
+  added = tx.execute_one<Added>("""
+    insert into {access.methods(member)} (client_id, account_id, first_id, second_id)
+    values ({account.client_id}, {id}, {needs[0]}, {second})
+    on conflict do nothing returning id
+    """)
+  Created(added else fail error.conflict("That method is already recorded.", code: "duplicate"))
+}
+
+fn check_need(member: Member, edit tx: Tx, account: Asset, id: Int) {
+  if id == account.id {
+    fail error.bad_request("An account can't recover itself.", code: "bad_need")
+  }
+
+  need = tx.find<Asset>(access.assets(member), id)
+    else fail error.bad_request("There's no such device or account.", code: "bad_need")
+  if need.client_id is not none and need.client_id != account.client_id {
+    fail error.bad_request(
+      "A client's things can only recover that client's accounts.",
+      code: "bad_need",
+    )
+  }
+}
