@@ -14,6 +14,7 @@ import ./database
 import ./devices
 import ./methods
 import ./staff
+import ./standings
 
 fn add_routes(edit router: http.Router<Text>) {
   staff.add_routes(edit router)
@@ -21,6 +22,7 @@ fn add_routes(edit router: http.Router<Text>) {
   devices.add_routes(edit router)
   accounts.add_routes(edit router)
   methods.add_routes(edit router)
+  standings.add_routes(edit router)
   router.health("/healthz", () => true)
 }
 

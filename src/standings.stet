@@ -1,0 +1,43 @@
+// Lists an owner's accounts, each with its methods and how safe they leave it.
+import json { Json }
+import server/db { Tx }
+import server/http
+import server/verbs { Verbs }
+import ./access { Member }
+import ./api { Items }
+import ./assets
+import ./inventory { Inventory }
+import ./records { Standing }
+
+pub fn add_routes(edit router: http.Router<Text>) {
+  router.query("GET /clients/:id/accounts", list_for_client)
+  router.query("GET /agency/accounts", list_for_agency)
+}
+
+data ListedMethod { id: Int, needs: List<Int> }
+data ListedAccount is Json { id: Int, name: Text, standing: Standing, methods: List<ListedMethod> }
+
+fn list_for_client(member: Member, edit tx: Tx, id: Int) -> Items<ListedAccount> {
+  owner = assets.client(member, edit tx, id)
+  list(inventory.load(member, edit tx, owner))
+}
+
+fn list_for_agency(member: Member, edit tx: Tx) -> Items<ListedAccount> {
+  list(inventory.load(member, edit tx, :agency))
+}
+
+fn list(loaded: Inventory) -> Items<ListedAccount> {
+  known = loaded.records()
+  reach = known.reach()
+  by_account = known.methods.group_by(method => method.account)
+  items = known.accounts.map(id => {
+    methods = (by_account.get(id) else []).map(method => ListedMethod {
+      id: method.id,
+      needs: method.needs(),
+    })
+
+    ListedAccount { id, name: loaded.asset(id).name, standing: reach.standing(id), methods }
+  })
+
+  Items { items }
+}
