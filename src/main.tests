@@ -2,6 +2,7 @@
 import error
 import json
 import keys { FakeKeys }
+import tasks
 import server/db { Schema }
 import server/scenarios { Reply, TestClient, anonymous, as_user, kill, start }
 import server/test_db
@@ -291,5 +292,37 @@ test "two mailboxes that recover each other are only as safe as the phone behind
     kill()
     start([])
     expect standings_of(acme) == "Office locked_out, Home locked_out"
+  })
+}
+
+// ## Removing methods
+
+test "the last way in can't be removed, though a manager can write it off" {
+  with_server(() => {
+    ((ann, ann_id), acme) = (hire("ann"), add_client("Acme"))
+    shop = add_account(acme, "Shop")
+    by_client = link(shop, [add_phone(acme, "Phone")])
+    by_ann = link(shop, [add_phone(agency, "Ann's phone", ann_id)])
+    set_status(ann_id, "leaving")
+    expect ann.delete("/methods/{by_client}").text_at("code") == "last_way_in"
+    expect ann.delete("/methods/{by_ann}").status() == 204
+    expect admin().delete("/methods/{by_client}").text_at("code") == "last_way_in"
+    expect ann.post("/methods/{by_client}/write-off", "").status() == 403
+    expect standings_of(acme) == "Shop safe"
+
+    expect admin().post("/methods/{by_client}/write-off", "").status() == 204
+    expect standings_of(acme) == "Shop locked_out"
+  })
+}
+
+test "when three people each remove one of three methods at once, one method is kept" {
+  with_server(() => {
+    acme = add_client("Acme")
+    shop = add_account(acme, "Shop")
+    people = ["ann", "bo", "cy"].map(name => hire(name).0)
+    ways = ["One", "Two", "Three"].map(name => link(shop, [add_phone(acme, name)]))
+    statuses = tasks.map_index(3, at => people[at].delete("/methods/{ways[at]}").status())
+    expect statuses.sorted() == [204, 204, 409]
+    expect standings_of(acme) == "Shop safe"
   })
 }

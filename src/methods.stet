@@ -6,14 +6,17 @@ import server/db { Tx }
 import server/http { Created }
 import server/row
 import server/verbs { Verbs }
-import ./access { Member, Methods }
+import ./access { Manager, Member, Methods }
 import ./api { Added }
 import ./assets { Owner }
+import ./inventory
 
 const max_methods_per_owner = 10_000
 
 pub fn add_routes(edit router: http.Router<Text>) {
   router.change("POST /accounts/:id/methods", add)
+  router.change("DELETE /methods/:id", remove)
+  router.change("POST /methods/:id/write-off", write_off)
 }
 
 // The methods that recover this owner's accounts.
@@ -24,7 +27,8 @@ pub fn owned_by(member: Member, owner: Owner) -> sql.Writable<Methods, sql.Every
   })
 }
 
-data Asset is Row { id: Int, client_id: Int? }
+// Whose an asset or a method is.
+data Ownership is Row { id: Int, client_id: Int? }
 
 type Needs = List<Int>
   where it.size == 1 or it.size == 2 and it[0] != it[1], "must be one id, or two different ones"
@@ -32,7 +36,7 @@ type Needs = List<Int>
 data NewMethod is Json { needs: Needs }
 
 fn add(member: Member, edit tx: Tx, id: Int, new: NewMethod) -> Created<Added> {
-  account = error.found(tx.find<Asset>(access.accounts(member), id))
+  account = error.found(tx.find<Ownership>(access.accounts(member), id))
   for need in new.needs { check_need(member, edit tx, account, need) }
 
   existing = owned_by(member, Owner.of(account.client_id))
@@ -50,12 +54,12 @@ fn add(member: Member, edit tx: Tx, id: Int, new: NewMethod) -> Created<Added> {
   Created(added else fail error.conflict("That method is already recorded.", code: "duplicate"))
 }
 
-fn check_need(member: Member, edit tx: Tx, account: Asset, id: Int) {
+fn check_need(member: Member, edit tx: Tx, account: Ownership, id: Int) {
   if id == account.id {
     fail error.bad_request("An account can't recover itself.", code: "bad_need")
   }
 
-  need = tx.find<Asset>(access.assets(member), id)
+  need = tx.find<Ownership>(access.assets(member), id)
     else fail error.bad_request("There's no such device or account.", code: "bad_need")
   if need.client_id is not none and need.client_id != account.client_id {
     fail error.bad_request(
@@ -63,4 +67,23 @@ fn check_need(member: Member, edit tx: Tx, account: Asset, id: Int) {
       code: "bad_need",
     )
   }
+}
+
+// Only the method's own owner is checked. If the agency loses nothing, then nor does a client whose
+// chains pass through its accounts.
+fn remove(member: Member, edit tx: Tx, id: Int) {
+  method = error.found(tx.find<Ownership>(access.methods(member), id))
+  if inventory.load(member, edit tx, Owner.of(method.client_id)).records().is_last_way(id) {
+    fail error.conflict(
+      "The account would be less safe without that method. Add another first.",
+      code: "last_way_in",
+    )
+  }
+
+  tx.must_change("delete from {access.methods(member)} where id = {id}")
+}
+
+// Deletes a method that doesn't really work. Keeping it would make its account look safe.
+fn write_off(manager: Manager, edit tx: Tx, id: Int) {
+  tx.must_change("delete from {access.methods(manager.member)} where id = {id}")
 }
