@@ -42,7 +42,11 @@ fn Asset.custody(self, owner: Owner) -> Custody {
 }
 
 // A client's inventory includes the agency's, since their chains may pass through it.
-pub type Inventory { owner: Owner, assets: Map<Int, Asset> = Map(), methods: List<Method> = [] }
+pub type Inventory {
+  pub readonly owner: Owner,
+  assets: Map<Int, Asset> = Map(),
+  methods: List<Method> = [],
+}
 
 pub fn load(member: Member, edit tx: Tx, owner: Owner) -> Inventory {
   agency = Inventory { owner: :agency }.extended_to(member, edit tx, :agency)

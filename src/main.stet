@@ -12,6 +12,7 @@ import ./accounts
 import ./clients
 import ./database
 import ./devices
+import ./handover_lists
 import ./methods
 import ./staff
 import ./standings
@@ -23,6 +24,7 @@ fn add_routes(edit router: http.Router<Text>) {
   accounts.add_routes(edit router)
   methods.add_routes(edit router)
   standings.add_routes(edit router)
+  handover_lists.add_routes(edit router)
   router.health("/healthz", () => true)
 }
 

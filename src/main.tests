@@ -326,3 +326,125 @@ test "when three people each remove one of three methods at once, one method is 
     expect standings_of(acme) == "Shop safe"
   })
 }
+
+// ## Handover lists
+
+fn texts_in(reply: Reply, list: Str, field: Str) -> List<Text> {
+  List.filled_by(reply.int_at("{list}.size"), at => reply.text_at("{list}.{at}.{field}"))
+}
+
+fn instructions_for(owner: Str) -> List<Text> {
+  texts_in(admin().get("{owner}/handover"), "steps", "instruction")
+}
+
+// Records each step of a list that was fetched earlier, as its manager would. The admin keeps the
+// agency's devices.
+fn follow(owner: Str, list: Reply, after_each_step: fn()) {
+  keeper: Int? = if owner == agency { access.admin_id } else { none }
+  var new_phone: Int? = none
+  for at, action in texts_in(list, "steps", "action") {
+    step = "steps.{at}"
+    match action {
+      "get_phone" => new_phone = add_phone(owner, "New phone", keeper)
+      "hand_over" => {
+        patch = json.object().put("holder", devices.Holder.of(keeper)).finish()
+        change_device(list.int_at("{step}.device_id"), patch)
+      }
+      "add_method" | "reclaim" => {
+        _ = link(list.int_at("{step}.account_id"), [new_phone else list.int_at("{step}.device_id")])
+      }
+      else => expect admin().delete("/methods/{list.int_at("{step}.method_id")}").status() == 204
+    }
+
+    after_each_step()
+  }
+}
+
+test "once the lists are followed, in either order, a departure locks nobody out" {
+  is_agency_first = each(true, false)
+  with_server(() => {
+    ((assistant, ann), acme) = (hire("Ann"), add_client("Acme"))
+    anns_phone = add_phone(agency, "Ann's phone", ann, is_personal: true)
+    shop_phone = add_phone(acme, "Shop phone", ann)
+    (shared, ads) = (add_account(agency, "Shared mail"), add_account(acme, "Ads"))
+    (bank, mail) = (add_account(acme, "Bank"), add_account(acme, "Mail"))
+    _ = link(shared, [anns_phone])
+    _ = link(ads, [shared])
+    _ = link(bank, [mail, shop_phone])
+    _ = link(mail, [anns_phone])
+    expect instructions_for(acme).is_empty()
+
+    set_status(ann, "leaving")
+    expect assistant.get("{acme}/handover").status() == 403
+    expect texts_in(admin().get("{acme}/handover"), "at_risk", "name") == ["Ads", "Bank", "Mail"]
+    expect instructions_for(agency) == [
+      "Record a new phone that a colleague who is staying holds.",
+      "Sign in to ‘Shared mail’, and add recovery by the new phone.",
+      "Sign in to ‘Shared mail’, and remove recovery by ‘Ann's phone’.",
+    ]
+    expect instructions_for(acme) == [
+      "Have Ann hand ‘Shop phone’ to the client.",
+      "Sign in to ‘Ads’, and add recovery by ‘Shop phone’.",
+      "Sign in to ‘Mail’, and add recovery by ‘Shop phone’.",
+      "Sign in to ‘Ads’, and remove recovery by ‘Shared mail’.",
+      "Sign in to ‘Mail’, and remove recovery by ‘Ann's phone’.",
+    ]
+
+    owners: List<Text> = if is_agency_first { [agency, acme] } else { [acme, agency] }
+    lists = owners.map(owner => admin().get("{owner}/handover"))
+    for at, owner in owners {
+      follow(owner, lists[at], () => {
+        expect not (standings_of(acme) + standings_of(agency)).contains("locked_out")
+      })
+    }
+
+    set_status(ann, "left")
+    expect standings_of(acme) == "Ads safe, Bank safe, Mail safe"
+    expect instructions_for(acme).is_empty() and instructions_for(agency).is_empty()
+  })
+}
+
+test "a lost phone is cut off at once where there's another way in, and the rest is reclaimed" {
+  with_server(() => {
+    acme = add_client("Acme")
+    (lost, spare) = (add_phone(acme, "Old"), add_phone(acme, "Spare"))
+    (shop, mail, blog) =
+      (add_account(acme, "Shop"), add_account(acme, "Mail"), add_account(acme, "Blog"))
+    _ = link(shop, [mail])
+    _ = link(mail, [lost, spare])
+    _ = link(blog, [lost])
+    _ = link(blog, [spare])
+    change_device(lost, `{"is_lost":true}`)
+
+    list = admin().get("{acme}/handover")
+    expect texts_in(list, "locked_out", "name") == ["Shop", "Mail"]
+    expect texts_in(list, "steps", "instruction") == [
+      "Sign in to ‘Blog’, and remove recovery by ‘Old’.",
+      "Ask the provider to restore ‘Mail’, and add recovery by ‘Spare’.",
+      "Sign in to ‘Mail’, and remove recovery by ‘Old’ with ‘Spare’.",
+    ]
+
+    follow(acme, list, () => { expect standings_of(acme).contains("Blog safe") })
+    expect standings_of(acme) == "Shop safe, Mail safe, Blog safe"
+  })
+}
+
+test "two people who leave together don't count as each other's spare" {
+  with_server(() => {
+    ((_, ann), (_, bo), acme) = (hire("Ann"), hire("Bo"), add_client("Acme"))
+    shop = add_account(acme, "Shop")
+    _ = link(shop, [add_phone(agency, "Ann's", ann, is_personal: true)])
+    _ = link(shop, [add_phone(agency, "Office", bo)])
+    set_status(ann, "leaving")
+    expect instructions_for(acme) == ["Sign in to ‘Shop’, and remove recovery by ‘Ann's’."]
+
+    set_status(bo, "leaving")
+    expect texts_in(admin().get("{acme}/handover"), "steps", "action")
+      == ["get_phone", "add_method", "remove_method", "remove_method"]
+
+    // The agency's list shortens the client's.
+    expect instructions_for(agency) == ["Have Bo hand ‘Office’ to a colleague who is staying."]
+    follow(agency, admin().get("{agency}/handover"), () => {})
+    expect instructions_for(acme) == ["Sign in to ‘Shop’, and remove recovery by ‘Ann's’."]
+  })
+}
