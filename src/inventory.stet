@@ -50,7 +50,14 @@ pub type Inventory {
 
 pub fn load(member: Member, edit tx: Tx, owner: Owner) -> Inventory {
   agency = Inventory { owner: :agency }.extended_to(member, edit tx, :agency)
-  if owner is :agency { agency } else { agency.extended_to(member, edit tx, owner) }
+  if owner is :client(id) { agency.with_client(member, edit tx, id) } else { agency }
+}
+
+// Loads a client's inventory, without reading the agency's again.
+pub fn Inventory.with_client(take self, member: Member, edit tx: Tx, id: Int) -> Inventory {
+  require @owner is :agency
+
+  @extended_to(member, edit tx, :client(id))
 }
 
 data StoredMethod is Row { id: Int, account_id: Int, first_id: Int, second_id: Int? }

@@ -14,6 +14,7 @@ import ./database
 import ./devices
 import ./handover_lists
 import ./methods
+import ./overview
 import ./staff
 import ./standings
 
@@ -25,6 +26,7 @@ fn add_routes(edit router: http.Router<Text>) {
   methods.add_routes(edit router)
   standings.add_routes(edit router)
   handover_lists.add_routes(edit router)
+  overview.add_routes(edit router)
   router.health("/healthz", () => true)
 }
 

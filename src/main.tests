@@ -448,3 +448,28 @@ test "two people who leave together don't count as each other's spare" {
     expect instructions_for(acme) == ["Sign in to ‘Shop’, and remove recovery by ‘Ann's’."]
   })
 }
+
+test "the overview finds each client that a lost phone affects, and skips the rest" {
+  with_server(() => {
+    (assistant, ann) = hire("Ann")
+    anns_phone = add_phone(agency, "Ann's", ann, is_personal: true)
+    for name in ["Acme", "Bolt", "Core", "Dart", "Echo"] {
+      client = add_client(name)
+      phone = if name is "Bolt" | "Echo" { anns_phone } else { add_phone(client, "Phone") }
+      _ = link(add_account(client, "Shop"), [phone])
+    }
+
+    expect assistant.get("/handovers").status() == 403
+    expect admin().get("/handovers?limit=1").body
+      == `{"agency":{"at_risk":0,"locked_out":0,"steps":0},"clients":[]}`
+
+    change_device(anns_phone, `{"is_lost":true}`)
+    expect texts_in(admin().get("/handovers"), "clients", "name") == ["Bolt", "Echo"]
+
+    first = admin().get("/handovers?limit=1")
+    expect first.json_at("clients")
+      == `[{"id":2,"name":"Bolt","counts":{"at_risk":0,"locked_out":1,"steps":3}}]`
+    second = admin().get("/handovers?limit=1&after={first.text_at("next")}")
+    expect texts_in(second, "clients", "name") == ["Echo"]
+  })
+}
