@@ -3,7 +3,9 @@ import error
 import json
 import keys { FakeKeys }
 import tasks
+import server/access_test { Customer }
 import server/db { Schema }
+import server/request_search
 import server/scenarios { Reply, TestClient, anonymous, as_user, kill, start }
 import server/test_db
 
@@ -472,4 +474,52 @@ test "the overview finds each client that a lost phone affects, and skips the re
     second = admin().get("/handovers?limit=1&after={first.text_at("next")}")
     expect texts_in(second, "clients", "name") == ["Echo"]
   })
+}
+
+// ## Every route
+
+fn set_up_agency(name: Str) -> Customer {
+  (manager, _) = hire("{name} manager", "manager")
+  (assistant, assistant_id) = hire("{name} assistant")
+  (former, former_id) = hire("{name} former manager", "manager")
+  (_, spare_id) = hire("{name} spare")
+  for owner in [add_client(name), copy agency] {
+    account = add_account(owner, "{name} shop")
+    old_phone = add_phone(owner, "{name} old phone", former_id)
+    _ = link(account, [old_phone])
+    _ = link(account, [add_phone(owner, "{name} phone", assistant_id)])
+    _ = link(account, [old_phone, add_account(owner, "{name} mail")])
+    for kind in ["security_key", "backup_codes", "other"] {
+      device = json.object().put("name", "{name} {kind}").put("kind", kind).put("is_lost", true)
+      _ = admin()
+        .post("{owner}/devices", device.put("holder", devices.Holder.of(spare_id)).finish())
+    }
+  }
+
+  _ = add_phone(add_client("{name} two"), "{name} own phone")
+  set_status(former_id, "left")
+  _ = manager.get("/handovers?after={manager.get("/handovers?limit=1").text_at("next")}")
+  Customer {
+    people: [manager, assistant],
+    refused: [
+      (former, "/* except /healthz"),
+      (assistant, "POST PUT /staff/*"),
+      (assistant, "POST /clients"),
+      (assistant, "DELETE /accounts/:id"),
+      (assistant, "POST /methods/:id/write-off"),
+      (assistant, "GET /handovers"),
+      (assistant, "GET /agency/handover"),
+      (assistant, "GET /clients/:id/handover"),
+    ],
+  }
+}
+
+test "no route serves someone who has left, and assistants can't use managers' routes" {
+  set_time_limit(5m)
+  access_test.run(with_server, set_up_agency, [:shared("/*")])
+}
+
+test "no sequence of requests causes a panic or a 500" (seed: request_search.Seed) {
+  set_time_limit(5m)
+  request_search.run(with_server, seed, set_up_agency)
 }
