@@ -451,7 +451,12 @@ test "two people who leave together don't count as each other's spare" {
   })
 }
 
-test "the overview finds each client that a lost phone affects, and skips the rest" {
+fn steps_by_client(path: Str) -> List<Int> {
+  reply = admin().get(path)
+  List.filled_by(reply.int_at("clients.size"), at => reply.int_at("clients.{at}.counts.steps"))
+}
+
+test "the overview shows each client that a lost phone affects" {
   with_server(() => {
     (assistant, ann) = hire("Ann")
     anns_phone = add_phone(agency, "Ann's", ann, is_personal: true)
@@ -462,17 +467,16 @@ test "the overview finds each client that a lost phone affects, and skips the re
     }
 
     expect assistant.get("/handovers").status() == 403
-    expect admin().get("/handovers?limit=1").body
-      == `{"agency":{"at_risk":0,"locked_out":0,"steps":0},"clients":[]}`
+    expect steps_by_client("/handovers") == [0, 0, 0, 0, 0]
 
     change_device(anns_phone, `{"is_lost":true}`)
-    expect texts_in(admin().get("/handovers"), "clients", "name") == ["Bolt", "Echo"]
+    expect steps_by_client("/handovers") == [0, 3, 0, 0, 3]
 
-    first = admin().get("/handovers?limit=1")
-    expect first.json_at("clients")
-      == `[{"id":2,"name":"Bolt","counts":{"at_risk":0,"locked_out":1,"steps":3}}]`
-    second = admin().get("/handovers?limit=1&after={first.text_at("next")}")
-    expect texts_in(second, "clients", "name") == ["Echo"]
+    first = admin().get("/handovers?limit=2")
+    expect first.json_at("agency") == `{"at_risk":0,"locked_out":0,"steps":0}`
+    expect first.json_at("clients.1")
+      == `{"id":2,"name":"Bolt","counts":{"at_risk":0,"locked_out":1,"steps":3}}`
+    expect steps_by_client("/handovers?after={first.text_at("next")}") == [0, 0, 3]
   })
 }
 
