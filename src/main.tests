@@ -525,5 +525,5 @@ test "no route serves someone who has left, and assistants can't use managers' r
 
 test "no sequence of requests causes a panic or a 500" (seed: request_search.Seed) {
   set_time_limit(5m)
-  request_search.run(with_server, seed, set_up_agency)
+  request_search.run(with_server, seed, set_up_agency, requests: 150)
 }
