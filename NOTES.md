@@ -5,6 +5,8 @@
   holder works at the agency. Otherwise a departure could take nothing away.
 - **May every assistant see every client?** Taken as yes. One server is one agency, and the spec
   doesn't assign assistants to clients.
+- **Should a departure be refused until its handover is done?** Taken as no. A departure or a loss is
+  a fact, so it's always recorded, and the list then says what to reclaim.
 
 ## Rules that must always hold
 1. Accounts that can only recover one another never count as safe.
@@ -15,4 +17,26 @@
 5. Once a handover list has been followed, the client can regain every account without the people
    who are leaving and the devices that are lost.
 6. One client's way in never depends on another client's things.
-7. No password is asked for or kept, and nobody who has left the agency can see or change a record.
+7. No password is asked for or kept, and the token of someone who has left opens nothing.
+
+## Other rules
+- Each client has one list, and so does the agency. It covers all leavers and lost devices together,
+  and also any account that never had a way in.
+- A list hands devices over first. It then secures the accounts that can be entered today and removes
+  their old methods, and only then turns to those that have to be reclaimed.
+- An account is secured before those that it recovers, which then need no step. A list isn't always
+  the shortest there could be.
+- A new method always uses one phone of the owner's, even where the old one needed two things.
+- A personal device is never asked for, and a client is never given the agency's. Record an
+  assistant's private mailbox as a personal device, since it leaves with them.
+- A client's list doesn't count on the agency's being done. It removes a method that needs something
+  of the agency's which isn't safe yet.
+- A device whose holder has left counts as lost, until it's given another holder.
+- Someone who's leaving can still sign in. Someone who comes back after leaving needs a new token.
+- A manager sees the tokens that they issue, and those outlast the manager. Replace any that a
+  departing manager may have kept.
+- Staff member 1 is the admin, who signs in only with ADMIN_TOKEN, and can't leave.
+- A name has 1 to 200 characters. An owner's devices and accounts all have different names, whatever
+  their case. Names are free text, so nothing stops someone from typing a secret into one.
+- An account can't be one of its own method's needs, and a method is recorded only once.
+- Each owner may have 2,000 devices and accounts, and 10,000 methods.

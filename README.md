@@ -2,3 +2,87 @@
 
 An HTTP service on Postgres that follows which accounts are used to recover which others, so that
 an assistant's departure never locks a client out.
+
+Staff record accounts, devices, who holds each device, and the methods that link them. No passwords
+are recorded. Each account is then **safe**, **at risk** (it can only be regained with the help of
+someone who's leaving) or **locked out**, and managers get an ordered list of steps that puts it right.
+
+## Running it
+Build it with `stet build`, and give it an empty database on Postgres 14 or later. It creates its
+tables, and listens on `HOST` and `PORT` (127.0.0.1:8080). `HOSTS` lists any public names that it has.
+
+    export ADMIN_TOKEN=$(openssl rand -hex 16)
+    DATABASE_URL=postgres://localhost/recovery tmp/main &
+
+Here Ann's own phone recovers a client's mailbox, which recovers their shop. Then she gives notice.
+
+    api() { curl -sX "$1" "127.0.0.1:8080$2" -H "Authorization: Bearer $ADMIN_TOKEN" --json "$3"; echo; }
+    api POST /staff '{"name": "Ann", "role": "assistant"}'
+    api POST /clients '{"name": "Acme"}'
+    api POST /agency/devices '{"name": "Ann mobile", "kind": "phone", "holder": {"staff": 2}, "is_personal": true}'
+    api POST /clients/1/devices '{"name": "Acme mobile", "kind": "phone", "holder": "client"}'
+    api POST /clients/1/accounts '{"name": "Mailbox"}'
+    api POST /clients/1/accounts '{"name": "Shop"}'
+    api POST /accounts/3/methods '{"needs": [1]}'
+    api POST /accounts/4/methods '{"needs": [3]}'
+    api PUT /staff/2/status '{"status": "leaving"}'
+    api GET /clients/1/handover
+
+```json
+{"at_risk": [{"id": 3, "name": "Mailbox"}, {"id": 4, "name": "Shop"}],
+ "locked_out": [],
+ "steps": [
+  {"action": "add_method", "instruction": "Sign in to ‘Mailbox’, and add recovery by ‘Acme mobile’.", "account_id": 3, "device_id": 2},
+  {"action": "remove_method", "instruction": "Sign in to ‘Mailbox’, and remove recovery by ‘Ann mobile’.", "account_id": 3, "method_id": 1}]}
+```
+
+Do the steps in order, and record each through the routes below. A list is worked out from the
+records whenever it's asked for, so fetch it again after anything else has changed. The other actions
+are `hand_over` (a device), `get_phone`, and `reclaim` (an account, from its provider). Do the
+agency's list first, since that can shorten the clients'.
+
+## Routes
+Each takes a bearer token, apart from `GET /healthz`. `OWNER` is `/clients/:id`, or `/agency` for
+things that may serve several clients, such as a shared mailbox or an assistant's phone.
+
+| Route | Who | What it takes or does |
+|-|-|-|
+| `GET /staff`, `GET /clients` | staff | Pages of up to 100. Pass a reply's `next` as `?after=` |
+| `POST /staff` | managers | `name`, and `role`: `assistant` or `manager`. Shows their token once |
+| `PUT /staff/:id/status` | managers | `status`: `active`, `leaving` or `left` |
+| `POST /staff/:id/token` | managers | Replaces their token |
+| `POST /clients` | managers | `name` |
+| `GET OWNER/devices` | staff | The devices and their holders |
+| `POST OWNER/devices` | staff | `name`; `kind`: `phone`, `security_key`, `backup_codes` or `other`; `holder`: `"client"` or `{"staff": id}`; and optionally `is_personal` and `is_lost` |
+| `PATCH /devices/:id` | staff | Any of those, as in `{"is_lost": true}` |
+| `DELETE /devices/:id` | staff | Refused while a method needs it |
+| `GET OWNER/accounts` | staff | Each with its methods and its `standing` |
+| `POST OWNER/accounts`, `PATCH /accounts/:id` | staff | `name` |
+| `DELETE /accounts/:id` | managers | Deletes its own methods too. Refused while a method needs it |
+| `POST /accounts/:id/methods` | staff | `needs`: the ids of one or two devices or accounts |
+| `DELETE /methods/:id` | staff | 409 `last_way_in` if an account would be less safe |
+| `POST /methods/:id/write-off` | managers | Deletes a method that doesn't really work, even the last |
+| `GET OWNER/handover` | managers | What's at risk or locked out, and the steps |
+| `GET /handovers` | managers | How many of each the agency and each client has, in pages |
+
+A refusal is `{"error": "…"}`, often with a `code`. A write that adds a record can be retried under an
+`Idempotency-Key` header.
+
+## What's proved, and what's tested
+These are proved for any set of records:
+- An account is safe exactly when a chain of methods leads to it from devices that are staying, and
+  locked out exactly when none does even with the leavers' devices. A method that needs two things
+  counts only with both (src/chains.stet, src/records.stet).
+- Accounts that can only recover one another are never counted as regained (src/chains.stet).
+- No step of an owner's list loses anything that they could regain before it, with the leavers' help
+  or without. If every step succeeds, all of their accounts end up safe (src/handover.stet).
+- The check for a last way in says yes exactly when the owner would lose something (src/records.stet).
+
+These are only tested:
+- Reading the records from the database, picking out the devices that count, and wording the steps.
+- That each step can be done, that a list closes each way in for a leaver or for whoever finds a lost
+  phone, and that following the agency's list harms no client.
+- That the route refuses to remove a last way in, even when several people try at once.
+- Who may call each route, that a token ends when its holder has left, and that a password is refused.
+
+The database checks on every write that a client's things recover only that client's accounts.
