@@ -5,10 +5,17 @@
 pub data Method { id: Int, account: Int, first: Int, second: Int? = none }
 
 pub fn Method.needs(self) -> List<Int> {
+  claim every asset: Int {
+    result.has(asset) == (asset == @first or @second == some(asset))
+  }
+
   if @second is some(second) { [@first, second] } else { [@first] }
 }
 
 pub fn Method.works_with(self, assets: Set<Int>) -> Bool {
+  // A method that needs two things works only with both.
+  claim result == (assets.has(@first) and (if @second is some(second) { assets.has(second) }))
+
   assets.has(@first) and assets.has(@second else @first)
 }
 

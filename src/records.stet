@@ -18,6 +18,14 @@ pub type Horizon = today | after_departures
 pub data Device { id: Int, custody: Custody, is_phone: Bool }
 
 pub fn Device.works(self, horizon: Horizon) -> Bool {
+  // Other claims call this, so it's judged without the table's columns. What's gone never counts,
+  // and what a leaver holds counts only until they go.
+  claim result == match @custody {
+    :with_owner | :with_staff => true
+    :returnable | :leaving => horizon is :today
+    :gone => false
+  }
+
   match horizon {
     :today => @custody.works_today
     :after_departures => @custody.lasts
@@ -29,6 +37,10 @@ pub fn Device.works(self, horizon: Horizon) -> Bool {
 pub data Records { devices: List<Device>, accounts: List<Int>, methods: List<Method> }
 
 pub fn Records.held(self, horizon: Horizon) -> List<Int> {
+  claim every id: Int {
+    result.has(id) == any device in @devices { device.id == id and device.works(horizon) }
+  }
+
   @devices.filter(device => device.works(horizon)).map(device => device.id)
 }
 
