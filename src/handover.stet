@@ -71,12 +71,45 @@ spec fn no_step_loses_anything(records: Records, steps: [Step]) -> Bool {
   every at in 0..steps.size { loses_nothing(records, steps[..at], steps[at]) }
 }
 
+spec fn is_returnable(records: Records, id: Int) -> Bool {
+  any device in records.devices { device.id == id and device.custody is :returnable }
+}
+
+// Whether the owner has this phone in their own hands once these steps are done.
+spec fn has_phone(records: Records, done: [Step], phone: Int) -> Bool {
+  phone == new_phone and done.has(:get_phone) or any device in records.devices {
+    device.id == phone
+      and device.is_phone
+      and (device.custody is :with_owner or done.has(:hand_over(phone)))
+  }
+}
+
+// Whether someone could take this step next. A provider is only asked for an account that nobody
+// can sign in to, and a method is only removed from one that's already safe.
+spec fn can_be_done(records: Records, done: [Step], step: Step) -> Bool {
+  match step {
+    :hand_over(device) => is_returnable(records, device)
+    :get_phone => true
+    :add_method(account, phone) | :reclaim(account, phone) => records.accounts.has(account)
+      and has_phone(records, done, phone)
+      and can_regain(records, done, :today, account) == (step is :add_method(_, _))
+    :remove_method(method) =>
+      records.methods.has(method) and can_regain(records, done, :after_departures, method.account)
+  }
+}
+
+spec fn every_step_can_be_done(records: Records, steps: [Step]) -> Bool {
+  opaque
+  every at in 0..steps.size { can_be_done(records, steps[..at], steps[at]) }
+}
+
 // ## Planning
 
 // Returns the steps that leave all of the owner's accounts safe, and closed to whoever has a lost
 // device or a leaver's. A provider may take weeks over a reclaim, or refuse it, so the accounts
 // that can be entered today are finished before the first one.
 pub fn plan(records: Records) -> List<Step> {
+  claim every_step_can_be_done(records, result)
   claim no_step_loses_anything(records, result)
   claim every account in records.accounts {
     can_regain(records, result, :after_departures, account)
@@ -91,7 +124,11 @@ pub fn plan(records: Records) -> List<Step> {
   kept = records.methods.filter(method => not is_obsolete(method, own, lasting))
 
   var planner = Planner(records, kept)
-  for device in returnable { planner.gain(:hand_over(device), device) }
+  for at, device in returnable {
+    invariant every handed in returnable[..at] { planner.steps.has(:hand_over(handed)) }
+
+    planner.gain(:hand_over(device), device)
+  }
 
   phone = planner.choose_phone()
   planner.secure(records.accounts.filter(account => reach.today.has(account)), phone)
@@ -114,6 +151,12 @@ fn is_obsolete(method: Method, own: Set<Int>, lasting: Set<Int>) -> Bool {
 
 // Prefers a phone that the owner has already to one that's about to be handed over.
 fn owners_phone(records: Records) -> Int? {
+  claim if result is some(phone) {
+    any device in records.devices {
+      device.id == phone and device.is_phone and device.custody is :with_owner | :returnable
+    }
+  }
+
   phones = records.devices.filter(device => device.is_phone)
   phones.first_where(phone => phone.custody is :with_owner)?.id
     else phones.first_where(phone => phone.custody is :returnable)?.id
@@ -144,7 +187,22 @@ type Planner {
       assets.has_all(@safe)
     }
   }
-  claim no_step_loses_anything(@records, @steps)
+  claim @recorded.methods == @records.methods
+  claim has_devices(@open, @records, :today)
+  claim every assets: Set<Int> {
+    if assets.has_all(@open) { has_gains(assets, @steps) }
+  }
+  claim every assets: Set<Int> {
+    if has_devices(assets, @records, :today)
+        and has_gains(assets, @steps)
+        and is_closed(@records.methods, assets) {
+      assets.has_all(@open)
+    }
+  }
+  claim every method in @records.methods {
+    if @steps.has(:remove_method(method)) { @safe.has(method.account) }
+  }
+  claim every_step_can_be_done(@records, @steps) and no_step_loses_anything(@records, @steps)
 
 fn Planner.new(take records: Records, take methods: List<Method>) -> Planner {
   proved require every method in methods { records.methods.has(method) }
@@ -158,7 +216,11 @@ fn Planner.new(take records: Records, take methods: List<Method>) -> Planner {
 
 // Adds a step that makes `asset` safe.
 fn Planner.gain(edit self, step: Step, asset: Int) {
-  proved require step is not :remove_method(_)
+  proved require step is not :remove_method(_) and can_be_done(@records, @steps, step)
+  proved require every assets: Set<Int> {
+    if assets.has(asset) { has_gain(assets, step) }
+  }
+
   proved require every assets: Set<Int> {
     if assets.has_all(@safe) and has_gain(assets, step) { assets.has(asset) }
   }
@@ -174,22 +236,33 @@ fn Planner.gain(edit self, step: Step, asset: Int) {
 
 // Returns the phone for new methods to use, and has the owner get one if that's needed.
 fn Planner.choose_phone(edit self) -> Int {
-  claim @safe.has(result) or has_each(@safe, @records.accounts)
+  proved require every device in @records.devices {
+    if device.custody is :returnable { @steps.has(:hand_over(device.id)) }
+  }
+
+  claim @can_use(result) or has_each(@safe, @records.accounts)
 
   if owners_phone(@records) is some(phone) and @safe.has(phone) { return phone }
   if @records.accounts.any(account => not @safe.has(account)) { @gain(:get_phone, new_phone) }
   new_phone
 }
 
+spec fn Planner.can_use(self, phone: Int) -> Bool {
+  @safe.has(phone) and has_phone(@records, @steps, phone)
+}
+
 // Makes these accounts safe.
 fn Planner.secure(edit self, accounts: [Int], phone: Int) {
-  proved require @safe.has(phone) or has_each(@safe, accounts)
+  proved require every account in accounts { @records.accounts.has(account) }
+  proved require @can_use(phone) or has_each(@safe, accounts)
   claim has_each(@safe, accounts) and @safe.has_all(old @safe)
+  claim every step in old @steps { @steps.has(step) }
 
   unsafe = accounts.filter(account => not @safe.has(account))
   ordered = upstream_first(unsafe, @records.methods)
   for at, account in ordered {
     invariant @safe.has_all(old @safe) and has_each(@safe, ordered[..at])
+    invariant every step in old @steps { @steps.has(step) }
 
     if @safe.has(account) { continue }
     step: Step = if @open.has(account) {
@@ -198,23 +271,29 @@ fn Planner.secure(edit self, accounts: [Int], phone: Int) {
       :reclaim(account, phone)
     }
 
+    proof open_is_what_can_be_entered(self, account)
     @gain(step, account)
   }
 }
 
 fn Planner.remove(edit self, methods: [Method]) {
   proved require every method in methods {
-    @safe.has(method.account) and not @kept.methods.has(method)
+    @records.methods.has(method) and @safe.has(method.account) and not @kept.methods.has(method)
   }
+
+  claim every step in old @steps { @steps.has(step) }
 
   for method in methods { @remove_one(method) }
 }
 
 fn Planner.remove_one(edit self, method: Method) {
+  proved require @records.methods.has(method)
   proved require @safe.has(method.account) and not @kept.methods.has(method)
   claim @steps == old @steps + [:remove_method(method)]
 
   step = Step.remove_method(method)
+
+  proof safe_is_regainable(self, @steps, method.account)
 
   // The method's own account doesn't need it, so nor does anything further down the chain.
   proof safe_is_regainable(self, @steps + [step], method.account)
@@ -249,7 +328,9 @@ pub proof fn a_list_starts_from_the_records(records: Records, horizon: Horizon, 
 
 proof fn one_more_step(records: Records, done: [Step], step: Step) {
   require no_step_loses_anything(records, done), loses_nothing(records, done, step)
+  require every_step_can_be_done(records, done), can_be_done(records, done, step)
   claim no_step_loses_anything(records, done + [step])
+  claim every_step_can_be_done(records, done + [step])
 }
 
 proof fn safe_is_regainable(planner: Planner, done: [Step], asset: Int) {
@@ -257,4 +338,15 @@ proof fn safe_is_regainable(planner: Planner, done: [Step], asset: Int) {
   require every step in planner.steps { done.has(step) }
   require every method in planner.kept.methods { not done.has(:remove_method(method)) }
   claim every horizon: Horizon { can_regain(planner.records, done, horizon, asset) }
+}
+
+proof fn open_is_what_can_be_entered(planner: Planner, asset: Int) {
+  claim planner.open.has(asset) == can_regain(planner.records, planner.steps, :today, asset)
+
+  prove is_settled(planner.records, planner.steps, :today, planner.open)
+  prove every assets: Set<Int> {
+    if is_settled(planner.records, planner.steps, :today, assets) {
+      assets.has_all(planner.safe) and is_closed(planner.records.methods, assets)
+    }
+  }
 }
