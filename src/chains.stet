@@ -49,6 +49,10 @@ spec fn is_ring(methods: [Method], held: [Int], ring: Set<Int>) -> Bool {
   }
 }
 
+pub spec fn has_method(methods: [Method], asset: Int) -> Bool {
+  any method in methods { method.account == asset }
+}
+
 // Methods, indexed by what they need.
 pub type Chains { pub readonly methods: List<Method>, by_need: Map<Int, List<Method>> }
   claim every method in @methods {
@@ -104,6 +108,10 @@ pub fn Chains.extend(self, edit reached: Set<Int>, gained: [Int]) {
   proved require is_closed(@methods, reached)
   claim reached.has_all(old reached) and has_each(reached, gained)
   claim is_closed(@methods, reached)
+  claim every asset in reached {
+    (old reached).has(asset) or gained.has(asset) or has_method(@methods, asset)
+  }
+
   claim every closed: Set<Int> {
     if is_closed(@methods, closed) and closed.has_all(old reached) and has_each(closed, gained) {
       closed.has_all(reached)
@@ -119,6 +127,11 @@ pub fn Chains.extend(self, edit reached: Set<Int>, gained: [Int]) {
   var waiting = copy gained
   while not waiting.is_empty() {
     invariant reached.has_all(old reached)
+    invariant every asset in waiting { gained.has(asset) or has_method(@methods, asset) }
+    invariant every asset in reached {
+      (old reached).has(asset) or gained.has(asset) or has_method(@methods, asset)
+    }
+
     invariant every asset in gained { reached.has(asset) or waiting.has(asset) }
     invariant every method in @methods {
       if method.works_with(reached) { reached.has(method.account) or waiting.has(method.account) }
@@ -161,6 +174,7 @@ fn Chains.opened_by(self, asset: Int, reached: Set<Int>) -> List<Int> {
 pub fn Chains.regainable(self, held: [Int]) -> Set<Int> {
   claim every asset: Int { result.has(asset) == follows(@methods, held, asset) }
   claim is_closed(@methods, result)
+  claim every asset in result { held.has(asset) or has_method(@methods, asset) }
 
   // Accounts that can only recover one another are never regained.
   claim every ring: Set<Int> {

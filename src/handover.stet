@@ -1,7 +1,7 @@
 // Works out one owner's handover list.
 import graph
-import ./chains { Chains, Method, has_each, is_closed }
-import ./records { Horizon, Records }
+import ./chains { Chains, Method, follows, has_each, is_closed }
+import ./records { Device, Horizon, Records }
 
 // Stands for the phone of a `get_phone` step, which has no id yet. Stored ids start at 1.
 pub const new_phone = 0
@@ -103,6 +103,56 @@ spec fn every_step_can_be_done(records: Records, steps: [Step]) -> Bool {
   every at in 0..steps.size { can_be_done(records, steps[..at], steps[at]) }
 }
 
+// Whether the owner will have this once the list is finished and the leavers have gone.
+spec fn will_last(records: Records, asset: Int) -> Bool {
+  records.accounts.has(asset)
+    or is_returnable(records, asset)
+    or follows(records.methods, records.held(:after_departures), asset)
+}
+
+spec fn has_to_go(records: Records, method: Method) -> Bool {
+  opaque
+  records.methods.has(method)
+    and records.accounts.has(method.account)
+    and not (will_last(records, method.first)
+      and will_last(records, method.second else method.first))
+}
+
+// Says exactly which devices these steps hand over, and which methods they remove.
+spec fn hands_over_and_removes(records: Records, steps: [Step]) -> Bool {
+  (every device: Int {
+    steps.has(:hand_over(device)) == is_returnable(records, device)
+  })
+    and every method: Method {
+      steps.has(:remove_method(method)) == has_to_go(records, method)
+    }
+}
+
+// Whether a way into one of the owner's accounts, old or new, needs `asset` once these are done.
+spec fn is_still_needed(records: Records, done: [Step], asset: Int) -> Bool {
+  any account in records.accounts {
+    done.has(:add_method(account, asset))
+      or done.has(:reclaim(account, asset))
+      or any method in records.methods {
+        method.account == account
+          and (method.first == asset or method.second == some(asset))
+          and not done.has(:remove_method(method))
+      }
+  }
+}
+
+// Each device that's lost or a leaver's is handed over, or else opens none of the owner's accounts.
+spec fn shuts_out_leavers_and_finders(records: Records, steps: [Step]) -> Bool {
+  opaque
+  every device in records.devices {
+    if device.custody is :returnable | :leaving | :gone
+        and records.is_only_a_device(device)
+        and device.id != new_phone {
+      steps.has(:hand_over(device.id)) or not is_still_needed(records, steps, device.id)
+    }
+  }
+}
+
 // ## Planning
 
 // Returns the steps that leave all of the owner's accounts safe, and closed to whoever has a lost
@@ -115,6 +165,9 @@ pub fn plan(records: Records) -> List<Step> {
     can_regain(records, result, :after_departures, account)
   }
 
+  claim hands_over_and_removes(records, result)
+  claim shuts_out_leavers_and_finders(records, result)
+
   reach = records.reach()
   returnable =
     records.devices.filter(device => device.custody is :returnable).map(device => device.id)
@@ -123,17 +176,33 @@ pub fn plan(records: Records) -> List<Step> {
   obsolete = records.methods.filter(method => is_obsolete(method, own, lasting))
   kept = records.methods.filter(method => not is_obsolete(method, own, lasting))
 
+  prove every asset: Int { lasting.has(asset) == will_last(records, asset) }
+  prove every method: Method { obsolete.has(method) == has_to_go(records, method) }
+
   var planner = Planner(records, kept)
   for at, device in returnable {
     invariant every handed in returnable[..at] { planner.steps.has(:hand_over(handed)) }
+    invariant every step in planner.steps { step is :hand_over(handed) and returnable.has(handed) }
 
     planner.gain(:hand_over(device), device)
   }
 
   phone = planner.choose_phone()
+  prove every method: Method { not planner.steps.has(:remove_method(method)) }
   planner.secure(records.accounts.filter(account => reach.today.has(account)), phone)
+  prove every method: Method { not planner.steps.has(:remove_method(method)) }
   planner.remove(obsolete.filter(method => reach.today.has(method.account)))
+  prove every method: Method {
+    planner.steps.has(:remove_method(method))
+      == (obsolete.has(method) and reach.today.has(method.account))
+  }
+
   planner.secure(records.accounts, phone)
+  prove every method: Method {
+    planner.steps.has(:remove_method(method))
+      == (obsolete.has(method) and reach.today.has(method.account))
+  }
+
   planner.remove(obsolete.filter(method => not reach.today.has(method.account)))
   prove every account in records.accounts {
     can_regain(records, planner.steps, :after_departures, account)
@@ -141,6 +210,11 @@ pub fn plan(records: Records) -> List<Step> {
     safe_is_regainable(planner, planner.steps, account)
   }
 
+  prove every method: Method {
+    planner.steps.has(:remove_method(method)) == obsolete.has(method)
+  }
+
+  proof shut_out_by_removals(records, planner.steps)
   planner.steps
 }
 
@@ -241,6 +315,7 @@ fn Planner.choose_phone(edit self) -> Int {
   }
 
   claim @can_use(result) or has_each(@safe, @records.accounts)
+  claim @steps == old @steps or @steps == old @steps + [:get_phone]
 
   if owners_phone(@records) is some(phone) and @safe.has(phone) { return phone }
   if @records.accounts.any(account => not @safe.has(account)) { @gain(:get_phone, new_phone) }
@@ -251,18 +326,32 @@ spec fn Planner.can_use(self, phone: Int) -> Bool {
   @safe.has(phone) and has_phone(@records, @steps, phone)
 }
 
+spec fn hands_over_the_same(before: [Step], after: [Step]) -> Bool {
+  every device: Int {
+    after.has(:hand_over(device)) == before.has(:hand_over(device))
+  }
+}
+
+spec fn only_adds_methods(before: [Step], after: [Step]) -> Bool {
+  hands_over_the_same(before, after)
+    and before.has(:get_phone) == after.has(:get_phone)
+    and every method: Method {
+      after.has(:remove_method(method)) == before.has(:remove_method(method))
+    }
+}
+
 // Makes these accounts safe.
 fn Planner.secure(edit self, accounts: [Int], phone: Int) {
   proved require every account in accounts { @records.accounts.has(account) }
   proved require @can_use(phone) or has_each(@safe, accounts)
   claim has_each(@safe, accounts) and @safe.has_all(old @safe)
-  claim every step in old @steps { @steps.has(step) }
+  claim only_adds_methods(old @steps, @steps)
 
   unsafe = accounts.filter(account => not @safe.has(account))
   ordered = upstream_first(unsafe, @records.methods)
   for at, account in ordered {
     invariant @safe.has_all(old @safe) and has_each(@safe, ordered[..at])
-    invariant every step in old @steps { @steps.has(step) }
+    invariant only_adds_methods(old @steps, @steps)
 
     if @safe.has(account) { continue }
     step: Step = if @open.has(account) {
@@ -281,9 +370,18 @@ fn Planner.remove(edit self, methods: [Method]) {
     @records.methods.has(method) and @safe.has(method.account) and not @kept.methods.has(method)
   }
 
-  claim every step in old @steps { @steps.has(step) }
+  claim hands_over_the_same(old @steps, @steps)
+    and @steps.has(:get_phone) == (old @steps).has(:get_phone)
+  claim every method: Method {
+    @steps.has(:remove_method(method))
+      == ((old @steps).has(:remove_method(method)) or methods.has(method))
+  }
 
-  for method in methods { @remove_one(method) }
+  for at, method in methods {
+    invariant @steps == old @steps + methods[..at].map(done => Step.remove_method(done))
+
+    @remove_one(method)
+  }
 }
 
 fn Planner.remove_one(edit self, method: Method) {
@@ -324,6 +422,21 @@ fn upstream_first(accounts: [Int], methods: [Method]) -> List<Int> {
 pub proof fn a_list_starts_from_the_records(records: Records, horizon: Horizon, asset: Int) {
   claim can_regain(records, [], horizon, asset)
     == chains.follows(records.methods, records.held(horizon), asset)
+}
+
+proof fn shut_out_by_removals(records: Records, steps: [Step]) {
+  require every_step_can_be_done(records, steps), hands_over_and_removes(records, steps)
+  require every device in records.devices {
+    if records.is_only_a_device(device) and not device.works(:after_departures) {
+      not follows(records.methods, records.held(:after_departures), device.id)
+    }
+  }
+
+  claim shuts_out_leavers_and_finders(records, steps)
+
+  prove every step in steps {
+    if step is :add_method(_, phone) | :reclaim(_, phone) { has_phone(records, steps, phone) }
+  }
 }
 
 proof fn one_more_step(records: Records, done: [Step], step: Step) {

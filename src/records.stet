@@ -36,6 +36,13 @@ pub fn Device.works(self, horizon: Horizon) -> Bool {
 // since a chain may pass through the agency's accounts.
 pub data Records { devices: List<Device>, accounts: List<Int>, methods: List<Method> }
 
+// No other device has this one's id, and nor does any account. The database sees to that.
+pub spec fn Records.is_only_a_device(self, device: Device) -> Bool {
+  (every other in @devices { other.id != device.id or other == device })
+    and not chains.has_method(@methods, device.id)
+    and not @accounts.has(device.id)
+}
+
 pub fn Records.held(self, horizon: Horizon) -> List<Int> {
   claim every id: Int {
     result.has(id) == any device in @devices { device.id == id and device.works(horizon) }
@@ -58,6 +65,13 @@ pub fn Records.reach(self) -> Reach {
 
   claim every account: Int {
     (result.standing(account) is :locked_out) == not follows(@methods, @held(:today), account)
+  }
+
+  // No chain leads back to a device that's lost or leaving.
+  claim every device in @devices {
+    if @is_only_a_device(device) and not device.works(:after_departures) {
+      not follows(@methods, @held(:after_departures), device.id)
+    }
   }
 
   // A device that lasts also works today, so no account is both safe and locked out.
