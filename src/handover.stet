@@ -1,4 +1,6 @@
 // Works out one owner's handover list.
+part two_lists
+
 import graph
 import ./chains { Chains, Method, follows, has_each, is_closed }
 import ./records { Device, Horizon, Records }

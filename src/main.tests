@@ -317,6 +317,28 @@ test "the last way in can't be removed, though a manager can write it off" {
   })
 }
 
+test "an agency method that's a client's last way in can't be removed" {
+  with_server(() => {
+    ((ann, ann_id), (_, bo), acme) = (hire("ann"), hire("bo"), add_client("Acme"))
+    (mail, vault) = (add_account(agency, "Mail"), add_account(agency, "Vault"))
+    by_ann = link(vault, [add_phone(agency, "Ann's phone", ann_id, is_personal: true)])
+    by_vault = link(mail, [vault])
+    _ = link(add_account(acme, "Shop"), [mail, add_phone(acme, "Phone")])
+    for method in [by_ann, by_vault] {
+      expect ann.delete("/methods/{method}").text_at("code") == "last_way_in"
+    }
+
+    // It's kept even when it only works until Ann goes, and a leaver's phone is no spare.
+    set_status(ann_id, "leaving")
+    expect ann.delete("/methods/{by_ann}").text_at("code") == "last_way_in"
+    expect standings_of(acme) == "Shop at_risk"
+    by_bo = link(vault, [add_phone(agency, "Office phone", bo)])
+    expect ann.delete("/methods/{by_bo}").text_at("code") == "last_way_in"
+    expect ann.delete("/methods/{by_ann}").status() == 204
+    expect standings_of(acme) == "Shop safe"
+  })
+}
+
 test "when three people each remove one of three methods at once, one method is kept" {
   with_server(() => {
     acme = add_client("Acme")

@@ -70,7 +70,7 @@ fn check_need(member: Member, edit tx: Tx, account: Ownership, id: Int) {
 }
 
 // Only the method's own owner is checked. If the agency loses nothing, then nor does a client whose
-// chains pass through its accounts.
+// chains pass through its accounts, as records.stet proves.
 fn remove(member: Member, edit tx: Tx, id: Int) {
   method = error.found(tx.find<Ownership>(access.methods(member), id))
   if inventory.load(member, edit tx, Owner.of(method.client_id)).records().is_last_way(id) {

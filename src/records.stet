@@ -43,6 +43,22 @@ pub spec fn Records.is_only_a_device(self, device: Device) -> Bool {
     and not @accounts.has(device.id)
 }
 
+spec fn Device.counts_as(self, other: Device) -> Bool {
+  @id == other.id and every horizon: Horizon { @works(horizon) == other.works(horizon) }
+}
+
+// Whether these are a client's records, and those are the agency's at the same moment. The client
+// has each of the agency's devices and methods, and none of those methods is for their own
+// accounts.
+pub spec fn Records.includes(self, agency: Records) -> Bool {
+  (every theirs in agency.devices {
+    any device in @devices { theirs.counts_as(device) }
+  })
+    and (every method in agency.methods {
+      @methods.has(method) and not @accounts.has(method.account)
+    })
+}
+
 pub fn Records.held(self, horizon: Horizon) -> List<Int> {
   claim every id: Int {
     result.has(id) == any device in @devices { device.id == id and device.works(horizon) }
@@ -99,7 +115,87 @@ pub fn Records.is_last_way(self, method_id: Int) -> Bool {
   }
 
   before = @reach()
-  after = Records { ..self, methods: @methods.filter(method => method.id != method_id) }.reach()
+  after = @without(method_id).reach()
   not (after.today.has_all(before.today)
     and after.after_departures.has_all(before.after_departures))
+}
+
+fn Records.without(self, method_id: Int) -> Records {
+  Records { ..self, methods: @methods.filter(method => method.id != method_id) }
+}
+
+// ## The agency's methods, as a client sees them
+
+// `own` has all that the client adds to the agency's records, and the agency needs none of it.
+spec fn Records.adds_only(self, own: Set<Int>, agency: Records) -> Bool {
+  (every method in @methods { agency.methods.has(method) or own.has(method.account) })
+    and (every method in agency.methods {
+      not own.has(method.first) and not own.has(method.second else method.first)
+    })
+    and every device in @devices {
+      own.has(device.id) or any theirs in agency.devices { theirs.counts_as(device) }
+    }
+}
+
+// If the agency can spare one of its methods, so can each client, and only the agency needs asking.
+pub proof fn what_the_agency_can_spare_its_clients_can(
+  agency: Records,
+  client: Records,
+  own: Set<Int>,
+  method: Method,
+) {
+  require client.includes(agency), client.adds_only(own, agency), agency.methods.has(method)
+  require every other in client.methods { other.id != method.id or other == method }
+  require not agency.is_last_way(method.id)
+
+  // This only says that there's room for the sets that the proof uses.
+  require agency.reach().today.union(own) returns _
+  require agency.reach().after_departures.union(own) returns _
+
+  claim if client.is_last_way(method.id) returns is_last { not is_last }
+
+  spec reach = agency.reach()
+  spec left = client.without(method.id).reach()
+  stays_closed(agency, client, own, method, :today, reach.today.union(own), left.today)
+  stays_closed(
+    agency,
+    client,
+    own,
+    method,
+    :after_departures,
+    reach.after_departures.union(own),
+    left.after_departures,
+  )
+}
+
+// `bound` is the most that the client could have, and `left` is what they have without the method.
+proof fn stays_closed(
+  agency: Records,
+  client: Records,
+  own: Set<Int>,
+  method: Method,
+  horizon: Horizon,
+  bound: Set<Int>,
+  left: Set<Int>,
+) {
+  spec shared = agency.methods.filter(other => other.id != method.id)
+  spec rest = client.methods.filter(other => other.id != method.id)
+
+  require client.includes(agency), client.adds_only(own, agency), agency.methods.has(method)
+  require every other in client.methods { other.id != method.id or other == method }
+  require every asset: Int {
+    bound.has(asset) == (own.has(asset) or follows(agency.methods, agency.held(horizon), asset))
+      and left.has(asset) == follows(rest, client.held(horizon), asset)
+      and (if follows(agency.methods, agency.held(horizon), asset) {
+        follows(shared, agency.held(horizon), asset)
+      })
+  }
+
+  claim chains.has_each(left, client.held(horizon)) and chains.is_closed(client.methods, left)
+
+  prove chains.has_each(bound, client.held(horizon))
+  prove chains.is_closed(rest, bound)
+  prove bound.has_all(left)
+  prove chains.is_closed(rest, left) and chains.has_each(left, client.held(horizon))
+  prove chains.has_each(left, agency.held(horizon)) and chains.is_closed(shared, left)
 }
