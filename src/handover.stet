@@ -426,6 +426,19 @@ pub proof fn a_list_starts_from_the_records(records: Records, horizon: Horizon, 
     == chains.follows(records.methods, records.held(horizon), asset)
 }
 
+pub proof fn new_methods_use_the_owners_phone(records: Records, steps: [Step]) {
+  require every_step_can_be_done(records, steps), hands_over_and_removes(records, steps)
+  claim every step in steps {
+    if step is :add_method(_, phone) | :reclaim(_, phone) and phone != new_phone {
+      any device in records.devices {
+        device.id == phone
+          and device.is_phone
+          and (device.custody is :with_owner or is_returnable(records, phone))
+      }
+    }
+  }
+}
+
 proof fn shut_out_by_removals(records: Records, steps: [Step]) {
   require every_step_can_be_done(records, steps), hands_over_and_removes(records, steps)
   require every device in records.devices {

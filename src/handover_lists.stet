@@ -7,6 +7,7 @@ import ./access { Manager }
 import ./assets
 import ./handover { Step }
 import ./inventory { Inventory }
+import ./records { Records, Standing }
 
 pub fn add_routes(edit router: http.Router<Text>) {
   router.query("GET /clients/:id/handover", show_for_client)
@@ -40,18 +41,83 @@ fn show_for_agency(manager: Manager, edit tx: Tx) -> HandoverList {
   list_for(inventory.load(manager.member, edit tx, :agency))
 }
 
+spec fn lists_those_that_are(standing: Standing, listed: [Account], loaded: Inventory) -> Bool {
+  every id: Int {
+    (any account in listed { account.id == id })
+      == (loaded.has_account(id) and loaded.standing(id) == standing)
+  }
+}
+
 fn list_for(loaded: Inventory) -> HandoverList {
+  claim lists_those_that_are(:at_risk, result.at_risk, loaded)
+  claim lists_those_that_are(:locked_out, result.locked_out, loaded)
+  claim result.steps == steps_for(loaded, loaded.records())
+
   known = loaded.records()
   reach = known.reach()
   accounts = known.accounts.map(id => Account { id, name: loaded.asset(id).name })
   HandoverList {
     at_risk: accounts.filter(account => reach.standing(account.id) is :at_risk),
     locked_out: accounts.filter(account => reach.standing(account.id) is :locked_out),
-    steps: handover.plan(known).map(step => worded(step, loaded)),
+    steps: steps_for(loaded, known),
+  }
+}
+
+// A phone that isn't lost, and that the owner either has or will be handed.
+spec fn is_owners_phone(id: Int, loaded: Inventory) -> Bool {
+  opaque
+  loaded.device(id) is some(row)
+    and row.is_phone
+    and (row.is_in_hands_of(loaded.owner) or row.can_be_asked_for(loaded.owner))
+}
+
+fn steps_for(loaded: Inventory, known: Records) -> List<WordedStep> {
+  proved require known == loaded.records()
+
+  spec planned = handover.plan(known)
+  claim result.size == planned.size and every at, step in planned { result[at].means(step) }
+
+  // Nobody is asked for a device that's lost, personal or another owner's.
+  claim every step in result {
+    if step.action is :hand_over {
+      step.device_id is some(id)
+        and loaded.device(id) is some(row)
+        and row.can_be_asked_for(loaded.owner)
+    }
+  }
+
+  claim every step in result {
+    if step.action is :add_method | :reclaim and step.device_id is some(id) {
+      is_owners_phone(id, loaded)
+    }
+  }
+
+  steps = handover.plan(known)
+  proof handover.new_methods_use_the_owners_phone(known, steps)
+  prove every step in steps {
+    if step is :add_method(_, phone) | :reclaim(_, phone) and phone != handover.new_phone {
+      is_owners_phone(phone, loaded)
+    }
+  }
+
+  steps.map(step => worded(step, loaded))
+}
+
+// Whether the action and the ids say what the step does. A new phone has no id.
+spec fn WordedStep.means(self, step: Step) -> Bool {
+  said = (@action, @account_id, @device_id, @method_id)
+  match step {
+    :hand_over(device) => said == (:hand_over, none, some(device), none)
+    :get_phone => said == (:get_phone, none, none, none)
+    :add_method(account, phone) => said == (:add_method, some(account), recorded(phone), none)
+    :reclaim(account, phone) => said == (:reclaim, some(account), recorded(phone), none)
+    :remove_method(method) => said == (:remove_method, some(method.account), none, some(method.id))
   }
 }
 
 fn worded(step: Step, loaded: Inventory) -> WordedStep {
+  claim result.means(step)
+
   keeper = if loaded.owner is :agency { "a colleague who is staying" } else { "the client" }
   match step {
     :hand_over(device) => {
@@ -93,6 +159,8 @@ fn worded(step: Step, loaded: Inventory) -> WordedStep {
 fn quoted(asset: Int, loaded: Inventory) -> Text { "‘{loaded.asset(asset).name}’" }
 
 fn recorded(phone: Int) -> Int? {
+  claim (result is none) == (phone == handover.new_phone) and (result else phone) == phone
+
   if phone == handover.new_phone { none } else { phone }
 }
 

@@ -3,9 +3,9 @@ import sql { Row }
 import server/db { Tx }
 import ./access { Member, Status }
 import ./assets { Owner }
-import ./chains { Method }
+import ./chains { Method, follows, is_closed }
 import ./methods
-import ./records { Custody, Device, Records }
+import ./records { Custody, Device, Horizon, Records, Standing }
 
 pub data Asset {
   id: Int,
@@ -23,12 +23,38 @@ pub data Asset {
 
 Asset is Row
 
+spec fn Asset.belongs_to(self, owner: Owner) -> Bool {
+  match owner {
+    :agency => @client_id is none
+    :client(id) => @client_id == some(id)
+  }
+}
+
+pub spec fn Asset.can_be_asked_for(self, owner: Owner) -> Bool {
+  @belongs_to(owner) and not @is_personal and not @is_lost and @holder_status == some(:leaving)
+}
+
+// A device that no member of staff holds is with its client.
+pub spec fn Asset.is_in_hands_of(self, owner: Owner) -> Bool {
+  is_at_agency =
+    owner is :agency and @belongs_to(owner) and not @is_personal and @holder_status == some(:active)
+  not @is_lost and (@holder_status is none or is_at_agency)
+}
+
+spec fn Asset.is_usable_device(self, horizon: Horizon) -> Bool {
+  not @is_account
+    and not @is_lost
+    and @holder_status != some(:left)
+    and (horizon is :today or @holder_status != some(:leaving))
+}
+
 fn Asset.custody(self, owner: Owner) -> Custody {
   claim result.works_today == not (@is_lost or @holder_status == some(:left))
   claim result.lasts == (result.works_today and @holder_status != some(:leaving))
 
   // Nobody is told to give up their personal device, or to give a client one that others may need.
-  claim if result is :returnable { not @is_personal and @client_id == owner.client_id() }
+  claim (result is :returnable) == @can_be_asked_for(owner)
+  claim (result is :with_owner) == @is_in_hands_of(owner)
 
   if @is_lost { return :gone }
   is_owners = Owner.of(@client_id) == owner and not @is_personal
@@ -86,9 +112,67 @@ fn Inventory.extended_to(take self, member: Member, edit tx: Tx, owner: Owner) -
   self
 }
 
+// ## What the rows mean
+// Claims about a reply use these, so that they don't rest on `Custody` or `reach`.
+
+pub spec fn Inventory.has_account(self, id: Int) -> Bool {
+  @assets.get(id) is some(asset) and asset.is_account and asset.belongs_to(@owner)
+}
+
+pub spec fn Inventory.device(self, id: Int) -> Asset? {
+  if @assets.get(id) is some(asset) and not asset.is_account { asset } else { none }
+}
+
+spec fn Inventory.devices_are_in(self, ids: Set<Int>, horizon: Horizon) -> Bool {
+  every id, asset in @assets {
+    if asset.is_usable_device(horizon) { ids.has(id) }
+  }
+}
+
+spec fn Inventory.can_regain(self, horizon: Horizon, account: Int) -> Bool {
+  every closed: Set<Int> {
+    if @devices_are_in(closed, horizon) and is_closed(@methods, closed) { closed.has(account) }
+  }
+}
+
+pub spec fn Inventory.standing(self, account: Int) -> Standing {
+  if @can_regain(:after_departures, account) { return :safe }
+  if @can_regain(:today, account) { :at_risk } else { :locked_out }
+}
+
 pub fn Inventory.records(self) -> Records {
+  claim result.methods == @methods
+  claim every id: Int {
+    result.accounts.count_of(id) == if @has_account(id) { 1 } else { 0 }
+  }
+
+  claim every device: Device {
+    result.devices.has(device)
+      == (@device(device.id) is some(row)
+        and device.custody == row.custody(@owner)
+        and device.is_phone == row.is_phone)
+  }
+
+  claim every horizon: Horizon {
+    every id: Int {
+      follows(result.methods, result.held(horizon), id) == @can_regain(horizon, id)
+    }
+  }
+
   var devices = List<Device>(), accounts = List<Int>()
   for id, asset in @assets {
+    invariant every seen: Int {
+      accounts.count_of(seen) == if @has_account(seen) and not _rest.has(seen) { 1 } else { 0 }
+    }
+
+    invariant every device: Device {
+      devices.has(device)
+        == (not _rest.has(device.id)
+          and @device(device.id) is some(row)
+          and device.custody == row.custody(@owner)
+          and device.is_phone == row.is_phone)
+    }
+
     if not asset.is_account {
       devices.push(Device { id, custody: asset.custody(@owner), is_phone: asset.is_phone })
     } else if Owner.of(asset.client_id) == @owner {
@@ -96,7 +180,20 @@ pub fn Inventory.records(self) -> Records {
     }
   }
 
-  Records { devices, accounts, methods: @methods }
+  known = Records { devices, accounts, methods: @methods }
+  prove every id, row in @assets {
+    row.is_account
+      or known.devices.has(Device { id, custody: row.custody(@owner), is_phone: row.is_phone })
+  }
+
+  prove every horizon: Horizon {
+    every id: Int {
+      known.held(horizon).has(id)
+        == (@assets.get(id) is some(row) and row.is_usable_device(horizon))
+    }
+  }
+
+  known
 }
 
 pub fn Inventory.asset(self, id: Int) -> read Asset {

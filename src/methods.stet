@@ -10,6 +10,7 @@ import ./access { Manager, Member, Methods }
 import ./api { Added }
 import ./assets { Owner }
 import ./inventory
+import ./records
 
 const max_methods_per_owner = 10_000
 
@@ -72,6 +73,8 @@ fn check_need(member: Member, edit tx: Tx, account: Ownership, id: Int) {
 // Only the method's own owner is checked. If the agency loses nothing, then nor does a client whose
 // chains pass through its accounts, as records.stet proves.
 fn remove(member: Member, edit tx: Tx, id: Int) {
+  claim before Tx.must_change { last records.Records.is_last_way(_, id) returned false }
+
   method = error.found(tx.find<Ownership>(access.methods(member), id))
   if inventory.load(member, edit tx, Owner.of(method.client_id)).records().is_last_way(id) {
     fail error.conflict(

@@ -7,8 +7,7 @@ import ./access { Manager }
 import ./api { Paging }
 import ./clients { Client }
 import ./handover
-import ./inventory
-import ./records { Records }
+import ./inventory { Inventory }
 
 pub fn add_routes(edit router: http.Router<Text>) { router.query("GET /handovers", show) }
 
@@ -21,14 +20,20 @@ fn show(manager: Manager, edit tx: Tx, paging: Paging) -> Overview {
   agency = inventory.load(manager.member, edit tx, :agency)
   page = tx.page<Client>(access.clients(manager.member), "id", paging.page())
   counted = page.items.map(client => {
-    counts = count(agency.with_client(manager.member, edit tx, client.id).records())
+    counts = count(agency.with_client(manager.member, edit tx, client.id))
     ClientCounts { id: client.id, name: client.name, counts }
   })
 
-  Overview { agency: count(agency.records()), clients: counted, next: page.next }
+  Overview { agency: count(agency), clients: counted, next: page.next }
 }
 
-fn count(known: Records) -> Counts {
+fn count(loaded: Inventory) -> Counts {
+  spec own = loaded.records().accounts
+  claim result.at_risk == own.count(account => loaded.standing(account) is :at_risk)
+  claim result.locked_out == own.count(account => loaded.standing(account) is :locked_out)
+  claim result.steps == handover.plan(loaded.records()).size
+
+  known = loaded.records()
   reach = known.reach()
   Counts {
     at_risk: known.accounts.count(account => reach.standing(account) is :at_risk),

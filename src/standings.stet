@@ -27,6 +27,12 @@ fn list_for_agency(member: Member, edit tx: Tx) -> Items<ListedAccount> {
 }
 
 fn list(loaded: Inventory) -> Items<ListedAccount> {
+  claim every id: Int {
+    result.items.any(item => item.id == id) == loaded.has_account(id)
+  }
+
+  claim every item in result.items { item.standing == loaded.standing(item.id) }
+
   known = loaded.records()
   reach = known.reach()
   by_account = known.methods.group_by(method => method.account)
