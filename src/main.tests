@@ -2,12 +2,14 @@
 import error
 import json
 import keys { FakeKeys }
+import random
 import tasks
 import server/access_test { Customer }
 import server/db { Schema }
 import server/request_search
 import server/scenarios { Reply, TestClient, anonymous, as_user, kill, start }
 import server/test_db
+import ./mirror { Mirror }
 
 with scenarios
 
@@ -499,6 +501,20 @@ test "the overview shows each client that a lost phone affects" {
     expect first.json_at("clients.1")
       == `{"id":2,"name":"Bolt","counts":{"at_risk":0,"locked_out":1,"steps":3}}`
     expect steps_by_client("/handovers?after={first.text_at("next")}") == [0, 0, 3]
+  })
+}
+
+// ## Against a model
+
+test "standings, lists, counts and refusals agree with the model" (seed: u64) {
+  set_time_limit(5m)
+  with_server(() => {
+    var rng = random.new(seed), both = Mirror(admin())
+    both.fill(edit rng)
+    for _ in 0..6 {
+      for _ in 0..3 { both.change_at_random(edit rng) }
+      both.compare()
+    }
   })
 }
 

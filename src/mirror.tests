@@ -1,0 +1,179 @@
+// Makes each change both on a running server and in the model, and compares what they then say.
+import json { Json }
+import random
+import server/scenarios { TestClient }
+import ./model { Account, Change, Device, Kind, Owner, Standing, Status, Way, World }
+
+// The admin is 1, and always stays.
+pub const assistants = [2, 3]
+
+pub type Mirror { manager: TestClient, pub readonly world: World = World {}, names_used: Int = 0 }
+
+// The server has to be new.
+pub fn Mirror.new(take manager: TestClient) -> Mirror {
+  for id in assistants {
+    expect manager.post("/staff", `{"name":"Assistant","role":"assistant"}`).int_at("id") == id
+  }
+
+  for _ in 0..2 {
+    expect manager.post("/clients", `{"name":"Client"}`).status() == 201
+  }
+
+  Mirror { manager }
+}
+
+// ## Changes
+
+fn holder_json(holder: Int?) -> Text {
+  if holder is some(id) { "\{\"staff\":{id}}" } else { `"client"` }
+}
+
+fn Mirror.new_name(edit self) -> Text {
+  @names_used += 1
+  "Name {@names_used}"
+}
+
+pub fn Mirror.add_device(edit self, device: Device) -> Int {
+  body = json.object()
+    .put("name", @new_name())
+    .put("kind", device.kind.name)
+    .put("holder", json.decode<json.RawJson>(holder_json(device.holder)))
+    .put("is_personal", device.is_personal)
+    .put("is_lost", device.is_lost)
+  id = @manager.post("{device.owner.path}/devices", body.finish()).int_at("id")
+  @world.devices.push(Device { ..device, id })
+  id
+}
+
+pub fn Mirror.add_account(edit self, owner: Owner) -> Int {
+  body = json.object().put("name", @new_name()).finish()
+  id = @manager.post("{owner.path}/accounts", body).int_at("id")
+  @world.accounts.push(Account { id, owner })
+  id
+}
+
+// Returns the method's id, or none if it was rightly refused.
+pub fn Mirror.link(edit self, account: Int, take needs: List<Int>) -> Int? {
+  reply = @manager.post("/accounts/{account}/methods", json.object().put("needs", needs).finish())
+  expect reply.status() == @world.answer_to_link(account, needs.sorted())
+  if reply.status() != 201 { return none }
+  @world.ways.push(Way { id: reply.int_at("id"), account, needs: needs.sorted() })
+  reply.int_at("id")
+}
+
+pub fn send(manager: TestClient, change: Change) -> Int {
+  reply = match change {
+    :remove(way) => manager.delete("/methods/{way}")
+    :write_off(way) => manager.post("/methods/{way}/write-off", "")
+    :set_lost(id, is_lost) => manager.patch("/devices/{id}", "\{\"is_lost\":{is_lost}}")
+    :give(id, holder) => manager.patch("/devices/{id}", "\{\"holder\":{holder_json(holder)}}")
+    :set_status(id, status) => manager.put("/staff/{id}/status", "\{\"status\":\"{status.name}\"}")
+    :delete_device(id) => manager.delete("/devices/{id}")
+    :delete_account(id) => manager.delete("/accounts/{id}")
+  }
+
+  reply.status()
+}
+
+pub fn Mirror.change(edit self, change: Change) -> Int {
+  status = send(@manager, change)
+  expect (change, status) == (change, @world.apply(change))
+  status
+}
+
+// ## Comparing
+
+data ListedMethod { id: Int, needs: List<Int> }
+data ListedAccount { id: Int, standing: Standing, methods: List<ListedMethod> }
+data Accounts is Json { items: List<ListedAccount> }
+
+data Named { id: Int }
+data Step { action: Text, account_id: Int?, device_id: Int?, method_id: Int? }
+data HandoverList is Json { at_risk: List<Named>, locked_out: List<Named>, steps: List<Step> }
+
+data Counts { at_risk: Int, locked_out: Int, steps: Int }
+data ClientCounts { counts: Counts }
+data Overview is Json { agency: Counts, clients: List<ClientCounts> }
+
+fn Mirror.get<T: Json + Owned>(self, path: Str) -> T { json.decode<T>(@manager.get(path).body) }
+
+fn Mirror.expected_account(self, id: Int) -> ListedAccount {
+  ways = @world.ways.filter(way => way.account == id)
+  methods = ways.map(way => ListedMethod { id: way.id, needs: way.needs })
+  ListedAccount { id, standing: @world.standing(id), methods }
+}
+
+// Every owner's standings, their list's accounts and their counts have to be the model's.
+pub fn Mirror.compare(self) {
+  overview = @get<Overview>("/handovers")
+  counts = [overview.agency] + overview.clients.map(client => client.counts)
+  for at, owner in Owner.all {
+    accounts = @world.accounts_of(owner).map(id => @expected_account(id))
+    expect @get<Accounts>("{owner.path}/accounts").items == accounts
+
+    list = @get<HandoverList>("{owner.path}/handover")
+    expect list.at_risk == named(accounts, :at_risk)
+    expect list.locked_out == named(accounts, :locked_out)
+    expect counts[at] == Counts {
+      at_risk: list.at_risk.size,
+      locked_out: list.locked_out.size,
+      steps: list.steps.size,
+    }
+  }
+}
+
+fn named(accounts: [ListedAccount], standing: Standing) -> List<Named> {
+  accounts.filter(account => account.standing == standing).map(account => Named { id: account.id })
+}
+
+// ## Random histories
+
+fn pick<T: Copy>(edit rng: random.Rng, choices: [T]) -> T { choices[rng.below(choices.size)] }
+
+// Gives each owner three devices and three accounts, with a tangle of methods among them.
+pub fn Mirror.fill(edit self, edit rng: random.Rng) {
+  for owner in Owner.all {
+    for _ in 0..3 {
+      is_with_client = owner is not :agency and rng.below(2) == 0
+      _ = @add_device(Device {
+        owner,
+        kind: if rng.below(2) == 0 { :phone } else { pick(edit rng, Kind.all) },
+        holder: if is_with_client { none } else { pick(edit rng, assistants) },
+        is_personal: owner is :agency and rng.below(2) == 0,
+        is_lost: rng.below(8) == 0,
+      })
+
+      _ = @add_account(owner)
+    }
+  }
+
+  for _ in 0..20 { @link_at_random(edit rng) }
+}
+
+// A few of these are refused, as when one names another client's device.
+fn Mirror.link_at_random(edit self, edit rng: random.Rng) {
+  account = rng.choice(@world.accounts) else return
+  var choices = @world.devices.map(device => device.id) + @world.accounts.map(other => other.id)
+  if rng.below(8) > 0 {
+    choices.retain(id => [account.owner, :agency].has(@world.owner_of(id)))
+  }
+
+  rng.shuffle(edit choices)
+  _ = @link(account.id, choices.first_items(if rng.below(3) == 0 { 2 } else { 1 }))
+}
+
+pub fn Mirror.change_at_random(edit self, edit rng: random.Rng) {
+  change: Change = match rng.below(16) {
+    0..=3 => :remove((rng.choice(@world.ways) else return).id)
+    4..=7 =>
+      :set_status(pick(edit rng, assistants), pick(edit rng, [:active, :leaving, :leaving, :left]))
+    8 | 9 => :set_lost((rng.choice(@world.devices) else return).id, rng.below(3) > 0)
+    10 => :give((rng.choice(@world.devices) else return).id, pick<Int?>(edit rng, [none, 1, 2, 3]))
+    11 => :write_off((rng.choice(@world.ways) else return).id)
+    12 => :delete_device((rng.choice(@world.devices) else return).id)
+    13 => :delete_account((rng.choice(@world.accounts) else return).id)
+    else => return @link_at_random(edit rng)
+  }
+
+  _ = @change(change)
+}

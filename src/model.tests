@@ -1,0 +1,123 @@
+// A plain model of the whole agency, written from SPEC.md and NOTES.md. It calls none of the code,
+// and it judges each change by every owner's accounts at once, where the server loads one owner's.
+import json { Json }
+
+// The clients are added in this order.
+pub table Owner | path: Str {
+  agency        | "/agency"
+  acme          | "/clients/1"
+  bolt          | "/clients/2"
+}
+
+pub type Status = active | leaving | left
+pub type Kind = phone | security_key | backup_codes | other
+
+// From worst to best.
+pub type Standing = locked_out | at_risk | safe
+pub Standing is Json
+
+// A device with no `holder` is with its client.
+pub data Device {
+  id: Int = 0,
+  owner: Owner,
+  kind: Kind = :phone,
+  holder: Int? = none,
+  is_personal: Bool = false,
+  is_lost: Bool = false,
+}
+
+pub data Account { id: Int, owner: Owner }
+pub data Way { id: Int, account: Int, needs: List<Int> }
+
+// Staff who aren't in `statuses` are active.
+pub data World {
+  statuses: Map<Int, Status> = Map(),
+  devices: List<Device> = [],
+  accounts: List<Account> = [],
+  ways: List<Way> = [],
+}
+
+pub fn World.owner_of(self, id: Int) -> Owner {
+  @accounts.first_where(account => account.id == id)?.owner
+    else @devices.first_where(device => device.id == id)?.owner
+    else panic("there's no asset {id}")
+}
+
+pub fn World.accounts_of(self, owner: Owner) -> List<Int> {
+  @accounts.filter(account => account.owner == owner).map(account => account.id)
+}
+
+pub fn World.holder_status(self, device: Device) -> Status {
+  @statuses.get(device.holder else return :active) else :active
+}
+
+// An account stands as well as its best method, and a method as badly as the worst of its needs.
+// Nothing on the `trail` may help to recover itself.
+pub fn World.standing(self, id: Int, trail: [Int] = []) -> Standing {
+  if @devices.first_where(device => device.id == id) is some(device) {
+    status = @holder_status(device)
+    if device.is_lost or status is :left { return :locked_out }
+    return if status is :leaving { :at_risk } else { :safe }
+  }
+
+  if trail.has(id) { return :locked_out }
+  var best = Standing.locked_out
+  for way in @ways.filter(way => way.account == id) {
+    needs = way.needs.map(need => @standing(need, trail + [id]))
+    worst = needs.min_by(standing => Int(standing)) else panic("a method needs something")
+    if Int(worst) > Int(best) { best = worst }
+  }
+
+  best
+}
+
+pub fn World.is_worse_than(self, before: World) -> Bool {
+  @accounts.any(account => Int(@standing(account.id)) < Int(before.standing(account.id)))
+}
+
+// The status of a request to add this method. `needs` is in order.
+pub fn World.answer_to_link(self, account: Int, needs: [Int]) -> Int {
+  allowed = [Owner.agency, @owner_of(account)]
+  if needs.has(account) or needs.any(need => not allowed.has(@owner_of(need))) { return 400 }
+  if @ways.any(way => way.account == account and way.needs == needs) { 409 } else { 201 }
+}
+
+// A request that adds nothing.
+pub type Change =
+  | remove(way: Int)
+  | write_off(way: Int)
+  | set_lost(device: Int, is_lost: Bool)
+  | give(device: Int, holder: Int?)
+  | set_status(person: Int, status: Status)
+  | delete_device(Int)
+  | delete_account(Int)
+
+// Returns the status that the request should get.
+pub fn World.apply(edit self, change: Change) -> Int {
+  match change {
+    :remove(id) | :write_off(id) => {
+      if not @ways.any(way => way.id == id) { return 404 }
+      after = World { ..self, ways: @ways.filter(way => way.id != id) }
+      if change is :remove(_) and after.is_worse_than(self) { return 409 }
+      self = after
+    }
+    :set_lost(id, is_lost) => for edit device in @devices {
+      if device.id == id { device.is_lost = is_lost }
+    }
+    :give(id, holder) => {
+      if holder is none and @owner_of(id) is :agency { return 400 }
+      for edit device in @devices {
+        if device.id == id { device.holder = holder }
+      }
+    }
+    :set_status(person, status) => @statuses[person] = status
+    :delete_device(id) | :delete_account(id) => {
+      if @ways.any(way => way.needs.has(id)) { return 409 }
+      @devices.retain(device => device.id != id)
+      @accounts.retain(account => account.id != id)
+      @ways.retain(way => way.account != id)
+    }
+  }
+
+  204
+}
