@@ -518,6 +518,26 @@ test "standings, lists, counts and refusals agree with the model" (seed: u64) {
   })
 }
 
+test "everyone's lists can be followed at once, and shut out only the leavers" (seed: u64) {
+  set_time_limit(5m)
+  with_server(() => {
+    var rng = random.new(seed), both = Mirror(admin())
+    both.fill(edit rng)
+    _ = both.change(:set_status(mirror.assistants[0], :leaving))
+    for _ in 0..rng.below(6) { both.change_at_random(edit rng) }
+    both.follow_lists(edit rng)
+
+    for person, status in copy both.world.statuses {
+      if status is :leaving { _ = both.change(:set_status(person, :left)) }
+    }
+
+    both.compare()
+    expect both.steps_to_do() == 0
+    expect both.world.accounts.all(account => both.world.standing(account.id) is :safe)
+    expect both.world.ways.all(way => way.needs.all(need => both.world.standing(need) is :safe))
+  })
+}
+
 // ## Every route
 
 fn set_up_agency(name: Str) -> Customer {

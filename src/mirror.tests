@@ -4,7 +4,7 @@ import random
 import server/scenarios { TestClient }
 import ./model { Account, Change, Device, Kind, Owner, Standing, Status, Way, World }
 
-// The admin is 1, and always stays.
+const admin = 1
 pub const assistants = [2, 3]
 
 pub type Mirror { manager: TestClient, pub readonly world: World = World {}, names_used: Int = 0 }
@@ -176,4 +176,68 @@ pub fn Mirror.change_at_random(edit self, edit rng: random.Rng) {
   }
 
   _ = @change(change)
+}
+
+// ## Following the lists
+
+// The steps that are left of a list, and the phone that its `get_phone` step recorded.
+type Progress { owner: Owner, steps: List<Step>, new_phone: Int? = none }
+
+// Fetches every owner's list, and then takes their steps in a random interleaving.
+pub fn Mirror.follow_lists(edit self, edit rng: random.Rng) {
+  var lists = Owner.all.map(owner => {
+    Progress { owner, steps: @get<HandoverList>("{owner.path}/handover").steps }
+  })
+
+  start = copy @world
+  loop {
+    lists.retain(list => not list.steps.is_empty())
+    if lists.is_empty() { return }
+    before = copy @world
+    at = rng.below(lists.size)
+    @take_step(edit lists[at], start)
+    expect not @world.is_worse_than(before)
+  }
+}
+
+// The step has to be one that its owner can take. `start` is the world that it was planned in.
+fn Mirror.take_step(edit self, edit list: Progress, start: World) {
+  step = list.steps.remove(0)
+  keeper: Int? = if list.owner is :agency { admin } else { none }
+  if step.action == "get_phone" {
+    expect list.new_phone is none
+    list.new_phone = @add_device(Device { owner: list.owner, holder: keeper })
+    return
+  }
+
+  if step.action == "hand_over" {
+    device = @world.device(step.device_id else panic("it names no device"))
+    expect device.owner == list.owner and not device.is_personal
+    expect @world.standing(device.id) is :at_risk
+    expect @change(:give(device.id, keeper)) == 204
+    return
+  }
+
+  account = step.account_id else panic("it names no account")
+  expect @world.owner_of(account) == list.owner
+  expect step.action == "reclaim" or @world.standing(account) is not :locked_out
+  if step.action == "remove_method" {
+    way = @world.ways.first_where(way => some(way.id) == step.method_id)
+      else panic("no such method")
+    expect way.account == account and way.needs.any(need => start.standing(need) is not :safe)
+    expect @change(:remove(way.id)) == 204
+    return
+  }
+
+  expect start.standing(account) is not :safe
+  expect step.action == "add_method" or start.standing(account) is :locked_out
+  phone = @world.device(step.device_id else list.new_phone else panic("it has no phone"))
+  expect phone.owner == list.owner and phone.kind is :phone and not phone.is_personal
+  expect @world.standing(phone.id) is :safe and (list.owner is :agency or phone.holder is none)
+  expect @link(account, [phone.id]) is not none
+}
+
+pub fn Mirror.steps_to_do(self) -> Int {
+  overview = @get<Overview>("/handovers")
+  overview.agency.steps + overview.clients.sum(client => client.counts.steps)
 }

@@ -43,6 +43,10 @@ pub fn World.owner_of(self, id: Int) -> Owner {
     else panic("there's no asset {id}")
 }
 
+pub fn World.device(self, id: Int) -> Device {
+  @devices.first_where(device => device.id == id) else panic("there's no device {id}")
+}
+
 pub fn World.accounts_of(self, owner: Owner) -> List<Int> {
   @accounts.filter(account => account.owner == owner).map(account => account.id)
 }
