@@ -32,6 +32,8 @@
 - A client's list doesn't count on the agency's being done. It removes a method that needs something
   of the agency's which isn't safe yet.
 - A device whose holder has left counts as lost, until it's given another holder.
+- A removal that overlaps a loss, a departure or a write-off either takes it into account, or is saved
+  before it. So an account that's then shown as safe isn't lost to a removal that was under way.
 - Someone who's leaving can still sign in. Someone who comes back after leaving needs a new token.
 - A manager sees the tokens that they issue, and those outlast the manager. Replace any that a
   departing manager may have kept.

@@ -76,6 +76,11 @@ pub fn staff(_: Member) -> sql.Rows<Staff> { Staff.rows().read_only() }
 
 pub fn editable_staff(_: Manager) -> sql.Writable<Staff, sql.Everyone> { Staff.rows() }
 
+// Keeps anyone who works here from giving notice or leaving until the commit.
+pub fn lock_staff(_: Member, edit tx: Tx) {
+  _ = tx.all<Int>("select id from {Staff.rows()} where status <> 'left' order by id for share")
+}
+
 pub type Clients {}
 Clients is tables.Shared { name = "client" }
 

@@ -44,7 +44,8 @@ fn main() {
   http_config.validate(host)
 
   // Transactions behave as if they ran one at a time, across all copies of the server. So what a
-  // handler has checked is still true when it commits.
+  // handler has checked is true at its place in that order. Where it has to be true when it
+  // commits, the handler also takes locks, as with `inventory.lock`.
   var opened = db.open_from_settings(db.all_serializable())
   opened.migrate<database.Migrations>()
 

@@ -7,7 +7,7 @@ import tasks
 import server/access_test { Customer }
 import server/db { Schema }
 import server/request_search
-import server/scenarios { Reply, TestClient, anonymous, as_user, kill, start }
+import server/scenarios { Reply, TestClient, anonymous, as_user, kill, start, wait }
 import server/test_db
 import ./mirror { Mirror }
 
@@ -350,6 +350,76 @@ test "when three people each remove one of three methods at once, one method is 
     statuses = tasks.map_index(3, at => people[at].delete("/methods/{ways[at]}").status())
     expect statuses.sorted() == [204, 204, 409]
     expect standings_of(acme) == "Shop safe"
+  })
+}
+
+test "two accounts that recover each other keep one phone, when both are removed at once" {
+  owner = each(agency, "/clients/1")
+  with_server(() => {
+    ((ann, ann_id), (bo, bo_id), _) = (hire("ann"), hire("bo"), add_client("Acme"))
+    (work, home) = (add_account(owner, "Work"), add_account(owner, "Home"))
+    _ = link(work, [home])
+    _ = link(home, [work])
+    by_ann = link(work, [add_phone(owner, "One", ann_id)])
+    by_bo = link(home, [add_phone(owner, "Two", bo_id)])
+    statuses = simulate(only: [], () => {
+      tasks.all(
+        () => ann.delete("/methods/{by_ann}").status(),
+        () => bo.delete("/methods/{by_bo}").status(),
+      )
+    })
+
+    expect statuses == (204, 409) or statuses == (409, 204)
+    expect standings_of(owner) == "Work safe, Home safe"
+  })
+}
+
+// Holds up a removal between its check and its delete, by locking the method's row for a while.
+fn remove_slowly(method: Int) -> Int {
+  tasks.all(
+    () => {
+      wait(100ms)
+      admin().delete("/methods/{method}").status()
+    },
+    () => with db.Pool = db.new_pool(), db.Db = test_db.of_scene() {
+      db.transaction_no_retry(tx => {
+        _ = tx.one<Int>("select id from method where id = {method} for update")
+        wait(500ms)
+      })
+    },
+  ).0
+}
+
+type Mishap = lost | given_to_leaver | leaving | left | written_off
+
+test "an account that's shown as safe after a loss or a departure isn't undone by a slow removal" {
+  mishap = each(Mishap.all)
+  spares_owner = each(agency, "/clients/1")
+  with_server(() => {
+    ((_, ann), (_, bo), acme) = (hire("ann"), hire("bo"), add_client("Acme"))
+    set_status(bo, "left")
+    (shop, spare) = (add_account(acme, "Shop"), add_phone(spares_owner, "Spare", ann))
+    mail = add_account(spares_owner, "Mail")
+    (by_client, by_spare) = (link(shop, [add_phone(acme, "Phone")]), link(mail, [spare]))
+    _ = link(shop, [mail])
+    (removal, shown) = tasks.all(
+      () => remove_slowly(by_client),
+      () => {
+        wait(200ms)
+        match mishap {
+          :lost => change_device(spare, `{"is_lost":true}`)
+          :given_to_leaver => change_device(spare, "\{\"holder\":\{\"staff\":{bo}}}")
+          :leaving | :left => set_status(ann, mishap.name)
+          :written_off => expect admin().post("/methods/{by_spare}/write-off", "").status() == 204
+        }
+
+        standings_of(acme)
+      },
+    )
+
+    // Either the removal came first, and the manager sees the harm, or it's refused.
+    expect removal == if shown.contains("Shop safe") { 409 } else { 204 }
+    expect standings_of(acme) == shown
   })
 }
 

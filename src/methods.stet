@@ -74,15 +74,18 @@ fn check_need(member: Member, edit tx: Tx, account: Ownership, id: Int) {
 // chains pass through its accounts, as records.stet proves.
 fn remove(member: Member, edit tx: Tx, id: Int) {
   claim before Tx.must_change { last records.Records.is_last_way(_, id) returned false }
+  claim before Tx.must_change { inventory.lock returned _ }
 
   method = error.found(tx.find<Ownership>(access.methods(member), id))
-  if inventory.load(member, edit tx, Owner.of(method.client_id)).records().is_last_way(id) {
+  owner = Owner.of(method.client_id)
+  if inventory.load(member, edit tx, owner).records().is_last_way(id) {
     fail error.conflict(
       "The account would be less safe without that method. Add another first.",
       code: "last_way_in",
     )
   }
 
+  inventory.lock(member, edit tx, owner)
   tx.must_change("delete from {access.methods(member)} where id = {id}")
 }
 
