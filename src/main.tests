@@ -10,6 +10,7 @@ import server/request_search
 import server/scenarios { Reply, TestClient, anonymous, as_user, kill, start, wait }
 import server/test_db
 import ./mirror { Mirror }
+import ./model
 
 with scenarios
 
@@ -605,6 +606,30 @@ test "everyone's lists can be followed at once, and shut out only the leavers" (
     expect both.steps_to_do() == 0
     expect both.world.accounts.all(account => both.world.standing(account.id) is :safe)
     expect both.world.ways.all(way => way.needs.all(need => both.world.standing(need) is :safe))
+  })
+}
+
+test "three changes at once act as if they took turns" {
+  third = each(0..6)
+  with_server(() => {
+    // Each of two phones opens a ring of two shared mailboxes. The shop has one, and its own phone.
+    var both = Mirror(admin())
+    (ann, bo) = (mirror.assistants[0], mirror.assistants[1])
+    (work, home) = (both.add_account(:agency), both.add_account(:agency))
+    (shop, phone) = (both.add_account(:acme), both.add_device(model.Device { owner: :acme }))
+    anns = both.add_device(model.Device { owner: :agency, holder: ann })
+    bos = both.add_device(model.Device { owner: :agency, holder: bo })
+    links = [(work, anns), (home, bos), (shop, phone), (shop, work), (work, home), (home, work)]
+    ways = links.map(((account, need)) => both.link(account, [need]) else panic("it's allowed"))
+    others: List<model.Change> = [
+      :remove(ways[1]),
+      :remove(ways[3]),
+      :remove(ways[4]),
+      :write_off(ways[1]),
+      :set_lost(bos, true),
+      :set_status(bo, :left),
+    ]
+    both.race([:remove(ways[0]), :remove(ways[2]), others[third]])
   })
 }
 

@@ -1,6 +1,7 @@
 // Makes each change both on a running server and in the model, and compares what they then say.
 import json { Json }
 import random
+import tasks
 import server/scenarios { TestClient }
 import ./model { Account, Change, Device, Kind, Owner, Standing, Status, Way, World }
 
@@ -61,7 +62,7 @@ pub fn Mirror.link(edit self, account: Int, take needs: List<Int>) -> Int? {
   reply.int_at("id")
 }
 
-pub fn send(manager: TestClient, change: Change) -> Int {
+fn send(manager: TestClient, change: Change) -> Int {
   reply = match change {
     :remove(way) => manager.delete("/methods/{way}")
     :write_off(way) => manager.post("/methods/{way}/write-off", "")
@@ -79,6 +80,26 @@ pub fn Mirror.change(edit self, change: Change) -> Int {
   status = send(@manager, change)
   expect (change, status) == (change, @world.apply(change))
   status
+}
+
+// Sends three changes at once. Some order of them has to explain all three answers, and what the
+// server is left with.
+pub fn Mirror.race(edit self, changes: [Change; 3]) {
+  manager = copy @manager
+  statuses = simulate(only: [], () => tasks.map_index(3, at => send(manager, changes[at])))
+  orders = [[0, 1, 2], [0, 2, 1], [1, 0, 2], [1, 2, 0], [2, 0, 1], [2, 1, 0]]
+  outcomes = orders.filter_map(order => {
+    var world = copy @world
+    for at in order {
+      if world.apply(changes[at]) != statuses[at] { return none }
+    }
+
+    some(world)
+  })
+
+  // These changes leave the same world in any order that gives the same answers.
+  @world = outcomes.first() else panic("no order of {changes} gives {statuses}")
+  @compare()
 }
 
 // ## Comparing
