@@ -7,8 +7,9 @@ import tasks
 import server/access_test { Customer }
 import server/db { Schema }
 import server/request_search
-import server/scenarios { Reply, TestClient, anonymous, as_user, kill, start, wait }
+import server/scenarios { Reply, TestClient, anonymous, as_user, checkpoint, kill, start, wait }
 import server/test_db
+import server/two_worlds
 import ./mirror { Mirror }
 import ./model
 
@@ -634,6 +635,81 @@ test "three changes at once act as if they took turns" {
 }
 
 // ## Every route
+
+test "no write takes a password, and none that's sent is kept, logged or sent back" {
+  with_server(() => {
+    since = checkpoint()
+    (_, acme) = (hire("ann"), add_client("Acme"))
+    (shop, phone) = (add_account(acme, "Shop"), add_phone(acme, "Phone"))
+    with_bodies: List<(Text, Text, Text)> = [
+      ("POST", "/staff", `"name":"Bo","role":"assistant"`),
+      ("PUT", "/staff/2/status", `"status":"leaving"`),
+      ("POST", "/clients", `"name":"Bolt"`),
+      ("POST", "{acme}/devices", `"name":"Key","kind":"other","holder":"client"`),
+      ("POST", "{agency}/devices", `"name":"Key","kind":"other","holder":{"staff":2}`),
+      ("PATCH", "/devices/{phone}", `"is_lost":true`),
+      ("POST", "{acme}/accounts", `"name":"Mail"`),
+      ("POST", "{agency}/accounts", `"name":"Mail"`),
+      ("PATCH", "/accounts/{shop}", `"name":"Store"`),
+      ("POST", "/accounts/{shop}/methods", `"needs":[2]`),
+    ]
+    for at, (method, path, fields) in with_bodies {
+      manager = admin().with_header("idempotency-key", "key-{at}")
+      refused = manager.call(method, path, "\{{fields},\"password\":\"hunter2\"}")
+      expect refused.status() == 400 and not refused.contains("hunter2")
+
+      // The same request works without it.
+      expect manager.call(method, "{path}?password=hunter2", "\{{fields}}").status() is 201 | 204
+    }
+
+    nested = admin().patch("/devices/{phone}", `{"holder":{"staff":2,"password":"hunter2"}}`)
+    expect nested.status() == 400 and not nested.contains("hunter2")
+
+    // These read no body at all.
+    spare = link(shop, [add_phone(acme, "Spare")])
+    without_bodies: List<(Text, Text)> = [
+      ("POST", "/staff/2/token"),
+      ("DELETE", "/methods/1"),
+      ("POST", "/methods/{spare}/write-off"),
+      ("DELETE", "/devices/{phone}"),
+      ("DELETE", "/accounts/{shop}"),
+    ]
+    for at, (method, path) in without_bodies {
+      manager = admin().with_header("idempotency-key", "other-key-{at}")
+      reply = manager.call(method, path, `{"password":"hunter2"}`)
+      expect reply.status() is 201 | 204 and not reply.contains("hunter2")
+    }
+
+    expect since.places_reached("Store") == [:peer("sql")]
+    expect since.places_reached("hunter2").is_empty()
+  })
+}
+
+test "a token is never kept or logged, even for a retry" {
+  with_server(() => {
+    since = checkpoint()
+    manager = admin().with_header("idempotency-key", "k")
+    body = `{"name":"Ann","role":"assistant"}`
+    first = manager.post("/staff", body).text_at("token")
+    expect not manager.post("/staff", body).contains(first)
+
+    second = manager.post("/staff/2/token", "").text_at("token")
+    expect with_token("ann", first).get("/staff").status() == 401
+    expect with_token("ann", second).get("/staff").status() == 200
+    for token in [first, second, copy admin_token] { expect since.places_reached(token).is_empty() }
+  })
+}
+
+test "someone who has left can't tell what's recorded afterward" {
+  set_time_limit(5m)
+  two_worlds.run(with_server, worlds => {
+    ((former, id), acme) = (hire("meg", "manager"), add_client("Acme"))
+    set_status(id, "left")
+    _ = worlds.secretly(owner: admin(), outsiders: [former, anonymous()], () => {
+      try_link(add_account(acme, "Shop"), [add_phone(acme, "Phone")])
+    })
+  })
+}
 
 fn set_up_agency(name: Str) -> Customer {
   (manager, _) = hire("{name} manager", "manager")
