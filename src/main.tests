@@ -226,6 +226,23 @@ test "the database itself refuses a link between clients" {
         ..,
       }
 
+      // Nor can a link be made to cross by changing what's at either end of it.
+      expect db.execute("update asset set client_id = 2 where name = 'Phone'") fails error.Error {
+        status: 500,
+        ..,
+      }
+
+      expect db.execute("update asset set client_id = null where name = 'Shop'") fails error.Error {
+        status: 500,
+        ..,
+      }
+
+      // A device has no methods, which the proof that a lost one is shut out relies on.
+      expect db.execute("update asset set kind = 'phone' where name = 'Shop'") fails error.Error {
+        status: 500,
+        ..,
+      }
+
       expect db.execute("update method set second_id = null") == 1
     }
   })
@@ -717,15 +734,25 @@ fn set_up_agency(name: Str) -> Customer {
   (former, former_id) = hire("{name} former manager", "manager")
   (_, spare_id) = hire("{name} spare")
   for owner in [add_client(name), copy agency] {
+    // This has no optional field, so it's the plainest request with a member of staff as holder.
+    plain = json.object()
+      .put("name", "{name} plain phone")
+      .put("kind", "phone")
+      .put("holder", devices.Holder.of(spare_id))
+    expect manager.post("{owner}/devices", plain.finish()).status() == 201
+
     account = add_account(owner, "{name} shop")
     old_phone = add_phone(owner, "{name} old phone", former_id)
     _ = link(account, [old_phone])
     _ = link(account, [add_phone(owner, "{name} phone", assistant_id)])
     _ = link(account, [old_phone, add_account(owner, "{name} mail")])
     for kind in ["security_key", "backup_codes", "other"] {
-      device = json.object().put("name", "{name} {kind}").put("kind", kind).put("is_lost", true)
-      _ = admin()
-        .post("{owner}/devices", device.put("holder", devices.Holder.of(spare_id)).finish())
+      device = json.object()
+        .put("name", "{name} {kind}")
+        .put("kind", kind)
+        .put("holder", devices.Holder.of(spare_id))
+        .put("is_lost", kind != "other")
+      expect admin().post("{owner}/devices", device.finish()).status() == 201
     }
   }
 
@@ -733,7 +760,8 @@ fn set_up_agency(name: Str) -> Customer {
   set_status(former_id, "left")
   _ = manager.get("/handovers?after={manager.get("/handovers?limit=1").text_at("next")}")
   Customer {
-    people: [manager, assistant],
+    // The generated tests copy only what these people send, and the admin sent most of the above.
+    people: [admin(), manager, assistant],
     refused: [
       (former, "/* except /healthz"),
       (assistant, "POST PUT /staff/*"),
@@ -744,12 +772,16 @@ fn set_up_agency(name: Str) -> Customer {
       (assistant, "GET /agency/handover"),
       (assistant, "GET /clients/:id/handover"),
     ],
+    never_changes: [
+      ([assistant], "select staff::text from staff"),
+      ([assistant], "select * from client"),
+    ],
   }
 }
 
 test "no route serves someone who has left, and assistants can't use managers' routes" {
   set_time_limit(5m)
-  access_test.run(with_server, set_up_agency, [:shared("/*")])
+  access_test.run(with_server, set_up_agency, [:shared("/*")], read_rows: test_db.rows)
 }
 
 test "no sequence of requests causes a panic or a 500" (seed: request_search.Seed) {
