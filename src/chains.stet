@@ -73,17 +73,7 @@ pub fn Chains.new(take methods: List<Method>) -> Chains {
   claim result.methods == methods
 
   var by_need = Map<Int, List<Method>>()
-  for at, method in methods {
-    invariant every done in methods[..at] {
-      lists(by_need, done.first, done) and lists(by_need, done.second else done.first, done)
-    }
-
-    invariant every need: Int {
-      every listed: Method {
-        if lists(by_need, need, listed) { methods.has(listed) }
-      }
-    }
-
+  for method in methods {
     index(edit by_need, method.first, method)
     if method.second is some(second) { index(edit by_need, second, method) }
   }

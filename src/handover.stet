@@ -263,6 +263,7 @@ type Planner {
       assets.has_all(@safe)
     }
   }
+  // `open` is exactly what could be entered. It may use a removed method, whose account is safe.
   claim @recorded.methods == @records.methods
   claim has_devices(@open, @records, :today)
   claim every assets: Set<Int> {
@@ -379,11 +380,7 @@ fn Planner.remove(edit self, methods: [Method]) {
       == ((old @steps).has(:remove_method(method)) or methods.has(method))
   }
 
-  for at, method in methods {
-    invariant @steps == old @steps + methods[..at].map(done => Step.remove_method(done))
-
-    @remove_one(method)
-  }
+  for method in methods { @remove_one(method) }
 }
 
 fn Planner.remove_one(edit self, method: Method) {
@@ -448,10 +445,6 @@ proof fn shut_out_by_removals(records: Records, steps: [Step]) {
   }
 
   claim shuts_out_leavers_and_finders(records, steps)
-
-  prove every step in steps {
-    if step is :add_method(_, phone) | :reclaim(_, phone) { has_phone(records, steps, phone) }
-  }
 }
 
 proof fn one_more_step(records: Records, done: [Step], step: Step) {
@@ -470,11 +463,4 @@ proof fn safe_is_regainable(planner: Planner, done: [Step], asset: Int) {
 
 proof fn open_is_what_can_be_entered(planner: Planner, asset: Int) {
   claim planner.open.has(asset) == can_regain(planner.records, planner.steps, :today, asset)
-
-  prove is_settled(planner.records, planner.steps, :today, planner.open)
-  prove every assets: Set<Int> {
-    if is_settled(planner.records, planner.steps, :today, assets) {
-      assets.has_all(planner.safe) and is_closed(planner.records.methods, assets)
-    }
-  }
 }

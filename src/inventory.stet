@@ -178,10 +178,6 @@ pub fn Inventory.records(self) -> Records {
 
   var devices = List<Device>(), accounts = List<Int>()
   for id, asset in @assets {
-    invariant every seen: Int {
-      accounts.count_of(seen) == if @has_account(seen) and not _rest.has(seen) { 1 } else { 0 }
-    }
-
     invariant every device: Device {
       devices.has(device)
         == (not _rest.has(device.id)

@@ -195,7 +195,6 @@ proof fn stays_closed(
 
   prove chains.has_each(bound, client.held(horizon))
   prove chains.is_closed(rest, bound)
-  prove bound.has_all(left)
   prove chains.is_closed(rest, left) and chains.has_each(left, client.held(horizon))
   prove chains.has_each(left, agency.held(horizon)) and chains.is_closed(shared, left)
 }

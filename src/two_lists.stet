@@ -23,34 +23,26 @@ pub proof fn lists_can_be_followed_side_by_side(
     every account in client.accounts { can_regain(client, done, :after_departures, account) }
   }
 
+  // No method that a list has removed would add anything if it were put back.
   removed_methods_are_spare(agency, shared, shared_done)
   removed_methods_are_spare(client, own, own_done)
+
+  // That holds of each list alone, and so of the two together.
   spare_in_both(agency, client, shared[..shared_done], own[..own_done], done)
+
+  // It still holds after the agency's next step, which therefore loses nothing.
   if shared_done < shared.size {
-    removed_methods_are_spare(agency, shared, shared_done + 1)
-    spare_in_both(
-      agency,
-      client,
-      shared[..shared_done + 1],
-      own[..own_done],
-      done + [shared[shared_done]],
-    )
-    more_steps_lose_nothing(client, done, done + [shared[shared_done]])
+    spec next = done + [shared[shared_done]]
+    spare_in_both(agency, client, shared[..shared_done + 1], own[..own_done], next)
+    more_steps_lose_nothing(client, done, next)
   }
 
+  // The same goes for the client's.
   if own_done < own.size {
-    removed_methods_are_spare(client, own, own_done + 1)
-    spare_in_both(
-      agency,
-      client,
-      shared[..shared_done],
-      own[..own_done + 1],
-      done + [own[own_done]],
-    )
-    more_steps_lose_nothing(client, done, done + [own[own_done]])
+    spec next = done + [own[own_done]]
+    spare_in_both(agency, client, shared[..shared_done], own[..own_done + 1], next)
+    more_steps_lose_nothing(client, done, next)
   }
-
-  more_steps_lose_nothing(client, own[..own_done], done)
 }
 
 // These steps only remove methods of the owner's own, and those would add nothing if put back.
@@ -80,7 +72,6 @@ proof fn removed_methods_are_spare(records: Records, steps: [Step], count: Size)
   if count > 0 {
     removed_methods_are_spare(records, steps, count - 1)
     one_more_is_spare(records, steps[..count - 1], steps[count - 1])
-    prove steps[..count] == steps[..count - 1] + [steps[count - 1]]
   }
 }
 
@@ -117,7 +108,6 @@ proof fn spare_in_both(
     }
   } by {
     prove is_settled(agency, shared, horizon, assets)
-    prove is_closed(agency.methods, assets)
     prove is_settled(client, own, horizon, assets)
   }
 }
@@ -127,12 +117,6 @@ proof fn more_steps_lose_nothing(records: Records, fewer: [Step], more: [Step]) 
   claim every horizon: Horizon {
     every asset: Int {
       if can_regain(records, fewer, horizon, asset) { can_regain(records, more, horizon, asset) }
-    }
-  }
-
-  prove every horizon: Horizon {
-    every assets: Set<Int> {
-      if is_settled(records, more, horizon, assets) { is_settled(records, fewer, horizon, assets) }
     }
   }
 }
