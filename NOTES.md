@@ -31,6 +31,8 @@
   assistant's private mailbox as a personal device, since it leaves with them.
 - A client's list doesn't count on the agency's being done. It removes a method that needs something
   of the agency's which isn't safe yet.
+- A client's list leaves a method that needs a safe account of the agency's. If a leaver can also
+  recover that account, it's the agency's list that shuts them out.
 - A device whose holder has left counts as lost, until it's given another holder.
 - A removal that overlaps a loss, a departure or a write-off either takes it into account, or is saved
   before it. So an account that's then shown as safe isn't lost to a removal that was under way.
@@ -41,4 +43,5 @@
 - A name has 1 to 200 characters. An owner's devices and accounts all have different names, whatever
   their case. Names are free text, so nothing stops someone from typing a secret into one.
 - An account can't be one of its own method's needs, and a method is recorded only once.
-- Each owner may have 2,000 devices and accounts, and 10,000 methods.
+- Each owner may have 2,000 devices and accounts, and 10,000 methods. At those limits a list's new
+  phone or method can't be recorded until something else is deleted.

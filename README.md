@@ -69,20 +69,56 @@ A refusal is `{"error": "…"}`, often with a `code`. A write that adds a record
 `Idempotency-Key` header.
 
 ## What's proved, and what's tested
-These are proved for any set of records:
+### Proved
+Chains and standings, for any records (src/chains.stet, src/records.stet):
 - An account is safe exactly when a chain of methods leads to it from devices that are staying, and
   locked out exactly when none does even with the leavers' devices. A method that needs two things
-  counts only with both (src/chains.stet, src/records.stet).
-- Accounts that can only recover one another are never counted as regained (src/chains.stet).
-- No step of an owner's list loses anything that they could regain before it, with the leavers' help
-  or without. If every step succeeds, all of their accounts end up safe (src/handover.stet).
-- The check for a last way in says yes exactly when the owner would lose something (src/records.stet).
+  counts only with both, and accounts that can only recover one another are never regained.
+- The check for a last way in says yes exactly when the owner would lose something.
 
-These are only tested:
-- Reading the records from the database, picking out the devices that count, and wording the steps.
-- That each step can be done, that a list closes each way in for a leaver or for whoever finds a lost
-  phone, and that following the agency's list harms no client.
-- That the route refuses to remove a last way in, even when several people try at once.
-- Who may call each route, that a token ends when its holder has left, and that a password is refused.
+One owner's list, for any records (src/handover.stet):
+- No step loses anything that they could regain before it, with the leavers' help or without. If
+  every step succeeds, all of their accounts end up safe.
+- A step signs in only to an account that can be entered by then, and a provider is asked only for
+  one that can't. A new method uses a phone that the owner has by then.
+- It hands over exactly the owner's devices that someone who's leaving holds. It removes exactly
+  those methods of the owner's accounts that need something that won't last, each once its account
+  is safe.
+- Afterward no method of the owner's accounts needs a lost device, or one that a leaver keeps.
 
-The database checks on every write that a client's things recover only that client's accounts.
+The agency and a client together (src/two_lists.stet, src/records.stet):
+- However their two lists are interleaved, no step of either takes anything from the client, and the
+  client's accounts are all safe once their own list is done.
+- If one of the agency's methods isn't a last way in for the agency, it isn't one for the client.
+
+From the rows that were loaded to the reply (src/inventory.stet and the routes' modules):
+- Each of the owner's accounts is listed with the standing that the rows give it. A list's `at_risk`
+  and `locked_out` have exactly those accounts, and the overview counts them and the list's steps.
+- A list's actions and ids are those of the proved plan. It never asks for a device that's lost,
+  personal or another owner's.
+- `DELETE /methods/:id` deletes only after the check for a last way in has said no, and it has called
+  for its locks.
+
+### Where the proofs stop
+- They don't see what SQL does, or the JSON that's sent. So they take it that the right owner's rows
+  were loaded, all of them, and that a client's include the agency's.
+- Shutting out a device takes it that ids start at 1, that no two things share one, and that a device
+  has no methods. Sparing an agency method takes it that no client's thing recovers an agency account.
+- They cover calls that return, and don't rule out a panic or a time limit.
+- They take it that a provider grants a reclaim, and that nothing else changes during a list.
+
+### Checked by the database on every write
+A client's things recover only that client's accounts, only accounts have methods, a personal device
+is the agency's, and someone who has left has no token (src/database.stet).
+
+### Only tested
+- The path from the routes through SQL. Random histories have to get the same refusals, standings and
+  counts as a plain model of the whole agency (src/model.tests, src/mirror.tests).
+- That the server accepts each step, with everyone's lists interleaved, that no step is repeated or
+  needless, and that the lists are then empty. The wording and the order of steps have fixed examples.
+- Races: removals on one account or in a ring, and a removal during a loss, a departure or a write-off.
+- Who may call each route, and that someone who has left learns nothing from any of them. A write that
+  was already under way when they left may still be saved.
+- That each write which reads a body refuses a `password` in it, and that no password or token reaches
+  the database or the log. That test lists the routes by hand, so add a new one to it.
+- Lists and standings at the quotas, on the built server (test/largest.py).
