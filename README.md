@@ -81,9 +81,9 @@ One owner's list, for any records (src/handover.stet):
   every step succeeds, all of their accounts end up safe.
 - A step signs in only to an account that can be entered by then, and a provider is asked only for
   one that can't. A new method uses a phone that the owner has by then.
-- It hands over exactly the owner's devices that someone who's leaving holds. It removes exactly
-  those methods of the owner's accounts that need something that won't last, each once its account
-  is safe.
+- It hands over exactly the owner's devices that someone who's leaving holds, unless they're lost or
+  personal. It removes exactly those methods of the owner's accounts that need something that won't
+  last, each once its account is safe.
 - Afterward no method of the owner's accounts needs a lost device, or one that a leaver keeps.
 
 The agency and a client together (src/two_lists.stet, src/records.stet):
