@@ -120,5 +120,5 @@ is the agency's, and someone who has left has no token (src/database.stet).
 - Who may call each route, and that someone who has left learns nothing from any of them. A write that
   was already under way when they left may still be saved.
 - That each write which reads a body refuses a `password` in it, and that no password or token reaches
-  the database or the log. That test lists the routes by hand, so add a new one to it.
+  the database or the log.
 - Lists and standings at the quotas, on the built server (test/largest.py).

@@ -7,7 +7,9 @@ import tasks
 import server/access_test { Customer }
 import server/db { Schema }
 import server/request_search
-import server/scenarios { Reply, TestClient, anonymous, as_user, checkpoint, kill, start, wait }
+import server/scenarios {
+  Reply, TestClient, anonymous, as_user, checkpoint, kill, served_routes, start, wait,
+}
 import server/test_db
 import server/two_worlds
 import ./mirror { Mirror }
@@ -653,48 +655,65 @@ test "three changes at once act as if they took turns" {
 
 // ## Every route
 
+// `fields` has the members of its JSON body, and is none if the route reads no body.
+type Write { method: Text, path: Text, fields: Text? = none }
+
+fn Write.route(self) -> Text {
+  parts = @path.split('/').map(part => if part.to_int() is none { part } else { ":id" })
+  "{@method} {parts.join("/")}"
+}
+
+// Sets up a new server, and returns a request to each route that writes. They all work if a manager
+// sends them in order.
+fn every_write() -> List<Write> {
+  (_, acme) = (hire("ann"), add_client("Acme"))
+  (shop, phone) = (add_account(acme, "Shop"), add_phone(acme, "Phone"))
+  spare = link(shop, [add_phone(acme, "Spare")])
+  requests: List<(Text, Text, Text?)> = [
+    ("POST", "/staff", `"name":"Bo","role":"assistant"`),
+    ("PUT", "/staff/2/status", `"status":"leaving"`),
+    ("POST", "/clients", `"name":"Bolt"`),
+    ("POST", "{acme}/devices", `"name":"Key","kind":"other","holder":"client"`),
+    ("POST", "{agency}/devices", `"name":"Key","kind":"other","holder":{"staff":2}`),
+    ("PATCH", "/devices/{phone}", `"is_lost":true`),
+    ("POST", "{acme}/accounts", `"name":"Mail"`),
+    ("POST", "{agency}/accounts", `"name":"Mail"`),
+    ("PATCH", "/accounts/{shop}", `"name":"Store"`),
+    ("POST", "/accounts/{shop}/methods", "\"needs\":[{phone}]"),
+    ("POST", "/staff/2/token", none),
+    ("DELETE", "/methods/{spare + 1}", none),
+    ("POST", "/methods/{spare}/write-off", none),
+    ("DELETE", "/devices/{phone}", none),
+    ("DELETE", "/accounts/{shop}", none),
+  ]
+  writes = requests.map(((method, path, fields)) => Write { method, path, fields })
+  for (method, path) in served_routes() {
+    expect method == "GET" or writes.any(write => write.route() == "{method} {path}")
+  }
+
+  writes
+}
+
 test "no write takes a password, and none that's sent is kept, logged or sent back" {
   with_server(() => {
     since = checkpoint()
-    (_, acme) = (hire("ann"), add_client("Acme"))
-    (shop, phone) = (add_account(acme, "Shop"), add_phone(acme, "Phone"))
-    with_bodies: List<(Text, Text, Text)> = [
-      ("POST", "/staff", `"name":"Bo","role":"assistant"`),
-      ("PUT", "/staff/2/status", `"status":"leaving"`),
-      ("POST", "/clients", `"name":"Bolt"`),
-      ("POST", "{acme}/devices", `"name":"Key","kind":"other","holder":"client"`),
-      ("POST", "{agency}/devices", `"name":"Key","kind":"other","holder":{"staff":2}`),
-      ("PATCH", "/devices/{phone}", `"is_lost":true`),
-      ("POST", "{acme}/accounts", `"name":"Mail"`),
-      ("POST", "{agency}/accounts", `"name":"Mail"`),
-      ("PATCH", "/accounts/{shop}", `"name":"Store"`),
-      ("POST", "/accounts/{shop}/methods", `"needs":[2]`),
-    ]
-    for at, (method, path, fields) in with_bodies {
-      manager = admin().with_header("idempotency-key", "key-{at}")
-      refused = manager.call(method, path, "\{{fields},\"password\":\"hunter2\"}")
-      expect refused.status() == 400 and not refused.contains("hunter2")
-
-      // The same request works without it.
-      expect manager.call(method, "{path}?password=hunter2", "\{{fields}}").status() is 201 | 204
-    }
-
-    nested = admin().patch("/devices/{phone}", `{"holder":{"staff":2,"password":"hunter2"}}`)
+    writes = every_write()
+    nested = admin().patch("/devices/2", `{"holder":{"staff":2,"password":"hunter2"}}`)
     expect nested.status() == 400 and not nested.contains("hunter2")
 
-    // These read no body at all.
-    spare = link(shop, [add_phone(acme, "Spare")])
-    without_bodies: List<(Text, Text)> = [
-      ("POST", "/staff/2/token"),
-      ("DELETE", "/methods/1"),
-      ("POST", "/methods/{spare}/write-off"),
-      ("DELETE", "/devices/{phone}"),
-      ("DELETE", "/accounts/{shop}"),
-    ]
-    for at, (method, path) in without_bodies {
-      manager = admin().with_header("idempotency-key", "other-key-{at}")
-      reply = manager.call(method, path, `{"password":"hunter2"}`)
-      expect reply.status() is 201 | 204 and not reply.contains("hunter2")
+    for at, write in writes {
+      manager = admin().with_header("idempotency-key", "key-{at}")
+      if write.fields is some(fields) {
+        refused = manager.call(write.method, write.path, "\{{fields},\"password\":\"hunter2\"}")
+        expect refused.status() == 400 and not refused.contains("hunter2")
+
+        // The same request works without it.
+        reply = manager.call(write.method, "{write.path}?password=hunter2", "\{{fields}}")
+        expect reply.status() is 201 | 204
+      } else {
+        reply = manager.call(write.method, write.path, `{"password":"hunter2"}`)
+        expect reply.status() is 201 | 204 and not reply.contains("hunter2")
+      }
     }
 
     expect since.places_reached("Store") == [:peer("sql")]
