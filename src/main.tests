@@ -79,6 +79,22 @@ test "a new token ends the last one" {
   })
 }
 
+test "a stolen token that's been replaced can't finish a slow request for another" {
+  with_server(() => {
+    (thief, id) = hire("meg", "manager")
+    (stolen, renewed) = tasks.all(
+      () => thief.with_slow_body(2s).post("/staff/{id}/token", `{"slowly":true}`),
+      () => {
+        wait(1s)
+        admin().post("/staff/{id}/token", "")
+      },
+    )
+
+    expect stolen.status() == 401
+    expect with_token("meg", renewed.text_at("token")).get("/staff").status() == 200
+  })
+}
+
 test "the admin can't be dismissed, or given a second token" {
   with_server(() => {
     expect admin().put("/staff/1/status", `{"status":"left"}`).text_at("code") == "is_admin"
