@@ -737,6 +737,39 @@ test "no write takes a password, and none that's sent is kept, logged or sent ba
   })
 }
 
+type Revocation = replaced | left | left_and_came_back
+
+fn revoke(person: Int, how: Revocation) {
+  match how {
+    :replaced => expect admin().post("/staff/{person}/token", "").status() == 201
+    :left => set_status(person, "left")
+    :left_and_came_back => for status in ["left", "active"] { set_status(person, status) }
+  }
+}
+
+fn Write.send_as(self, sender: TestClient) -> Int {
+  sender.call(@method, @path, "\{{@fields else ""}}").status()
+}
+
+test "no write works if its token ends while its body is arriving" {
+  how = each(Revocation.all)
+  with_server(() => {
+    for write in every_write() {
+      (meg, id) = hire("meg", "manager")
+      (status, _) = tasks.all(
+        () => write.send_as(meg.with_slow_body(2s)),
+        () => {
+          wait(500ms)
+          revoke(id, how)
+        },
+      )
+
+      expect (write.route(), status) == (write.route(), 401)
+      expect write.send_as(admin().with_slow_body(2s)) is 201 | 204
+    }
+  })
+}
+
 test "a token is never kept or logged, even for a retry" {
   with_server(() => {
     since = checkpoint()
