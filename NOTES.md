@@ -17,7 +17,8 @@
 5. Once a handover list has been followed, the client can regain every account without the people
    who are leaving and the devices that are lost.
 6. One client's way in never depends on another client's things.
-7. No password is asked for or kept, and the token of someone who has left opens nothing.
+7. No password is asked for or kept. A token opens nothing once it's been replaced or its holder has
+   left.
 
 ## Other rules
 - Each client has one list, and so does the agency. It covers all leavers and lost devices together,

@@ -119,6 +119,7 @@ is the agency's, and someone who has left has no token (src/database.stet).
 - Races: removals on one account or in a ring, and a removal during a loss, a departure or a write-off.
 - Who may call each route, and that someone who has left learns nothing from any of them. A write that
   was already under way when they left may still be saved.
+- That each write is refused if its token ends while its body is arriving.
 - That each write which reads a body refuses a `password` in it, and that no password or token reaches
   the database or the log.
 - Lists and standings at the quotas, on the built server (test/largest.py).

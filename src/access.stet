@@ -22,47 +22,61 @@ pub Status is Row
 // The first migration adds this manager, whose token is the setting ADMIN_TOKEN.
 pub const admin_id = 1
 
+// Whose token a request came with. The admin's isn't stored, and so has no hash.
+pub type Credential { staff_id: Int, token_hash: List<u8>? = none }
+
+fn Credential.account_id(self) -> Text { "{@staff_id}" }
+
 data TokenOwner is Row { id: Int }
 
-// This gives no role, since a request's own transaction reads it.
-pub fn sign_in(request: http.SignInRequest, admin_token: keys.Key) -> auth.SignIn<Text> {
+// This runs before a request's body has arrived, so the token may have ended by the time of its
+// transaction. That checks it again, and reads the role.
+pub fn sign_in(request: http.SignInRequest, admin_token: keys.Key) -> auth.SignIn<Credential> {
   proof = auth.verify_key("ADMIN_TOKEN", request.bearer(), admin_token) catch e {
     return auth.key_unavailable(e)
   }
 
   if proof is not none {
-    return auth.by_proof_lookup(proof, _ => :found("{admin_id}", 0))
+    return auth.by_proof_lookup_with_id(
+      proof,
+      _ => :found(Credential { staff_id: admin_id }, 0),
+      admin => admin.account_id(),
+    )
   }
 
-  auth.by_hash(request.bearer(), hash => {
-    owner = Staff.whole().find_by_token<TokenOwner>("token_hash", hash) else return :unknown
-    :found("{owner.id}", 0)
-  })
+  auth.by_hash_with_id(request.bearer(), find_token, found => found.account_id())
 }
 
-fn current_role(edit tx: Tx, caller: SignedIn<Text>) -> Role {
-  id = caller.id.to_int() else panic("sign_in only gives out numbers as ids")
-  tx.one<Role>("select role from {Staff.rows()} where id = {id} and status <> 'left'")
+fn find_token(take hash: [u8; 32]) -> auth.LookupResult<Credential> {
+  owner = Staff.whole().find_by_token<TokenOwner>("token_hash", hash) else return :unknown
+  :found(Credential { staff_id: owner.id, token_hash: copy hash[..] }, 0)
+}
+
+fn current_role(edit tx: Tx, caller: Credential) -> Role {
+  tx.one<Role>("""
+    select role from {Staff.rows()} where id = {caller.staff_id} and status <> 'left'
+      and token_hash is not distinct from {caller.token_hash}
+    """)
     else fail error.new(401)
 }
 
 // Anyone who works at the agency, even if they're leaving.
 pub check Member {}
 
-pub Member is verbs.Caller<Text> {
+pub Member is verbs.Caller<Credential> {
   checks = ["employed"]
-  fn admit(take by: SignedIn<Text>, _given: (), edit tx: Tx) -> Member {
-    _ = current_role(edit tx, by)
+  fn admit(take by: SignedIn<Credential>, _given: (), edit tx: Tx) -> Member {
+    _ = current_role(edit tx, by.id)
     Member {}
   }
 }
 
 pub check Manager { pub member: Member }
 
-pub Manager is verbs.Caller<Text> {
+pub Manager is verbs.Caller<Credential> {
   checks = ["employed", "manager"]
-  fn admit(take by: SignedIn<Text>, _given: (), edit tx: Tx) -> Manager {
-    if current_role(edit tx, by) is not :manager { fail error.forbidden() }
+  fn admit(take by: SignedIn<Credential>, _given: (), edit tx: Tx) -> Manager {
+    if current_role(edit tx, by.id) is not :manager { fail error.forbidden() }
     Manager { member: Member {} }
   }
 }

@@ -4,11 +4,11 @@ import server/db { Tx }
 import server/http { Created }
 import server/row
 import server/verbs { Verbs }
-import ./access { Manager, Member }
+import ./access { Credential, Manager, Member }
 import ./api { Added, Name }
 import ./assets { Owner }
 
-pub fn add_routes(edit router: http.Router<Text>) {
+pub fn add_routes(edit router: http.Router<Credential>) {
   router.change("POST /clients/:id/accounts", add_for_client)
   router.change("POST /agency/accounts", add_for_agency)
   router.change("PATCH /accounts/:id", rename)

@@ -7,11 +7,11 @@ import server/db { Tx }
 import server/http { Created }
 import server/row
 import server/verbs { Verbs }
-import ./access { Member }
+import ./access { Credential, Member }
 import ./api { Added, Items, Name }
 import ./assets { Owner }
 
-pub fn add_routes(edit router: http.Router<Text>) {
+pub fn add_routes(edit router: http.Router<Credential>) {
   router.query("GET /clients/:id/devices", list_for_client)
   router.query("GET /agency/devices", list_for_agency)
   router.change("POST /clients/:id/devices", add_for_client)

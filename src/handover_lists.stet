@@ -3,13 +3,13 @@ import json { Json }
 import server/db { Tx }
 import server/http
 import server/verbs { Verbs }
-import ./access { Manager }
+import ./access { Credential, Manager }
 import ./assets
 import ./handover { Step }
 import ./inventory { Inventory }
 import ./records { Records, Standing }
 
-pub fn add_routes(edit router: http.Router<Text>) {
+pub fn add_routes(edit router: http.Router<Credential>) {
   router.query("GET /clients/:id/handover", show_for_client)
   router.query("GET /agency/handover", show_for_agency)
 }

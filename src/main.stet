@@ -7,7 +7,7 @@ import settings
 import server/config
 import server/db { Db }
 import server/http
-import ./access
+import ./access { Credential }
 import ./accounts
 import ./clients
 import ./database
@@ -18,7 +18,7 @@ import ./overview
 import ./staff
 import ./standings
 
-fn add_routes(edit router: http.Router<Text>) {
+fn add_routes(edit router: http.Router<Credential>) {
   staff.add_routes(edit router)
   clients.add_routes(edit router)
   devices.add_routes(edit router)

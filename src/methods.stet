@@ -6,7 +6,7 @@ import server/db { Tx }
 import server/http { Created }
 import server/row
 import server/verbs { Verbs }
-import ./access { Manager, Member, Methods }
+import ./access { Credential, Manager, Member, Methods }
 import ./api { Added }
 import ./assets { Owner }
 import ./inventory
@@ -14,7 +14,7 @@ import ./records
 
 const max_methods_per_owner = 10_000
 
-pub fn add_routes(edit router: http.Router<Text>) {
+pub fn add_routes(edit router: http.Router<Credential>) {
   router.change("POST /accounts/:id/methods", add)
   router.change("DELETE /methods/:id", remove)
   router.change("POST /methods/:id/write-off", write_off)

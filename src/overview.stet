@@ -3,13 +3,13 @@ import json { Json }
 import server/db { Tx }
 import server/http
 import server/verbs { Verbs }
-import ./access { Manager }
+import ./access { Credential, Manager }
 import ./api { Paging }
 import ./clients { Client }
 import ./handover
 import ./inventory { Inventory }
 
-pub fn add_routes(edit router: http.Router<Text>) { router.query("GET /handovers", show) }
+pub fn add_routes(edit router: http.Router<Credential>) { router.query("GET /handovers", show) }
 
 data Counts { at_risk: Int, locked_out: Int, steps: Int }
 data ClientCounts { id: Int, name: Text, counts: Counts }

@@ -7,10 +7,10 @@ import server/db { Page, Tx }
 import server/http
 import server/row
 import server/verbs { Verbs }
-import ./access { Manager, Member, Role, Status }
+import ./access { Credential, Manager, Member, Role, Status }
 import ./api { Name, Paging }
 
-pub fn add_routes(edit router: http.Router<Text>) {
+pub fn add_routes(edit router: http.Router<Credential>) {
   router.query("GET /staff", list_people)
   router.change("POST /staff", add_person)
   router.change("PUT /staff/:id/status", set_status)

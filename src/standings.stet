@@ -3,13 +3,13 @@ import json { Json }
 import server/db { Tx }
 import server/http
 import server/verbs { Verbs }
-import ./access { Member }
+import ./access { Credential, Member }
 import ./api { Items }
 import ./assets
 import ./inventory { Inventory }
 import ./records { Standing }
 
-pub fn add_routes(edit router: http.Router<Text>) {
+pub fn add_routes(edit router: http.Router<Credential>) {
   router.query("GET /clients/:id/accounts", list_for_client)
   router.query("GET /agency/accounts", list_for_agency)
 }
