@@ -411,20 +411,31 @@ test "two accounts that recover each other keep one phone, when both are removed
   })
 }
 
-// Holds up a removal between its check and its delete, by locking the method's row for a while.
-fn remove_slowly(method: Int) -> Int {
+type Locked = method(Int) | asset(Int)
+
+// Sends a request after 100 ms, while another transaction keeps something locked for 500 ms.
+fn held_up(locked: Locked, send: concurrent fn() -> Int) -> Int {
   tasks.all(
     () => {
       wait(100ms)
-      admin().delete("/methods/{method}").status()
+      send()
     },
     () => with db.Pool = db.new_pool(), db.Db = test_db.of_scene() {
       db.transaction_no_retry(tx => {
-        _ = tx.one<Int>("select id from method where id = {method} for update")
+        match locked {
+          :method(id) => _ = tx.one<Int>("select id from method where id = {id} for update")
+          :asset(id) => _ = tx.one<Int>("select id from asset where id = {id} for update")
+        }
+
         wait(500ms)
       })
     },
   ).0
+}
+
+// Holds up a removal between its check and its delete, by locking the method's row for a while.
+fn remove_slowly(method: Int) -> Int {
+  held_up(:method(method), () => admin().delete("/methods/{method}").status())
 }
 
 type Mishap = lost | given_to_leaver | leaving | left | written_off
@@ -456,6 +467,47 @@ test "an account that's shown as safe after a loss or a departure isn't undone b
 
     // Either the removal came first, and the manager sees the harm, or it's refused.
     expect removal == if shown.contains("Shop safe") { 409 } else { 204 }
+    expect standings_of(acme) == shown
+  })
+}
+
+test "an account that's shown as safe after a repair isn't undone by a slow removal" {
+  is_by_return = each(true, false)
+  with_server(() => {
+    ((_, ann), acme) = (hire("ann"), add_client("Acme"))
+    (shop, mail) = (add_account(acme, "Shop"), add_account(agency, "Mail"))
+    office_phone = add_phone(agency, "Office", access.admin_id)
+    _ = link(mail, [add_phone(agency, "Ann's", ann)])
+    by_mail = link(shop, [mail])
+    set_status(ann, "left")
+    (removal, shown) = tasks.all(
+      () => remove_slowly(by_mail),
+      () => {
+        wait(200ms)
+        if is_by_return { set_status(ann, "active") } else { _ = link(mail, [office_phone]) }
+        standings_of(acme)
+      },
+    )
+
+    expect removal == if shown == "Shop safe" { 409 } else { 204 }
+    expect standings_of(acme) == shown
+  })
+}
+
+test "a slow delete isn't saved once its sender has been marked as left" {
+  with_server(() => {
+    ((meg, id), acme) = (hire("meg", "manager"), add_client("Acme"))
+    shop = add_account(acme, "Shop")
+    (deletion, shown) = tasks.all(
+      () => held_up(:asset(shop), () => meg.delete("/accounts/{shop}").status()),
+      () => {
+        wait(200ms)
+        set_status(id, "left")
+        standings_of(acme)
+      },
+    )
+
+    expect deletion == if shown.contains("Shop") { 401 } else { 204 }
     expect standings_of(acme) == shown
   })
 }
