@@ -411,7 +411,8 @@ test "two accounts that recover each other keep one phone, when both are removed
   })
 }
 
-type Locked = method(Int) | asset(Int)
+// `what_every_write_needs` holds up each of `every_write`, if it's sent with an idempotency key.
+type Locked = method(Int) | asset(Int) | what_every_write_needs
 
 // Sends a request after 100 ms, while another transaction keeps something locked for 500 ms.
 fn held_up(locked: Locked, send: concurrent fn() -> Int) -> Int {
@@ -425,6 +426,10 @@ fn held_up(locked: Locked, send: concurrent fn() -> Int) -> Int {
         match locked {
           :method(id) => _ = tx.one<Int>("select id from method where id = {id} for update")
           :asset(id) => _ = tx.one<Int>("select id from asset where id = {id} for update")
+          :what_every_write_needs => {
+            tx.execute("lock table client, asset, method, acted_once in share mode")
+            _ = tx.one<Int>("select id from staff where id = 2 for update")
+          }
         }
 
         wait(500ms)
@@ -736,7 +741,7 @@ fn Write.route(self) -> Text {
 fn every_write() -> List<Write> {
   (_, acme) = (hire("ann"), add_client("Acme"))
   (shop, phone) = (add_account(acme, "Shop"), add_phone(acme, "Phone"))
-  spare = link(shop, [add_phone(acme, "Spare")])
+  (spare, old) = (link(shop, [add_phone(acme, "Spare")]), link(shop, [add_phone(acme, "Old")]))
   requests: List<(Text, Text, Text?)> = [
     ("POST", "/staff", `"name":"Bo","role":"assistant"`),
     ("PUT", "/staff/2/status", `"status":"leaving"`),
@@ -749,9 +754,9 @@ fn every_write() -> List<Write> {
     ("PATCH", "/accounts/{shop}", `"name":"Store"`),
     ("POST", "/accounts/{shop}/methods", "\"needs\":[{phone}]"),
     ("POST", "/staff/2/token", none),
-    ("DELETE", "/methods/{spare + 1}", none),
-    ("POST", "/methods/{spare}/write-off", none),
-    ("DELETE", "/devices/{phone}", none),
+    ("DELETE", "/methods/{spare}", none),
+    ("POST", "/methods/{old}/write-off", none),
+    ("DELETE", "/devices/{add_phone(acme, "Unused")}", none),
     ("DELETE", "/accounts/{shop}", none),
   ]
   writes = requests.map(((method, path, fields)) => Write { method, path, fields })
@@ -818,6 +823,59 @@ test "no write works if its token ends while its body is arriving" {
 
       expect (write.route(), status) == (write.route(), 401)
       expect write.send_as(admin().with_slow_body(2s)) is 201 | 204
+    }
+  })
+}
+
+fn all_records() -> List<List<Text?>> {
+  test_db.rows("""
+    select staff::text from staff union all select client::text from client
+    union all select asset::text from asset union all select method::text from method order by 1
+    """)
+}
+
+// Makes a second change while a first is being held up, and returns the first's status. Whichever
+// is saved first, nothing may change once the second has been answered.
+fn overtake(slow: concurrent fn() -> Int, quick: concurrent fn()) -> Int {
+  (status, when_answered) = tasks.all(slow, () => {
+    wait(200ms)
+    quick()
+    all_records()
+  })
+
+  expect all_records() == when_answered
+  status
+}
+
+test "no slow write is saved after the end of its token has been confirmed" {
+  how = each(Revocation.all)
+  with_server(() => {
+    for write in every_write() {
+      (meg, id) = hire("meg", "manager")
+      sender = meg.with_header("idempotency-key", "k")
+      status = overtake(
+        () => held_up(:what_every_write_needs, () => write.send_as(sender)),
+        () => revoke(id, how),
+      )
+
+      // Either it came first, or it was refused and is still there to be done.
+      expect (if status == 401 { write.send_as(admin()) } else { status }) is 201 | 204
+    }
+  })
+}
+
+test "no write is answered before a slow removal that didn't take it into account" {
+  with_server(() => {
+    writes = every_write()
+    core = add_client("Core")
+    (blog, lost) = (add_account(core, "Blog"), add_phone(core, "Lost"))
+    change_device(lost, `{"is_lost":true}`)
+    for write in writes {
+      method = link(blog, [lost])
+      status =
+        overtake(() => remove_slowly(method), () => { expect write.send_as(admin()) is 201 | 204 })
+
+      expect status == 204
     }
   })
 }
