@@ -35,8 +35,8 @@
 - A client's list leaves a method that needs a safe account of the agency's. If a leaver can also
   recover that account, it's the agency's list that shuts them out.
 - A device whose holder has left counts as lost, until it's given another holder.
-- A removal that overlaps a loss, a departure or a write-off either takes it into account, or is saved
-  before it. So an account that's then shown as safe isn't lost to a removal that was under way.
+- Writes take turns, and reads don't wait for them. So an account that's shown as safe isn't lost to a
+  removal that was under way, and nothing is saved under a token once its end has been confirmed.
 - Someone who's leaving can still sign in. Someone who comes back after leaving needs a new token.
 - A manager sees the tokens that they issue, and those outlast the manager. Replace any that a
   departing manager may have kept.

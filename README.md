@@ -96,8 +96,8 @@ From the rows that were loaded to the reply (src/inventory.stet and the routes' 
   and `locked_out` have exactly those accounts, and the overview counts them and the list's steps.
 - A list's actions and ids are those of the proved plan. It never asks for a device that's lost,
   personal or another owner's.
-- `DELETE /methods/:id` deletes only after the check for a last way in has said no, and it has called
-  for its locks.
+- `DELETE /methods/:id` deletes only after the check for a last way in has said no.
+- A caller is let in only after asking for the lock by which writes take turns (src/access.stet).
 
 ### Where the proofs stop
 - They don't see what SQL does, or the JSON that's sent. So they take it that the right owner's rows
@@ -116,10 +116,10 @@ is the agency's, and someone who has left has no token (src/database.stet).
   counts as a plain model of the whole agency (src/model.tests, src/mirror.tests).
 - That the server accepts each step, with everyone's lists interleaved, that no step is repeated or
   needless, and that the lists are then empty. The wording and the order of steps have fixed examples.
-- Races: removals on one account or in a ring, and a removal during a loss, a departure or a write-off.
-- Who may call each route, and that someone who has left learns nothing from any of them. A write that
-  was already under way when they left may still be saved.
-- That each write is refused if its token ends while its body is arriving.
+- Races: removals on one account or in a ring, and a slow removal beside each other kind of write.
+- Who may call each route, and that someone who has left learns nothing from any of them.
+- That each write is refused if its token ends while its body is arriving, and that none is saved
+  after the end of its token has been confirmed.
 - That each write which reads a body refuses a `password` in it, and that no password or token reaches
   the database or the log.
 - Lists and standings at the quotas, on the built server (test/largest.py).

@@ -6,6 +6,7 @@ import sql { Row }
 import server/auth
 import server/db { Tx }
 import server/http { SignedIn }
+import server/owned
 import server/tables
 import server/verbs
 
@@ -52,7 +53,19 @@ fn find_token(take hash: [u8; 32]) -> auth.LookupResult<Credential> {
   :found(Credential { staff_id: owner.id, token_hash: copy hash[..] }, 0)
 }
 
+// The server's only tenant. It's just a name to lock, and gives no rows.
+type Agency {}
+Agency is auth.TenantKind { name = "agency" }
+
+// Has writes run one at a time, across all copies of the server. So whatever a write has checked is
+// still true when it's saved. A query doesn't wait.
+fn take_turn(edit tx: Tx) { tx.lock(owned.any_tenant<Agency>("agency")) }
+
+// Every request that reaches a table begins here.
 fn current_role(edit tx: Tx, caller: Credential) -> Role {
+  claim before Tx.one { Tx.lock returned _ }
+
+  take_turn(edit tx)
   tx.one<Role>("""
     select role from {Staff.rows()} where id = {caller.staff_id} and status <> 'left'
       and token_hash is not distinct from {caller.token_hash}
@@ -66,6 +79,8 @@ pub check Member {}
 pub Member is verbs.Caller<Credential> {
   checks = ["employed"]
   fn admit(take by: SignedIn<Credential>, _given: (), edit tx: Tx) -> Member {
+    claim if succeeds { Tx.lock returned _ }
+
     _ = current_role(edit tx, by.id)
     Member {}
   }
@@ -76,6 +91,8 @@ pub check Manager { pub member: Member }
 pub Manager is verbs.Caller<Credential> {
   checks = ["employed", "manager"]
   fn admit(take by: SignedIn<Credential>, _given: (), edit tx: Tx) -> Manager {
+    claim if succeeds { Tx.lock returned _ }
+
     if current_role(edit tx, by.id) is not :manager { fail error.forbidden() }
     Manager { member: Member {} }
   }
@@ -89,11 +106,6 @@ Staff is tables.Shared { name = "staff" }
 pub fn staff(_: Member) -> sql.Rows<Staff> { Staff.rows().read_only() }
 
 pub fn editable_staff(_: Manager) -> sql.Writable<Staff, sql.Everyone> { Staff.rows() }
-
-// Keeps anyone who works here from giving notice or leaving until the commit.
-pub fn lock_staff(_: Member, edit tx: Tx) {
-  _ = tx.all<Int>("select id from {Staff.rows()} where status <> 'left' order by id for share")
-}
 
 pub type Clients {}
 Clients is tables.Shared { name = "client" }

@@ -86,23 +86,6 @@ pub fn Inventory.with_client(take self, member: Member, edit tx: Tx, id: Int) ->
   @extended_to(member, edit tx, :client(id))
 }
 
-// Keeps all that an owner's ways in rest on as it is until the commit, and has the transaction run
-// again if any of that has changed since it began. Being serializable isn't enough: a write could
-// still be saved after a loss that it didn't see had been recorded, and the account shown as safe.
-pub fn lock(member: Member, edit tx: Tx, owner: Owner) {
-  access.lock_staff(member, edit tx)
-  _ = tx.all<Int>("""
-    select id from {access.devices(member)}
-    where client_id is null or client_id = {owner.client_id()} order by id for share
-    """)
-  if owner is :client(_) {
-    _ = tx.all<Int>("select id from {methods.owned_by(member, :agency)} order by id for share")
-  }
-
-  // Two removals that shared these would each wait for the other.
-  _ = tx.all<Int>("select id from {methods.owned_by(member, owner)} order by id for update")
-}
-
 data StoredMethod is Row { id: Int, account_id: Int, first_id: Int, second_id: Int? }
 
 fn Inventory.extended_to(take self, member: Member, edit tx: Tx, owner: Owner) -> Inventory {

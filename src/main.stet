@@ -43,10 +43,9 @@ fn main() {
   http_config = http.Config { max_body: 65_536 }
   http_config.validate(host)
 
-  // Transactions behave as if they ran one at a time, across all copies of the server. So what a
-  // handler has checked is true at its place in that order. Where it has to be true when it
-  // commits, the handler also takes locks, as with `inventory.lock`.
-  var opened = db.open_from_settings(db.all_serializable())
+  // Writes take turns by a lock (`access.take_turn`), and each has to see what was saved while it
+  // waited. A serializable transaction wouldn't.
+  var opened = db.open_from_settings(db.all_read_committed())
   opened.migrate<database.Migrations>()
 
   cores.each(config.core_count(port), _ => {

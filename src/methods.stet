@@ -74,7 +74,6 @@ fn check_need(member: Member, edit tx: Tx, account: Ownership, id: Int) {
 // chains pass through its accounts, as records.stet proves.
 fn remove(member: Member, edit tx: Tx, id: Int) {
   claim before Tx.must_change { last records.Records.is_last_way(_, id) returned false }
-  claim before Tx.must_change { inventory.lock returned _ }
 
   method = error.found(tx.find<Ownership>(access.methods(member), id))
   owner = Owner.of(method.client_id)
@@ -85,7 +84,6 @@ fn remove(member: Member, edit tx: Tx, id: Int) {
     )
   }
 
-  inventory.lock(member, edit tx, owner)
   tx.must_change("delete from {access.methods(member)} where id = {id}")
 }
 
