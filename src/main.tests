@@ -639,6 +639,18 @@ test "two people who leave together don't count as each other's spare" {
   })
 }
 
+test "a client's list tells the client's phone from the agency's of the same name" {
+  with_server(() => {
+    ((_, ann), acme) = (hire("Ann"), add_client("Acme"))
+    shop = add_account(acme, "Shop")
+    _ = link(shop, [add_phone(acme, "Mobile")])
+    _ = link(shop, [add_phone(agency, "Mobile", ann)])
+    set_status(ann, "leaving")
+    expect instructions_for(acme)
+      == ["Sign in to ‘Shop’, and remove recovery by the agency's ‘Mobile’."]
+  })
+}
+
 fn steps_by_client(path: Str) -> List<Int> {
   reply = admin().get(path)
   List.filled_by(reply.int_at("clients.size"), at => reply.int_at("clients.{at}.counts.steps"))
