@@ -8,7 +8,12 @@ import ./model { Account, Change, Device, Kind, Owner, Standing, Status, Way, Wo
 const admin = 1
 pub const assistants = [2, 3]
 
-pub type Mirror { manager: TestClient, pub readonly world: World = World {}, names_used: Int = 0 }
+pub type Mirror {
+  manager: TestClient,
+  pub readonly world: World = World {},
+  names_used: Map<Owner, Int> = Map(),
+  names: Map<Int, Text> = Map(),
+}
 
 // The server has to be new.
 pub fn Mirror.new(take manager: TestClient) -> Mirror {
@@ -29,26 +34,30 @@ fn holder_json(holder: Int?) -> Text {
   if holder is some(id) { "\{\"staff\":{id}}" } else { `"client"` }
 }
 
-fn Mirror.new_name(edit self) -> Text {
-  @names_used += 1
-  "Name {@names_used}"
+// Every owner uses the same names.
+fn Mirror.new_name(edit self, owner: Owner) -> Text {
+  @names_used.increment(owner)
+  "Name {@names_used[owner]}"
 }
 
 pub fn Mirror.add_device(edit self, device: Device) -> Int {
+  name = @new_name(device.owner)
   body = json.object()
-    .put("name", @new_name())
+    .put("name", name)
     .put("kind", device.kind.name)
     .put("holder", json.decode<json.RawJson>(holder_json(device.holder)))
     .put("is_personal", device.is_personal)
     .put("is_lost", device.is_lost)
   id = @manager.post("{device.owner.path}/devices", body.finish()).int_at("id")
+  @names[id] = name
   @world.devices.push(Device { ..device, id })
   id
 }
 
 pub fn Mirror.add_account(edit self, owner: Owner) -> Int {
-  body = json.object().put("name", @new_name()).finish()
-  id = @manager.post("{owner.path}/accounts", body).int_at("id")
+  name = @new_name(owner)
+  id = @manager.post("{owner.path}/accounts", json.object().put("name", name).finish()).int_at("id")
+  @names[id] = name
   @world.accounts.push(Account { id, owner })
   id
 }
@@ -109,7 +118,7 @@ data ListedAccount { id: Int, standing: Standing, methods: List<ListedMethod> }
 data Accounts is Json { items: List<ListedAccount> }
 
 data Named { id: Int }
-data Step { action: Text, account_id: Int?, device_id: Int?, method_id: Int? }
+data Step { action: Text, instruction: Text, account_id: Int?, device_id: Int?, method_id: Int? }
 data HandoverList is Json { at_risk: List<Named>, locked_out: List<Named>, steps: List<Step> }
 
 data Counts { at_risk: Int, locked_out: Int, steps: Int }
@@ -135,6 +144,7 @@ pub fn Mirror.compare(self) {
     list = @get<HandoverList>("{owner.path}/handover")
     expect list.at_risk == named(accounts, :at_risk)
     expect list.locked_out == named(accounts, :locked_out)
+    for step in list.steps { expect @read(step.instruction, owner) == @named_by(step) }
     expect counts[at] == Counts {
       at_risk: list.at_risk.size,
       locked_out: list.locked_out.size,
@@ -145,6 +155,24 @@ pub fn Mirror.compare(self) {
 
 fn named(accounts: [ListedAccount], standing: Standing) -> List<Named> {
   accounts.filter(account => account.standing == standing).map(account => Named { id: account.id })
+}
+
+// What a manager would take the quoted names in an instruction to mean. Each is the list's owner's,
+// unless the words say that it's the agency's.
+fn Mirror.read(self, instruction: Str, owner: Owner) -> List<Int> {
+  instruction.split_text("’").filter_map(part => {
+    (before, rest) = part.cut_text("‘")
+    name = try rest
+    whose = if before.ends_with("the agency's ") { Owner.agency } else { owner }
+    ids = @world.devices.map(device => device.id) + @world.accounts.map(account => account.id)
+    ids.first_where(id => @names[id] == name and @world.owner_of(id) == whose).map(id => copy id)
+  })
+}
+
+// The devices and accounts that a step's ids say it's about.
+fn Mirror.named_by(self, step: Step) -> List<Int> {
+  way = @world.ways.first_where(way => some(way.id) == step.method_id)
+  [step.account_id, step.device_id].filter_map(id => id) + (way?.needs else [])
 }
 
 // ## Random histories
