@@ -33,7 +33,7 @@ Here Ann's own phone recovers a client's mailbox, which recovers their shop. The
  "locked_out": [],
  "steps": [
   {"action": "add_method", "instruction": "Sign in to ‘Mailbox’, and add recovery by ‘Acme mobile’.", "account_id": 3, "device_id": 2},
-  {"action": "remove_method", "instruction": "Sign in to ‘Mailbox’, and remove recovery by ‘Ann mobile’.", "account_id": 3, "method_id": 1}]}
+  {"action": "remove_method", "instruction": "Sign in to ‘Mailbox’, and remove recovery by the agency's ‘Ann mobile’.", "account_id": 3, "method_id": 1}]}
 ```
 
 Do the steps in order, and record each through the routes below. A list is worked out from the
@@ -115,7 +115,8 @@ is the agency's, and someone who has left has no token (src/database.stet).
 - The path from the routes through SQL. Random histories have to get the same refusals, standings and
   counts as a plain model of the whole agency (src/model.tests, src/mirror.tests).
 - That the server accepts each step, with everyone's lists interleaved, that no step is repeated or
-  needless, and that the lists are then empty. The wording and the order of steps have fixed examples.
+  needless, and that the lists are then empty. The order of steps has fixed examples.
+- That a step's words name the things that its ids do, even where two owners use the same name.
 - Races: removals on one account or in a ring, and a slow removal beside each other kind of write.
 - Who may call each route, and that someone who has left learns nothing from any of them.
 - That each write is refused if its token ends while its body is arriving, and that none is saved

@@ -156,7 +156,12 @@ fn worded(step: Step, loaded: Inventory) -> WordedStep {
   }
 }
 
-fn quoted(asset: Int, loaded: Inventory) -> Text { "‘{loaded.asset(asset).name}’" }
+// A client and the agency may use the same name, so a client's list says which are the agency's.
+fn quoted(id: Int, loaded: Inventory) -> Text {
+  asset = loaded.asset(id)
+  whose = if asset.client_id == loaded.owner.client_id() { "" } else { "the agency's " }
+  "{whose}‘{asset.name}’"
+}
 
 fn recorded(phone: Int) -> Int? {
   claim (result is none) == (phone == handover.new_phone) and (result else phone) == phone

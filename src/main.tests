@@ -576,8 +576,8 @@ test "once the lists are followed, in either order, a departure locks nobody out
       "Have Ann hand ‘Shop phone’ to the client.",
       "Sign in to ‘Ads’, and add recovery by ‘Shop phone’.",
       "Sign in to ‘Mail’, and add recovery by ‘Shop phone’.",
-      "Sign in to ‘Ads’, and remove recovery by ‘Shared mail’.",
-      "Sign in to ‘Mail’, and remove recovery by ‘Ann's phone’.",
+      "Sign in to ‘Ads’, and remove recovery by the agency's ‘Shared mail’.",
+      "Sign in to ‘Mail’, and remove recovery by the agency's ‘Ann's phone’.",
     ]
 
     owners: List<Text> = if is_agency_first { [agency, acme] } else { [acme, agency] }
@@ -626,7 +626,8 @@ test "two people who leave together don't count as each other's spare" {
     _ = link(shop, [add_phone(agency, "Ann's", ann, is_personal: true)])
     _ = link(shop, [add_phone(agency, "Office", bo)])
     set_status(ann, "leaving")
-    expect instructions_for(acme) == ["Sign in to ‘Shop’, and remove recovery by ‘Ann's’."]
+    expect instructions_for(acme)
+      == ["Sign in to ‘Shop’, and remove recovery by the agency's ‘Ann's’."]
 
     set_status(bo, "leaving")
     expect texts_in(admin().get("{acme}/handover"), "steps", "action")
@@ -635,7 +636,8 @@ test "two people who leave together don't count as each other's spare" {
     // The agency's list shortens the client's.
     expect instructions_for(agency) == ["Have Bo hand ‘Office’ to a colleague who is staying."]
     follow(agency, admin().get("{agency}/handover"), () => {})
-    expect instructions_for(acme) == ["Sign in to ‘Shop’, and remove recovery by ‘Ann's’."]
+    expect instructions_for(acme)
+      == ["Sign in to ‘Shop’, and remove recovery by the agency's ‘Ann's’."]
   })
 }
 
