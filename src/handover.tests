@@ -41,6 +41,16 @@ test "one reclaim opens a whole ring, and what's behind it" {
   expect plan(records) == [:reclaim(11, 1)]
 }
 
+test "a method that needs a lost phone makes no ring, so one reclaim still opens what's behind" {
+  records = Records {
+    devices: [phone(1, :with_owner), phone(2, :gone)],
+    accounts: [10, 11],
+    methods: [by(10, 11), by(11, 10, 2)],
+  }
+
+  expect plan(records) == [:reclaim(11, 1), :remove_method(by(11, 10, 2))]
+}
+
 test "an account that can be entered today doesn't wait on a reclaim" {
   records = Records {
     devices: [phone(1, :with_owner), phone(2, :leaving), phone(3, :gone)],
