@@ -116,10 +116,10 @@ fn World.follow(edit self, step: Step) {
 type AnyAsset = Int where 1 <= it <= 9
 type AnyAccount = Int where 5 <= it <= 9
 
-test "a list can be followed, loses nothing on the way, and leaves every account safe" (
-  held: [(Custody, Bool); 4],
-  links: [(AnyAccount, AnyAsset, AnyAsset?)?; 12],
-) {
+type Held = [(Custody, Bool); 4]
+type Links = [(AnyAccount, AnyAsset, AnyAsset?)?; 12]
+
+fn records_of(held: Held, links: Links) -> Records {
   devices =
     List.filled_by(4, at => Device { id: at + 1, custody: held[at].0, is_phone: held[at].1 })
   var methods = List<Method>()
@@ -137,13 +137,26 @@ test "a list can be followed, loses nothing on the way, and leaves every account
     method => method.account != 9 or not method.needs().any(need => clients_own.has(need))
   )
 
-  var world = World { staying: [], leaving: [], methods }
-  for device in devices {
+  Records { devices, accounts: [5, 6, 7, 8], methods }
+}
+
+fn World.of(records: Records) -> World {
+  var world = World { staying: [], leaving: [], methods: records.methods }
+  for device in records.devices {
     if device.custody is :with_owner | :with_staff { world.staying.push(device.id) }
     if device.custody is :returnable | :leaving { world.leaving.push(device.id) }
   }
 
-  for step in plan(Records { devices, accounts: [5, 6, 7, 8], methods }) {
+  world
+}
+
+test "a list can be followed, loses nothing on the way, and leaves every account safe" (
+  held: Held,
+  links: Links,
+) {
+  records = records_of(held, links)
+  var world = World.of(records)
+  for step in plan(records) {
     before = copy world
     world.follow(step)
     for account in 5..=9 {
@@ -157,5 +170,31 @@ test "a list can be followed, loses nothing on the way, and leaves every account
   for account in 5..=8 { expect world.can_regain(account, false) }
   for method in world.methods {
     expect method.account == 9 or method.needs().all(need => world.can_regain(need, false))
+  }
+}
+
+// Whether a chain of methods that could all work leads from `source` to `account`.
+fn World.helps(self, source: Int, account: Int, trail: [Int] = []) -> Bool {
+  not trail.has(account) and @methods.any(method => {
+    method.account == account
+      and method.needs().all(need => @can_regain(need, true))
+      and method.needs().any(need => need == source or @helps(source, need, trail + [account]))
+  })
+}
+
+test "outside a ring, no provider is asked for an account that the other steps would open" (
+  held: Held,
+  links: Links,
+) {
+  records = records_of(held, links)
+  steps = plan(records).filter(step => step is not :remove_method(_))
+  var finished = World.of(records)
+  for step in steps { finished.follow(step) }
+
+  for step in steps {
+    :reclaim(account, phone) = step else continue
+    others = finished.methods.filter(method => method != by(account, phone))
+    without = World { ..finished, methods: others }
+    expect not without.can_regain(account, true) or finished.helps(account, account)
   }
 }
