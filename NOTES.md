@@ -25,8 +25,9 @@
   and also any account that never had a way in.
 - A list hands devices over first. It then secures the accounts that can be entered today and removes
   their old methods, and only then turns to those that have to be reclaimed.
-- An account is secured before those that it recovers, which then need no step. A list isn't always
-  the shortest there could be.
+- An account is secured before those that it recovers, which then need no step. A method that can't
+  work, as when it needs a lost phone, doesn't count for that. Where accounts recover one another, a
+  list isn't always the shortest there could be.
 - A new method always uses one phone of the owner's, even where the old one needed two things.
 - A personal device is never asked for, and a client is never given the agency's. Record an
   assistant's private mailbox as a personal device, since it leaves with them.

@@ -114,8 +114,10 @@ is the agency's, and someone who has left has no token (src/database.stet).
 ### Only tested
 - The path from the routes through SQL. Random histories have to get the same refusals, standings and
   counts as a plain model of the whole agency (src/model.tests, src/mirror.tests).
-- That the server accepts each step, with everyone's lists interleaved, that no step is repeated or
-  needless, and that the lists are then empty. The order of steps has fixed examples.
+- That the server accepts each step, with everyone's lists interleaved, that no step is repeated, and
+  that the lists are then empty.
+- That no provider is asked for an account that the other steps would open, unless it's in a ring. The
+  rest of a list's order has fixed examples.
 - That a step's words name the things that its ids do, even where two owners use the same name.
 - Races: removals on one account or in a ring, and a slow removal beside each other kind of write.
 - Who may call each route, and that someone who has left learns nothing from any of them.

@@ -351,7 +351,7 @@ fn Planner.secure(edit self, accounts: [Int], phone: Int) {
   claim only_adds_methods(old @steps, @steps)
 
   unsafe = accounts.filter(account => not @safe.has(account))
-  ordered = upstream_first(unsafe, @records.methods)
+  ordered = upstream_first(unsafe, @records.methods, @open)
   for at, account in ordered {
     invariant @safe.has_all(old @safe) and has_each(@safe, ordered[..at])
     invariant only_adds_methods(old @steps, @steps)
@@ -399,13 +399,16 @@ fn Planner.remove_one(edit self, method: Method) {
 }
 
 // Puts each account before those that it helps to recover, unless they recover it too. Securing a
-// mailbox then saves a step for each account behind it.
-fn upstream_first(accounts: [Int], methods: [Method]) -> List<Int> {
+// mailbox then saves a step for each account behind it. A method is no help if it needs something
+// that's neither `open` nor one of these accounts, such as a lost phone.
+fn upstream_first(accounts: [Int], methods: [Method], open: Set<Int>) -> List<Int> {
   claim every account: Int { result.has(account) == accounts.has(account) }
 
   among = Set.of(accounts)
+  within_reach = among.union(open)
   var edges = List<(Int, Int)>()
   for method in methods {
+    if not method.works_with(within_reach) { continue }
     for need in method.needs() {
       if among.has(method.account) and among.has(need) { edges.push((method.account, need)) }
     }
