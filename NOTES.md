@@ -7,6 +7,19 @@
   doesn't assign assistants to clients.
 - **Should a departure be refused until its handover is done?** Taken as no. A departure or a loss is
   a fact, so it's always recorded, and the list then says what to reclaim.
+- **Should the tokens that a manager issued end when they leave?** Taken as no. A manager sees each
+  token that they issue, so one who kept any can still sign in as that person, even as a manager whom
+  they made up while leaving. Nothing records who issued which, so replace them all. Ending them would
+  be safer, but would sign out everyone whom that manager had added.
+- **Is handing over backup codes enough?** Taken as yes, as for any device. But a leaver can keep a
+  copy. The list could have the codes replaced instead.
+- **Should a client's list mention the agency's?** Taken as no. If a leaver can recover a safe mailbox
+  of the agency's, which recovers a client's account, the client's list is empty. Only the agency's
+  shuts the leaver out.
+- **Should a list's steps be allowed past the quotas?** Taken as no. An owner with 2,000 devices and
+  accounts, or 10,000 methods, can't record a list's new phone or method until something is deleted.
+- **Should names that only look alike be refused?** Taken as no. One owner may have both ‘Mail’ and
+  ‘Mail ’, or two spellings of ‘École’, and then only a step's ids tell them apart.
 
 ## Rules that must always hold
 1. Accounts that can only recover one another never count as safe.
@@ -33,17 +46,12 @@
   assistant's private mailbox as a personal device, since it leaves with them.
 - A client's list doesn't count on the agency's being done. It removes a method that needs something
   of the agency's which isn't safe yet.
-- A client's list leaves a method that needs a safe account of the agency's. If a leaver can also
-  recover that account, it's the agency's list that shuts them out.
 - A device whose holder has left counts as lost, until it's given another holder.
 - Writes take turns, and reads don't wait for them. So an account that's shown as safe isn't lost to a
   removal that was under way, and nothing is saved under a token once its end has been confirmed.
 - Someone who's leaving can still sign in. Someone who comes back after leaving needs a new token.
-- A manager sees the tokens that they issue, and those outlast the manager. Replace any that a
-  departing manager may have kept.
 - Staff member 1 is the admin, who signs in only with ADMIN_TOKEN, and can't leave.
 - A name has 1 to 200 characters. An owner's devices and accounts all have different names, whatever
   their case. Names are free text, so nothing stops someone from typing a secret into one.
 - An account can't be one of its own method's needs, and a method is recorded only once.
-- Each owner may have 2,000 devices and accounts, and 10,000 methods. At those limits a list's new
-  phone or method can't be recorded until something else is deleted.
+- Each owner may have 2,000 devices and accounts, and 10,000 methods.

@@ -97,13 +97,16 @@ From the rows that were loaded to the reply (src/inventory.stet and the routes' 
 - A list's actions and ids are those of the proved plan. It never asks for a device that's lost,
   personal or another owner's.
 - `DELETE /methods/:id` deletes only after the check for a last way in has said no.
-- A caller is let in only after asking for the lock by which writes take turns (src/access.stet).
+- A caller is let in only after a lock has been asked for (src/access.stet). That this makes writes
+  take turns is only tested.
 
 ### Where the proofs stop
 - They don't see what SQL does, or the JSON that's sent. So they take it that the right owner's rows
   were loaded, all of them, and that a client's include the agency's.
 - Shutting out a device takes it that ids start at 1, that no two things share one, and that a device
   has no methods. Sparing an agency method takes it that no client's thing recovers an agency account.
+- A leaver is only shut out of the methods that need their device itself. One who can recover an
+  account of the agency's can reach what that recovers, until the agency's list is done too.
 - They cover calls that return, and don't rule out a panic or a time limit.
 - They take it that a provider grants a reclaim, and that nothing else changes during a list.
 
