@@ -34,9 +34,16 @@ fn with_token(name: Str, token: Str) -> TestClient {
 fn admin() -> TestClient { with_token("admin", admin_token) }
 
 // Returns a client that's signed in as the new member of staff, and their id.
-fn hire(name: Str, role: Str = "assistant") -> (TestClient, Int) {
-  reply = admin().post("/staff", json.object().put("name", name).put("role", role).finish())
+fn hire_as(manager: TestClient, name: Str, role: Str = "assistant") -> (TestClient, Int) {
+  reply = manager.post("/staff", json.object().put("name", name).put("role", role).finish())
   (with_token(name, reply.text_at("token")), reply.int_at("id"))
+}
+
+fn hire(name: Str, role: Str = "assistant") -> (TestClient, Int) { hire_as(admin(), name, role) }
+
+// Returns a client that's signed in with the new token.
+fn replace_token_as(manager: TestClient, person: Int) -> TestClient {
+  with_token("person {person}", manager.post("/staff/{person}/token", "").text_at("token"))
 }
 
 fn set_status(person: Int, status: Str) {
@@ -92,6 +99,22 @@ test "a stolen token that's been replaced can't finish a slow request for anothe
 
     expect stolen.status() == 401
     expect with_token("meg", renewed.text_at("token")).get("/staff").status() == 200
+  })
+}
+
+fn answers_to(people: [TestClient]) -> List<Int> {
+  people.map(person => person.get("/clients").status())
+}
+
+test "a manager who has left can't get in by the tokens that they issued" {
+  with_server(() => {
+    ((mia, mia_id), (_, di_id)) = (hire("Mia", "manager"), hire("Di", "manager"))
+    set_status(mia_id, "leaving")
+    ((ghost, _), di) = (hire_as(mia, "Ghost", "manager"), replace_token_as(mia, di_id))
+    expect answers_to([ghost, di]) == [200, 200]
+
+    set_status(mia_id, "left")
+    expect answers_to([ghost, di]) == [401, 401]
   })
 }
 
