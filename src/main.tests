@@ -14,6 +14,7 @@ import server/test_db
 import server/two_worlds
 import ./mirror { Mirror }
 import ./model
+import ./tokens
 
 with scenarios
 
@@ -736,6 +737,17 @@ test "everyone's lists can be followed at once, and shut out only the leavers" (
     expect both.steps_to_do() == 0
     expect both.world.accounts.all(account => both.world.standing(account.id) is :safe)
     expect both.world.ways.all(way => way.needs.all(need => both.world.standing(need) is :safe))
+  })
+}
+
+test "a token works until it's replaced, or its holder or anyone who knew it has left" (seed: u64) {
+  set_time_limit(5m)
+  with_server(() => {
+    var rng = random.new(seed), history = tokens.History(admin())
+    for _ in 0..24 {
+      history.change_at_random(edit rng)
+      history.compare()
+    }
   })
 }
 
