@@ -7,10 +7,6 @@
   doesn't assign assistants to clients.
 - **Should a departure be refused until its handover is done?** Taken as no. A departure or a loss is
   a fact, so it's always recorded, and the list then says what to reclaim.
-- **Should the tokens that a manager issued end when they leave?** Taken as no. A manager sees each
-  token that they issue, so one who kept any can still sign in as that person, even as a manager whom
-  they made up while leaving. Nothing records who issued which, so replace them all. Ending them would
-  be safer, but would sign out everyone whom that manager had added.
 - **Is handing over backup codes enough?** Taken as yes, as for any device. But a leaver can keep a
   copy. The list could have the codes replaced instead.
 - **Should a client's list mention the agency's?** Taken as no. If a leaver can recover a safe mailbox
@@ -32,6 +28,8 @@
 6. One client's way in never depends on another client's things.
 7. No password is asked for or kept. A token opens nothing once it's been replaced or its holder has
    left.
+8. Once someone has left, no token that was known to them opens anything, through however many tokens
+   it was issued.
 
 ## Other rules
 - Each client has one list, and so does the agency. It covers all leavers and lost devices together,
@@ -49,7 +47,11 @@
 - A device whose holder has left counts as lost, until it's given another holder.
 - Writes take turns, and reads don't wait for them. So an account that's shown as safe isn't lost to a
   removal that was under way, and nothing is saved under a token once its end has been confirmed.
-- Someone who's leaving can still sign in. Someone who comes back after leaving needs a new token.
+- A token is *known to* the manager who issued it, by adding a person or replacing a token, and to
+  everyone to whom the token on that request was known.
+- Marking someone `left` ends their own token and every token known to them, even the caller's, and no
+  other. `leaving` ends none, and coming back revives none. Those who are signed out keep their status
+  and devices, and can be given new tokens.
 - Staff member 1 is the admin, who signs in only with ADMIN_TOKEN, and can't leave.
 - A name has 1 to 200 characters. An owner's devices and accounts all have different names, whatever
   their case. Names are free text, so nothing stops someone from typing a secret into one.

@@ -41,6 +41,12 @@ records whenever it's asked for, so fetch it again after anything else has chang
 are `hand_over` (a device), `get_phone`, and `reclaim` (an account, from its provider). Do the
 agency's list first, since that can shorten the clients'.
 
+### Upgrading
+Stop an older build before you start this one. It can't be started on that database again.
+
+A token that was stored before the service recorded issuers counts as issued by the admin, so it
+outlasts the manager who really issued it. **Replace each of those once,** using the admin's token.
+
 ## Routes
 Each takes a bearer token, apart from `GET /healthz`. `OWNER` is `/clients/:id`, or `/agency` for
 things that may serve several clients, such as a shared mailbox or an assistant's phone.
@@ -49,7 +55,7 @@ things that may serve several clients, such as a shared mailbox or an assistant'
 |-|-|-|
 | `GET /staff`, `GET /clients` | staff | Pages of up to 100. Pass a reply's `next` as `?after=` |
 | `POST /staff` | managers | `name`, and `role`: `assistant` or `manager`. Shows their token once |
-| `PUT /staff/:id/status` | managers | `status`: `active`, `leaving` or `left` |
+| `PUT /staff/:id/status` | managers | `status`: `active`, `leaving` or `left`. `left` ends their token, and every token known to them (NOTES.md) |
 | `POST /staff/:id/token` | managers | Replaces their token |
 | `POST /clients` | managers | `name` |
 | `GET OWNER/devices` | staff | The devices and their holders |
@@ -112,7 +118,8 @@ From the rows that were loaded to the reply (src/inventory.stet and the routes' 
 
 ### Checked by the database on every write
 A client's things recover only that client's accounts, only accounts have methods, a personal device
-is the agency's, and someone who has left has no token (src/database.stet).
+is the agency's, someone who has left has no token, and nobody is marked as left while a token that's
+recorded as known to them still works (src/database.stet).
 
 ### Only tested
 - The path from the routes through SQL. Random histories have to get the same refusals, standings and
@@ -123,6 +130,9 @@ is the agency's, and someone who has left has no token (src/database.stet).
   rest of a list's order has fixed examples.
 - That a step's words name the things that its ids do, even where two owners use the same name.
 - Races: removals on one account or in a ring, and a slow removal beside each other kind of write.
+- Who knows each token, and that a departure ends exactly the leaver's own and those known to them.
+  Random histories try every token against a plain model (src/tokens.tests), and a departure is raced
+  with the issue of new ones.
 - Who may call each route, and that someone who has left learns nothing from any of them.
 - That each write is refused if its token ends while its body is arriving, and that none is saved
   after the end of its token has been confirmed.

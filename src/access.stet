@@ -86,7 +86,7 @@ pub Member is verbs.Caller<Credential> {
   }
 }
 
-pub check Manager { pub member: Member }
+pub check Manager { pub id: Int, pub member: Member }
 
 pub Manager is verbs.Caller<Credential> {
   checks = ["employed", "manager"]
@@ -94,7 +94,7 @@ pub Manager is verbs.Caller<Credential> {
     claim if succeeds { Tx.lock returned _ }
 
     if current_role(edit tx, by.id) is not :manager { fail error.forbidden() }
-    Manager { member: Member {} }
+    Manager { id: by.id.staff_id, member: Member {} }
   }
 }
 

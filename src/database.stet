@@ -81,5 +81,20 @@ pub Migrations is db.Schema {
           and asset.client_id is not null and asset.client_id is distinct from method.client_id)
         """,
     ),
+
+    // The ids of the managers who could have seen a person's token. Older tokens count as issued by
+    // the admin. An older build wouldn't keep this up to date, so it must not start.
+    db.step(
+      "add_token_known_to",
+      "alter table staff add column token_known_to bigint[] not null default array[1]",
+    ).block_rollback(),
+    db_rules.on_update(
+      "leaver_knows_no_token",
+      "staff",
+      """
+        new.status <> 'left' or not exists (select 1 from staff
+          where token_hash is not null and new.id = any(token_known_to))
+        """,
+    ),
   ]
 }

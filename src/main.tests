@@ -3,6 +3,7 @@ import error
 import json
 import keys { FakeKeys }
 import random
+import sql
 import tasks
 import server/access_test { Customer }
 import server/db { Schema }
@@ -82,7 +83,7 @@ test "a token works until its holder has left, and doesn't come back with them" 
 test "a new token ends the last one" {
   with_server(() => {
     (ann, id) = hire("ann")
-    renewed = with_token("ann", admin().post("/staff/{id}/token", "").text_at("token"))
+    renewed = replace_token_as(admin(), id)
     expect ann.get("/staff").status() == 401 and renewed.get("/staff").status() == 200
   })
 }
@@ -116,6 +117,98 @@ test "a manager who has left can't get in by the tokens that they issued" {
 
     set_status(mia_id, "left")
     expect answers_to([ghost, di]) == [401, 401]
+  })
+}
+
+test "a departure ends tokens through any number of others, and their holders keep all else" {
+  with_server(() => {
+    ((mia, mia_id), (cy, _)) = (hire("Mia", "manager"), hire("Cy"))
+    (bo, bo_id) = hire_as(mia, "Bo")
+    _ = link(add_account(agency, "Mail"), [add_phone(agency, "Bo's", bo_id)])
+    set_status(mia_id, "leaving")
+    (first_ghost, ghost_id) = hire_as(mia, "Ghost", "manager")
+    (second, _) = hire_as(first_ghost, "Second", "manager")
+    everyone = [admin(), mia, cy, bo, replace_token_as(first_ghost, ghost_id), second]
+    expect answers_to(everyone) == [200, 200, 200, 200, 200, 200]
+
+    set_status(mia_id, "left")
+    expect answers_to(everyone) == [200, 401, 200, 401, 401, 401]
+    expect texts_in(admin().get("/staff"), "items", "status")
+      == ["active", "left", "active", "active", "active", "active"]
+    expect standings_of(agency) == "Mail safe"
+  })
+}
+
+test "what counts is who knew the latest token, and a return revives none" {
+  with_server(() => {
+    ((mia, mia_id), (_, di_id)) = (hire("Mia", "manager"), hire("Di", "manager"))
+    ((_, bo_id), di) = (hire_as(mia, "Bo"), replace_token_as(mia, di_id))
+    bo = replace_token_as(admin(), bo_id)
+    set_status(mia_id, "left")
+    expect answers_to([bo, di]) == [200, 401]
+
+    set_status(mia_id, "active")
+    expect answers_to([di]) == [401]
+    expect answers_to([replace_token_as(admin(), di_id)]) == [200]
+  })
+}
+
+test "a departure can end its sender's token, and those issued with one that's since been replaced" {
+  with_server(() => {
+    (mia, mia_id) = hire("Mia", "manager")
+    ((first_eve, eve_id), (hal, _)) =
+      (hire_as(mia, "Eve", "manager"), hire_as(mia, "Hal", "manager"))
+    (flo, _) = hire_as(first_eve, "Flo")
+    eve = replace_token_as(admin(), eve_id)
+    (gus, _) = hire_as(eve, "Gus")
+    expect hal.put("/staff/{mia_id}/status", `{"status":"left"}`).status() == 204
+    expect answers_to([hal, flo, eve, gus]) == [401, 401, 200, 200]
+  })
+}
+
+test "no token that's issued during a departure outlasts it" {
+  with_server(() => {
+    ((mia, mia_id), (di, di_id)) = (hire("Mia", "manager"), hire("Di"))
+    (ghost, _) = hire_as(mia, "Ghost", "manager")
+    (added, replaced, _) = simulate(only: [], () => {
+      tasks.all(
+        () => ghost.post("/staff", `{"name":"Second","role":"manager"}`),
+        () => ghost.post("/staff/{di_id}/token", ""),
+        () => set_status(mia_id, "left"),
+      )
+    })
+
+    expect answers_to([di]) == [if replaced.status() == 401 { 200 } else { 401 }]
+    for reply in [added, replaced] {
+      expect reply.status() == 401
+        or answers_to([with_token("new", reply.text_at("token"))]) == [401]
+    }
+  })
+}
+
+test "the database itself refuses a departure that leaves a known token working" {
+  with_server(() => {
+    (mia, mia_id) = hire("Mia", "manager")
+    _ = hire_as(mia, "Bo")
+    with db.Pool = db.new_pool(), db.Db = test_db.of_scene() {
+      expect db.execute(
+        "update staff set status = 'left', token_hash = null where id = {mia_id}"
+      ) fails error.Error { status: 500, .. }
+    }
+  })
+}
+
+test "a token from before issuers were recorded counts as the admin's" {
+  old_staff: Sql = """
+    insert into staff (name, role, token_hash) values
+      ('Mia', 'manager', sha256(repeat('a', 64)::bytea)),
+      ('Bo', 'assistant', sha256(repeat('b', 64)::bytea))
+    """
+  test_db.run(main, database.Migrations.steps[..7], inserts: [old_staff], () => {
+    (mia, bo) = (with_token("Mia", "a".repeat(64)), with_token("Bo", "b".repeat(64)))
+    (cy, _) = hire_as(mia, "Cy")
+    set_status(2, "left")
+    expect answers_to([mia, bo, cy]) == [401, 200, 401]
   })
 }
 

@@ -30,21 +30,29 @@ data NewPerson is Json { name: Name, role: Role }
 // The token is shown once, and only its hash is kept.
 fn add_person(manager: Manager, edit tx: Tx, new: NewPerson) -> http.Response {
   token = auth.new_token()
+  known_to = who_sees_a_new_token(manager, edit tx)
   id = row.required(tx.execute_one<Int>("""
-    insert into {access.editable_staff(manager)} (name, role, token_hash)
-    values ({new.name}, {new.role}, {token.hash}) returning id
+    insert into {access.editable_staff(manager)} (name, role, token_hash, token_known_to)
+    values ({new.name}, {new.role}, {token.hash}, {known_to}::bigint[]) returning id
     """))
   http.json(201, json.object().put("id", id).finish()).with_token("token", token)
 }
 
 data NewStatus is Json { status: Status }
 
-// A departure is a fact, so it's recorded even if the handover isn't finished.
+// A departure is a fact, so it's recorded even if the handover isn't finished, or it ends the
+// caller's own token.
 fn set_status(manager: Manager, edit tx: Tx, id: Int, new: NewStatus) {
   refuse_admin(id)
-  var changes: sql.Assign<access.Staff, sql.Everyone> = "status = {new.status}"
-  if new.status is :left { changes.add("token_hash = null") }
-  tx.must_change("update {access.editable_staff(manager)} set {changes} where id = {id}")
+  people = access.editable_staff(manager)
+  if new.status is :left {
+    tx.execute("""
+      update {people} set token_hash = null
+      where token_hash is not null and (id = {id} or {id} = any(token_known_to))
+      """)
+  }
+
+  tx.must_change("update {people} set status = {new.status} where id = {id}")
 }
 
 fn replace_token(manager: Manager, edit tx: Tx, id: Int) -> http.Response {
@@ -55,8 +63,21 @@ fn replace_token(manager: Manager, edit tx: Tx, id: Int) -> http.Response {
   }
 
   token = auth.new_token()
-  tx.must_change("update {people} set token_hash = {token.hash} where id = {id}")
+  known_to = who_sees_a_new_token(manager, edit tx)
+  tx.must_change("""
+    update {people} set token_hash = {token.hash}, token_known_to = {known_to}::bigint[]
+    where id = {id}
+    """)
   http.json_with_token(201, "token", token)
+}
+
+// Anyone who knows the manager's token could be the one who sent this request.
+fn who_sees_a_new_token(manager: Manager, edit tx: Tx) -> List<Int> {
+  var known_to = tx.all<Int>(
+    "select unnest(token_known_to) from {access.staff(manager.member)} where id = {manager.id}"
+  )
+  known_to.push_unique(manager.id)
+  known_to
 }
 
 // The admin always stays, so that the agency can't lock itself out of this service.
