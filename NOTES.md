@@ -1,22 +1,5 @@
 # Notes
 
-## Open questions
-- **Does a device that staff hold count as the client's way in?** Taken as yes, for as long as its
-  holder works at the agency. Otherwise a departure could take nothing away.
-- **May every assistant see every client?** Taken as yes. One server is one agency, and the spec
-  doesn't assign assistants to clients.
-- **Should a departure be refused until its handover is done?** Taken as no. A departure or a loss is
-  a fact, so it's always recorded, and the list then says what to reclaim.
-- **Is handing over backup codes enough?** Taken as yes, as for any device. But a leaver can keep a
-  copy. The list could have the codes replaced instead.
-- **Should a client's list mention the agency's?** Taken as no. If a leaver can recover a safe mailbox
-  of the agency's, which recovers a client's account, the client's list is empty. Only the agency's
-  shuts the leaver out.
-- **Should a list's steps be allowed past the quotas?** Taken as no. An owner with 2,000 devices and
-  accounts, or 10,000 methods, can't record a list's new phone or method until something is deleted.
-- **Should names that only look alike be refused?** Taken as no. One owner may have both ‘Mail’ and
-  ‘Mail ’, or two spellings of ‘École’, and then only a step's ids tell them apart.
-
 ## Rules that must always hold
 1. Accounts that can only recover one another never count as safe.
 2. A method that needs two things works only when both can be recovered.
@@ -30,8 +13,14 @@
    left.
 8. Once someone has left, no token that was known to them opens anything, through however many tokens
    it was issued.
+9. A client's list with no steps and an empty `still_open` means that none of their accounts can be
+   recovered from leavers' devices and lost ones alone.
 
 ## Other rules
+- A device that staying staff hold counts as the client's way in.
+- All staff see all clients.
+- A departure or a loss is always recorded, even if it locks a client out. Any member of staff may
+  record a loss, or undo it.
 - Each client has one list, and so does the agency. It covers all leavers and lost devices together,
   and also any account that never had a way in.
 - A list hands devices over first. It then secures the accounts that can be entered today and removes
@@ -44,6 +33,10 @@
   assistant's private mailbox as a personal device, since it leaves with them.
 - A client's list doesn't count on the agency's being done. It removes a method that needs something
   of the agency's which isn't safe yet.
+- A client's `still_open` has their accounts that could be recovered, once the list's steps are done,
+  starting only from the agency's devices that are lost or whose holder is leaving or has left. A method
+  that needs two things counts only with both. In the agency's own list it's always empty.
+- A step that hands over backup codes also says to replace them, since the holder may have kept a copy.
 - A device whose holder has left counts as lost, until it's given another holder.
 - Writes take turns, and reads don't wait for them. So an account that's shown as safe isn't lost to a
   removal that was under way, and nothing is saved under a token once its end has been confirmed.
@@ -55,5 +48,8 @@
 - Staff member 1 is the admin, who signs in only with ADMIN_TOKEN, and can't leave.
 - A name has 1 to 200 characters. An owner's devices and accounts all have different names, whatever
   their case. Names are free text, so nothing stops someone from typing a secret into one.
+- A name in a request gets 400 if it begins or ends with white space, or holds a control character, as
+  Unicode defines those. A stored name that does keeps working, but can't be sent again.
 - An account can't be one of its own method's needs, and a method is recorded only once.
-- Each owner may have 2,000 devices and accounts, and 10,000 methods.
+- Each owner may have 2,000 devices and accounts, and 10,000 methods. A list's steps get no room past
+  that, so at a quota something has to be deleted first.
