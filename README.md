@@ -53,7 +53,7 @@ things that may serve several clients, such as a shared mailbox or an assistant'
 
 | Route | Who | What it takes or does |
 |-|-|-|
-| `GET /staff`, `GET /clients` | staff | Pages of up to 100. Pass a reply's `next` as `?after=` |
+| `GET /staff`, `GET /clients` | staff | Pages of up to 100. Pass a reply's `next` as `?after=`. Each person's `has_token` says whether they can sign in |
 | `POST /staff` | managers | `name`, and `role`: `assistant` or `manager`. Shows their token once |
 | `PUT /staff/:id/status` | managers | `status`: `active`, `leaving` or `left`. `left` ends their token, and every token known to them (NOTES.md) |
 | `POST /staff/:id/token` | managers | Replaces their token |

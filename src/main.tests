@@ -133,7 +133,10 @@ test "a departure ends tokens through any number of others, and their holders ke
 
     set_status(mia_id, "left")
     expect answers_to(everyone) == [200, 401, 200, 401, 401, 401]
-    expect texts_in(admin().get("/staff"), "items", "status")
+    listed = admin().get("/staff")
+    expect List.filled_by(6, at => listed.json_at("items.{at}.has_token"))
+      == ["true", "false", "true", "false", "false", "false"]
+    expect texts_in(listed, "items", "status")
       == ["active", "left", "active", "active", "active", "active"]
     expect standings_of(agency) == "Mail safe"
   })

@@ -19,10 +19,15 @@ pub fn add_routes(edit router: http.Router<Credential>) {
   router.change("POST /staff/:id/token", replace_token, key: :ignored)
 }
 
-data Person is Json, Row { id: Int, name: Text, role: Role, status: Status }
+data Person is Json, Row { id: Int, name: Text, role: Role, status: Status, has_token: Bool }
 
 fn list_people(member: Member, edit tx: Tx, paging: Paging) -> Page<Person> {
-  tx.page<Person>(access.staff(member), "id", paging.page())
+  // The admin's token isn't stored.
+  people: sql.Rows<Person> = """
+    select id, name, role, status, id = {access.admin_id} or token_hash is not null as has_token
+    from {access.staff(member)}
+    """
+  tx.page<Person>(people, "id", paging.page())
 }
 
 data NewPerson is Json { name: Name, role: Role }
@@ -58,7 +63,7 @@ fn set_status(manager: Manager, edit tx: Tx, id: Int, new: NewStatus) {
 fn replace_token(manager: Manager, edit tx: Tx, id: Int) -> http.Response {
   refuse_admin(id)
   people = access.editable_staff(manager)
-  if error.found(tx.find<Person>(people, id)).status is :left {
+  if error.found(tx.one<Status>("select status from {people} where id = {id}")) is :left {
     fail error.conflict("That person has left.", code: "has_left")
   }
 

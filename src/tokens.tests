@@ -1,7 +1,7 @@
 // A plain model of who could have seen each token, written from NOTES.md. It makes each change on a
 // running server too. It keeps every token with the one that issued it, where the server keeps only
 // each person's latest.
-import json
+import json { Json }
 import random
 import server/scenarios { TestClient, as_user }
 import ./model { Status }
@@ -89,8 +89,19 @@ pub fn History.change_at_random(edit self, edit rng: random.Rng) {
 
 // ## Comparing
 
-// Tries every token that has ever been issued.
+data ListedPerson { id: Int, status: Text, has_token: Bool }
+data Staff is Json { items: List<ListedPerson> }
+
+// Tries every token that has ever been issued, and reads who's said to have one.
 pub fn History.compare(self) {
   expect @tokens.map(token => token.client.get("/clients").status())
     == @tokens.map(token => if token.has_ended { 401 } else { 200 })
+
+  expected = @people.map((id, person) => ListedPerson {
+    id,
+    status: person.status.name,
+    has_token: @tokens.any(token => token.holder == id and not token.has_ended),
+  })
+
+  expect json.decode<Staff>(@tokens[0].client.get("/staff").body).items == expected
 }
