@@ -121,12 +121,14 @@ fn worded(step: Step, loaded: Inventory) -> WordedStep {
   keeper = if loaded.owner is :agency { "a colleague who is staying" } else { "the client" }
   match step {
     :hand_over(device) => {
-      holder = loaded.asset(device).holder_name else panic("only staff hand devices over")
-      WordedStep {
-        action: :hand_over,
-        instruction: "Have {holder} hand {quoted(device, loaded)} to {keeper}.",
-        device_id: device,
+      asset = loaded.asset(device)
+      holder = asset.holder_name else panic("only staff hand devices over")
+      var instruction = "Have {holder} hand {quoted(device, loaded)} to {keeper}."
+      if asset.is_backup_codes {
+        instruction += " Then have them replaced with new codes, since {holder} may have kept a copy."
       }
+
+      WordedStep { action: :hand_over, instruction, device_id: device }
     }
     :get_phone => WordedStep {
       action: :get_phone,

@@ -13,6 +13,7 @@ pub data Asset {
   name: Text,
   is_account: Bool,
   is_phone: Bool,
+  is_backup_codes: Bool,
   is_personal: Bool,
   is_lost: Bool,
 
@@ -92,6 +93,7 @@ fn Inventory.extended_to(take self, member: Member, edit tx: Tx, owner: Owner) -
   found = tx.all<Asset>("""
     select asset.id, asset.client_id, asset.name, asset.is_personal, asset.is_lost,
       asset.kind = 'account' as is_account, asset.kind = 'phone' as is_phone,
+      asset.kind = 'backup_codes' as is_backup_codes,
       staff.name as holder_name, staff.status as holder_status
     from {assets.owned_by(member, owner)}
     left join {access.staff(member)} on staff.id = asset.holder_id

@@ -773,6 +773,25 @@ test "a client's list tells the client's phone from the agency's of the same nam
   })
 }
 
+test "backup codes are replaced once they're handed over, and no other device is" {
+  (owner, keeper) = each(("/clients/1", "the client"), ("/agency", "a colleague who is staying"))
+  other_kind = each("security_key", "phone", "other")
+  with_server(() => {
+    ((_, ann), _) = (hire("Ann"), add_client("Acme"))
+    for (name, kind) in [("Codes", "backup_codes"), ("Key", other_kind)] {
+      device =
+        json.object().put("name", name).put("kind", kind).put("holder", devices.Holder.of(ann))
+      expect admin().post("{owner}/devices", device.finish()).status() == 201
+    }
+
+    set_status(ann, "leaving")
+    expect instructions_for(owner) == [
+      "Have Ann hand ‘Codes’ to {keeper}. Then have them replaced with new codes, since Ann may have kept a copy.",
+      "Have Ann hand ‘Key’ to {keeper}.",
+    ]
+  })
+}
+
 fn steps_by_client(path: Str) -> List<Int> {
   reply = admin().get(path)
   List.filled_by(reply.int_at("clients.size"), at => reply.int_at("clients.{at}.counts.steps"))
