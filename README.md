@@ -74,6 +74,10 @@ things that may serve several clients, such as a shared mailbox or an assistant'
 A refusal is `{"error": "…"}`, often with a `code`. A write that adds a record can be retried under an
 `Idempotency-Key` header.
 
+A name gets 400 if it begins or ends with white space, or holds a control character. Names that are
+already stored keep working. Other look-alikes aren't caught, such as two spellings of ‘École’ or a
+name with a zero-width space, and then only a step's ids tell them apart.
+
 ## What's proved, and what's tested
 ### Proved
 Chains and standings, for any records (src/chains.stet, src/records.stet):
@@ -129,6 +133,7 @@ recorded as known to them still works (src/database.stet).
 - That no provider is asked for an account that the other steps would open, unless it's in a ring. The
   rest of a list's order has fixed examples.
 - That a step's words name the things that its ids do, even where two owners use the same name.
+- Which names are refused, and that backup codes are to be replaced.
 - Races: removals on one account or in a ring, and a slow removal beside each other kind of write.
 - Who knows each token, and that a departure ends exactly the leaver's own and those known to them.
   Random histories try every token against a plain model (src/tokens.tests), and a departure is raced

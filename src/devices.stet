@@ -36,27 +36,30 @@ fn Holder.staff_id(self) -> Int? {
 }
 
 // What staff record about a device. A personal one is its holder's own, and leaves with them.
-data Details is Json {
-  name: Name,
+// Only a name that's sent has to be a `Name`, so a patch starts with none, and not the stored one.
+data Details<N> {
+  name: N,
   kind: Kind,
   holder: Holder,
   is_personal: Bool = false,
   is_lost: Bool = false,
 }
 
+Details<N: Json> is Json { null_is_none = false }
+
 data Stored is Row {
   id: Int,
   client_id: Int?,
-  name: Name,
+  name: Text,
   kind: Kind,
   holder_id: Int?,
   is_personal: Bool,
   is_lost: Bool,
 }
 
-fn Stored.details(self) -> Details {
+fn Stored.details<N>(self, take name: N) -> Details<N> {
   Details {
-    name: @name,
+    name,
     kind: @kind,
     holder: Holder.of(@holder_id),
     is_personal: @is_personal,
@@ -64,7 +67,7 @@ fn Stored.details(self) -> Details {
   }
 }
 
-data Listed is Json { id: Int, details: format.Flat<Details> }
+data Listed is Json { id: Int, details: format.Flat<Details<Text>> }
 
 fn list_for_client(member: Member, edit tx: Tx, id: Int) -> Items<Listed> {
   owner = assets.client(member, edit tx, id)
@@ -78,20 +81,23 @@ fn list(member: Member, edit tx: Tx, owner: Owner) -> Items<Listed> {
     "select * from {assets.owned_by(member, owner)} where kind <> 'account' order by id"
   )
   Items {
-    items: stored.map(device => Listed { id: device.id, details: format.Flat(device.details()) }),
+    items: stored.map(device => Listed {
+      id: device.id,
+      details: format.Flat(device.details(device.name)),
+    }),
   }
 }
 
-fn add_for_client(member: Member, edit tx: Tx, id: Int, new: Details) -> Created<Added> {
+fn add_for_client(member: Member, edit tx: Tx, id: Int, new: Details<Name>) -> Created<Added> {
   owner = assets.client(member, edit tx, id)
   add(member, edit tx, owner, new)
 }
 
-fn add_for_agency(member: Member, edit tx: Tx, new: Details) -> Created<Added> {
+fn add_for_agency(member: Member, edit tx: Tx, new: Details<Name>) -> Created<Added> {
   add(member, edit tx, :agency, new)
 }
 
-fn add(member: Member, edit tx: Tx, owner: Owner, new: Details) -> Created<Added> {
+fn add(member: Member, edit tx: Tx, owner: Owner, new: Details<Name>) -> Created<Added> {
   check_details(member, edit tx, owner, new)
   assets.check_quota(member, edit tx, owner)
   Created(row.required(tx.execute_one<Added>("""
@@ -103,19 +109,19 @@ fn add(member: Member, edit tx: Tx, owner: Owner, new: Details) -> Created<Added
 }
 
 // A loss or a change of hands is a fact, so it's recorded even if it locks a client out.
-fn change(member: Member, edit tx: Tx, id: Int, patch: http.Patch<Details>) {
+fn change(member: Member, edit tx: Tx, id: Int, patch: http.Patch<Details<Name?>>) {
   stored = error.found(tx.find<Stored>(access.devices(member), id))
-  new = patch.applied_to(stored.details())
+  new = patch.applied_to(stored.details<Name?>(none))
   check_details(member, edit tx, Owner.of(stored.client_id), new)
   tx.must_change("""
     update {access.devices(member)}
-    set name = {new.name}, kind = {new.kind}, holder_id = {new.holder.staff_id()},
+    set name = {new.name else stored.name}, kind = {new.kind}, holder_id = {new.holder.staff_id()},
       is_personal = {new.is_personal}, is_lost = {new.is_lost}
     where id = {id}
     """)
 }
 
-fn check_details(member: Member, edit tx: Tx, owner: Owner, details: Details) {
+fn check_details<N>(member: Member, edit tx: Tx, owner: Owner, details: Details<N>) {
   if owner is :agency and details.holder is :client {
     fail error.bad_request(
       "Only staff can hold a device that isn't a client's.",

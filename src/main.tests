@@ -402,6 +402,31 @@ test "nothing that a method needs can be deleted" {
   })
 }
 
+test "names that were stored before they'd be refused keep working" {
+  old_rows: Sql = """
+    insert into staff (name, role) values (' Ann', 'assistant');
+    insert into client (name) values ('Acme ');
+    insert into asset (client_id, name, kind, holder_id)
+    values (1, 'Phone ', 'phone', 2), (1, 'a' || chr(10) || 'b', 'account', null)
+    """
+  test_db.run(main, database.Migrations.steps[..7], inserts: [old_rows], () => {
+    _ = link(2, [1])
+    change_device(1, `{"is_lost":true}`)
+    expect admin().get("/clients/1/devices").text_at("items.0.name") == "Phone "
+    expect admin().get("/staff").text_at("items.1.name") == " Ann"
+    expect admin().get("/handovers").text_at("clients.0.name") == "Acme "
+    expect standings_of("/clients/1") == "a\nb locked_out"
+    expect instructions_for("/clients/1").has("Sign in to ‘a\nb’, and remove recovery by ‘Phone ’.")
+
+    for patch in [`{"name":"Phone "}`, `{"name":null}`] {
+      expect admin().patch("/devices/1", patch).status() == 400
+    }
+
+    change_device(1, `{"name":"Acme mail"}`)
+    expect admin().get("/clients/1/devices").text_at("items.0.name") == "Acme mail"
+  })
+}
+
 // ## Standings
 
 fn standings_of(owner: Str) -> Text {
@@ -912,7 +937,7 @@ fn every_write() -> List<Write> {
     ("POST", "/clients", `"name":"Bolt"`),
     ("POST", "{acme}/devices", `"name":"Key","kind":"other","holder":"client"`),
     ("POST", "{agency}/devices", `"name":"Key","kind":"other","holder":{"staff":2}`),
-    ("PATCH", "/devices/{phone}", `"is_lost":true`),
+    ("PATCH", "/devices/{phone}", `"name":"Missing","is_lost":true`),
     ("POST", "{acme}/accounts", `"name":"Mail"`),
     ("POST", "{agency}/accounts", `"name":"Mail"`),
     ("PATCH", "/accounts/{shop}", `"name":"Store"`),
@@ -955,6 +980,34 @@ test "no write takes a password, and none that's sent is kept, logged or sent ba
 
     expect since.places_reached("Store") == [:peer("sql")]
     expect since.places_reached("hunter2").is_empty()
+  })
+}
+
+test "no write takes a name with white space at an end, or with a control character" {
+  with_server(() => {
+    for write in every_write() {
+      // Each name is its body's first field.
+      rest = (write.fields else continue).strip_prefix(`"name":"`) else continue
+      others = rest.cut('"').1 else panic("a name ends")
+      for name in [
+        "Mail ",
+        " Mail",
+        "a\nb",
+        "a\tb",
+        "a\0b",
+        "a\u{7f}b",
+        "a\u{9f}b",
+        "Mail\u{a0}",
+        "\u{3000}Mail",
+        "",
+      ] {
+        named = Write { ..write, fields: "\"name\":{json.quote(name)}{others}" }
+        expect (write.route(), name, named.send_as(admin())) == (write.route(), name, 400)
+      }
+
+      accepted = Write { ..write, fields: "\"name\":\"Acme mail {rest}" }
+      expect accepted.send_as(admin()) is 201 | 204
+    }
   })
 }
 
