@@ -31,6 +31,7 @@ Here Ann's own phone recovers a client's mailbox, which recovers their shop. The
 ```json
 {"at_risk": [{"id": 3, "name": "Mailbox"}, {"id": 4, "name": "Shop"}],
  "locked_out": [],
+ "still_open": [],
  "steps": [
   {"action": "add_method", "instruction": "Sign in to ‘Mailbox’, and add recovery by ‘Acme mobile’.", "account_id": 3, "device_id": 2},
   {"action": "remove_method", "instruction": "Sign in to ‘Mailbox’, and remove recovery by the agency's ‘Ann mobile’.", "account_id": 3, "method_id": 1}]}
@@ -40,6 +41,10 @@ Do the steps in order, and record each through the routes below. A list is worke
 records whenever it's asked for, so fetch it again after anything else has changed. The other actions
 are `hand_over` (a device), `get_phone`, and `reclaim` (an account, from its provider). Do the
 agency's list first, since that can shorten the clients'.
+
+A client's steps can't change the agency's accounts. So `still_open` has the client's accounts that a
+leaver, or whoever finds a lost device, could still reach through one of those once the steps are done.
+The agency's list closes them. A client is finished when their list has no steps and nothing still open.
 
 ### Upgrading
 Stop an older build before you start this one. It can't be started on that database again.
@@ -68,7 +73,7 @@ things that may serve several clients, such as a shared mailbox or an assistant'
 | `POST /accounts/:id/methods` | staff | `needs`: the ids of one or two devices or accounts |
 | `DELETE /methods/:id` | staff | 409 `last_way_in` if an account would be less safe |
 | `POST /methods/:id/write-off` | managers | Deletes a method that doesn't really work, even the last |
-| `GET OWNER/handover` | managers | What's at risk or locked out, and the steps |
+| `GET OWNER/handover` | managers | What's at risk or locked out, the steps, and what's still open after them |
 | `GET /handovers` | managers | How many of each the agency and each client has, in pages |
 
 A refusal is `{"error": "…"}`, often with a `code`. A write that adds a record can be retried under an

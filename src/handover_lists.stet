@@ -7,7 +7,7 @@ import ./access { Credential, Manager }
 import ./assets
 import ./handover { Step }
 import ./inventory { Inventory }
-import ./records { Records, Standing }
+import ./records { Standing }
 
 pub fn add_routes(edit router: http.Router<Credential>) {
   router.query("GET /clients/:id/handover", show_for_client)
@@ -29,6 +29,7 @@ data WordedStep {
 data HandoverList is Json {
   at_risk: List<Account>,
   locked_out: List<Account>,
+  still_open: List<Account>,
   steps: List<WordedStep>,
 }
 
@@ -51,15 +52,18 @@ spec fn lists_those_that_are(standing: Standing, listed: [Account], loaded: Inve
 fn list_for(loaded: Inventory) -> HandoverList {
   claim lists_those_that_are(:at_risk, result.at_risk, loaded)
   claim lists_those_that_are(:locked_out, result.locked_out, loaded)
-  claim result.steps == steps_for(loaded, loaded.records())
+  claim result.steps == steps_for(loaded, handover.plan(loaded.records()))
 
   known = loaded.records()
   reach = known.reach()
+  steps = handover.plan(known)
+  open = handover.left_open(known, steps)
   accounts = known.accounts.map(id => Account { id, name: loaded.asset(id).name })
   HandoverList {
     at_risk: accounts.filter(account => reach.standing(account.id) is :at_risk),
     locked_out: accounts.filter(account => reach.standing(account.id) is :locked_out),
-    steps: steps_for(loaded, known),
+    still_open: accounts.filter(account => open.has(account.id)),
+    steps: steps_for(loaded, steps),
   }
 }
 
@@ -71,11 +75,9 @@ spec fn is_owners_phone(id: Int, loaded: Inventory) -> Bool {
     and (row.is_in_hands_of(loaded.owner) or row.can_be_asked_for(loaded.owner))
 }
 
-fn steps_for(loaded: Inventory, known: Records) -> List<WordedStep> {
-  proved require known == loaded.records()
-
-  spec planned = handover.plan(known)
-  claim result.size == planned.size and every at, step in planned { result[at].means(step) }
+fn steps_for(loaded: Inventory, steps: [Step]) -> List<WordedStep> {
+  proved require steps == handover.plan(loaded.records())
+  claim result.size == steps.size and every at, step in steps { result[at].means(step) }
 
   // Nobody is asked for a device that's lost, personal or another owner's.
   claim every step in result {
@@ -92,8 +94,7 @@ fn steps_for(loaded: Inventory, known: Records) -> List<WordedStep> {
     }
   }
 
-  steps = handover.plan(known)
-  proof handover.new_methods_use_the_owners_phone(known, steps)
+  proof handover.new_methods_use_the_owners_phone(loaded.records(), steps)
   prove every step in steps {
     if step is :add_method(_, phone) | :reclaim(_, phone) and phone != handover.new_phone {
       is_owners_phone(phone, loaded)

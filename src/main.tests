@@ -817,6 +817,74 @@ test "backup codes are replaced once they're handed over, and no other device is
   })
 }
 
+fn still_open_for(owner: Str) -> List<Text> {
+  texts_in(admin().get("{owner}/handover"), "still_open", "name")
+}
+
+type SharedMailbox { acme: Text, ann: Int, anns_phone: Int, by_office: Int }
+
+// Ann's phone and the office's each recover a mailbox of the agency's, which Acme's chains use.
+fn set_up_shared_mailbox() -> SharedMailbox {
+  ((_, ann), acme) = (hire("Ann"), add_client("Acme"))
+  anns_phone = add_phone(agency, "Ann mobile", ann, is_personal: true)
+  (shared, mobile) = (add_account(agency, "Shared"), add_phone(acme, "Mobile"))
+  (shop, ads) = (add_account(acme, "Shop"), add_account(acme, "Ads"))
+  (bank, blog) = (add_account(acme, "Bank"), add_account(acme, "Blog"))
+  by_office = link(shared, [add_phone(agency, "Office", access.admin_id)])
+  _ = link(shared, [anns_phone])
+  _ = link(shop, [shared])
+  _ = link(ads, [shop])
+  _ = link(bank, [shared, mobile])
+  _ = link(blog, [anns_phone])
+  _ = link(blog, [mobile])
+  SharedMailbox { acme, ann, anns_phone, by_office }
+}
+
+test "a client's list shows what stays open through the agency, until the agency's list is done" {
+  mishap = each(Mishap.leaving, Mishap.left, Mishap.lost)
+  with_server(() => {
+    SharedMailbox { acme, ann, anns_phone, .. } = set_up_shared_mailbox()
+    expect still_open_for(acme).is_empty()
+
+    if mishap is :lost {
+      change_device(anns_phone, `{"is_lost":true}`)
+    } else {
+      set_status(ann, mishap.name)
+    }
+
+    list = admin().get("{acme}/handover")
+    expect list.json_at("at_risk") == "[]" and list.json_at("locked_out") == "[]"
+    expect list.json_at("still_open") == `[{"id":4,"name":"Shop"},{"id":5,"name":"Ads"}]`
+    expect instructions_for(acme)
+      == ["Sign in to ‘Blog’, and remove recovery by the agency's ‘Ann mobile’."]
+    expect still_open_for(agency).is_empty()
+
+    follow(acme, list, () => {})
+    expect instructions_for(acme).is_empty() and still_open_for(acme) == ["Shop", "Ads"]
+
+    expect instructions_for(agency).size == 1
+    follow(agency, admin().get("{agency}/handover"), () => {})
+    expect still_open_for(acme).is_empty()
+  })
+}
+
+test "nothing stays open through an account of the agency's that the client's list cuts off" {
+  with_server(() => {
+    SharedMailbox { acme, ann, by_office, .. } = set_up_shared_mailbox()
+    expect admin().delete("/methods/{by_office}").status() == 204
+    set_status(ann, "leaving")
+    expect texts_in(admin().get("{acme}/handover"), "at_risk", "name") == ["Shop", "Ads", "Bank"]
+    expect instructions_for(acme) == [
+      "Sign in to ‘Shop’, and add recovery by ‘Mobile’.",
+      "Sign in to ‘Bank’, and add recovery by ‘Mobile’.",
+      "Sign in to ‘Shop’, and remove recovery by the agency's ‘Shared’.",
+      "Sign in to ‘Bank’, and remove recovery by the agency's ‘Shared’ with ‘Mobile’.",
+      "Sign in to ‘Blog’, and remove recovery by the agency's ‘Ann mobile’.",
+    ]
+    expect still_open_for(acme).is_empty()
+  })
+}
+
 fn steps_by_client(path: Str) -> List<Int> {
   reply = admin().get(path)
   List.filled_by(reply.int_at("clients.size"), at => reply.int_at("clients.{at}.counts.steps"))
@@ -855,6 +923,26 @@ test "standings, lists, counts and refusals agree with the model" (seed: u64) {
     both.fill(edit rng)
     for _ in 0..6 {
       for _ in 0..3 { both.change_at_random(edit rng) }
+      both.compare()
+    }
+  })
+}
+
+test "what stays open through the agency's safe accounts agrees with the model" (seed: u64) {
+  set_time_limit(5m)
+  with_server(() => {
+    var rng = random.new(seed), both = Mirror(admin())
+    both.fill(edit rng)
+    office = both.add_device(model.Device { owner: :agency, holder: access.admin_id })
+    for account in both.world.accounts_of(:agency) { _ = both.link(account, [office]) }
+
+    // At least one of those accounts is open to Ann.
+    ann = mirror.assistants[0]
+    anns = both.add_device(model.Device { owner: :agency, holder: ann })
+    _ = both.link(both.world.accounts_of(:agency)[0], [anns])
+    _ = both.change(:set_status(ann, :leaving))
+    for _ in 0..4 {
+      both.change_at_random(edit rng)
       both.compare()
     }
   })

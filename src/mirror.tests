@@ -119,7 +119,13 @@ data Accounts is Json { items: List<ListedAccount> }
 
 data Named { id: Int }
 data Step { action: Text, instruction: Text, account_id: Int?, device_id: Int?, method_id: Int? }
-data HandoverList is Json { at_risk: List<Named>, locked_out: List<Named>, steps: List<Step> }
+
+data HandoverList is Json {
+  at_risk: List<Named>,
+  locked_out: List<Named>,
+  still_open: List<Named>,
+  steps: List<Step>,
+}
 
 data Counts { at_risk: Int, locked_out: Int, steps: Int }
 data ClientCounts { counts: Counts }
@@ -144,6 +150,13 @@ pub fn Mirror.compare(self) {
     list = @get<HandoverList>("{owner.path}/handover")
     expect list.at_risk == named(accounts, :at_risk)
     expect list.locked_out == named(accounts, :locked_out)
+    expect list.still_open == @expected_still_open(owner, list.steps)
+    if list.steps.is_empty() and list.still_open.is_empty() {
+      expect not accounts.any(
+        account => @world.opens(@world.lost_and_leavers_devices(), account.id)
+      )
+    }
+
     for step in list.steps { expect @read(step.instruction, owner) == @named_by(step) }
     expect counts[at] == Counts {
       at_risk: list.at_risk.size,
@@ -155,6 +168,26 @@ pub fn Mirror.compare(self) {
 
 fn named(accounts: [ListedAccount], standing: Standing) -> List<Named> {
   accounts.filter(account => account.standing == standing).map(account => Named { id: account.id })
+}
+
+// Does the steps in a copy of the model. A new phone or method has the id 0.
+fn Mirror.expected_still_open(self, owner: Owner, steps: [Step]) -> List<Named> {
+  if owner is :agency { return [] }
+  var done = copy @world
+  for step in steps {
+    if step.method_id is some(way) {
+      expect done.apply(:remove(way)) == 204
+    } else if step.account_id is some(account) {
+      done.ways.push(Way { id: 0, account, needs: [step.device_id else 0] })
+    } else if step.device_id is some(device) {
+      expect done.apply(:give(device, none)) == 204
+    } else {
+      done.devices.push(Device { id: 0, owner })
+    }
+  }
+
+  start = done.lost_and_leavers_devices().filter(id => done.owner_of(id) is :agency)
+  done.accounts_of(owner).filter(id => done.opens(start, id)).map(id => Named { id })
 }
 
 // What a manager would take the quoted names in an instruction to mean. Each is the list's owner's,

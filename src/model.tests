@@ -75,6 +75,20 @@ pub fn World.standing(self, id: Int, trail: [Int] = []) -> Standing {
   best
 }
 
+// Whether this can be recovered starting only from the devices in `start`.
+pub fn World.opens(self, start: [Int], id: Int, trail: [Int] = []) -> Bool {
+  start.has(id)
+    or not trail.has(id) and @ways.any(way => {
+      way.account == id and way.needs.all(need => @opens(start, need, trail + [id]))
+    })
+}
+
+pub fn World.lost_and_leavers_devices(self) -> List<Int> {
+  @devices
+    .filter(device => device.is_lost or @holder_status(device) is not :active)
+    .map(device => device.id)
+}
+
 pub fn World.is_worse_than(self, before: World) -> Bool {
   @accounts.any(account => Int(@standing(account.id)) < Int(before.standing(account.id)))
 }

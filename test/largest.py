@@ -104,8 +104,20 @@ def check_longest_chains():
         handover = call("GET", "/clients/1/handover")
         assert len(handover[standing]) == ASSETS - 1
         assert [step["action"] for step in handover["steps"]] == actions
+        assert handover["still_open"] == []
         assert len(call("GET", "/agency/handover")["steps"]) == 3
         assert len(call("GET", "/handovers")["clients"]) == min(CLIENTS, 100)
+
+
+def check_most_still_open():
+    """An office phone makes the agency's chain safe, so a client's list no longer cuts it off."""
+    office = 1_000 * ASSETS
+    run_sql(f"""
+        insert into asset (id, name, kind, holder_id) values ({office}, 'Office', 'phone', 1);
+        insert into method (account_id, first_id) values ({ASSETS - 1}, {office})""")
+    handover = call("GET", "/clients/1/handover")
+    assert handover["steps"] == [] and len(handover["still_open"]) == ASSETS - 1
+    assert call("GET", "/agency/handover")["still_open"] == []
 
 
 server = subprocess.Popen([os.environ["PROGRAM"]], env={**os.environ, "ADMIN_TOKEN": TOKEN})
@@ -113,6 +125,7 @@ try:
     wait_until_ready()
     check_longest_chains()
     check_longest_list()
+    check_most_still_open()
 finally:
     server.terminate()
     server.wait()
