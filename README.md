@@ -111,6 +111,10 @@ From the rows that were loaded to the reply (src/inventory.stet and the routes' 
   and `locked_out` have exactly those accounts, and the overview counts them and the list's steps.
 - A list's actions and ids are those of the proved plan. It never asks for a device that's lost,
   personal or another owner's.
+- `still_open` has exactly the owner's accounts that the methods which the list leaves would recover
+  from lost devices, and from leavers' that it doesn't hand over (src/still_open.stet).
+- If a list has no steps and nothing still open, none of its owner's accounts can be recovered from
+  leavers' devices and lost ones alone.
 - `DELETE /methods/:id` deletes only after the check for a last way in has said no.
 - A caller is let in only after a lock has been asked for (src/access.stet). That this makes writes
   take turns is only tested.
@@ -120,8 +124,10 @@ From the rows that were loaded to the reply (src/inventory.stet and the routes' 
   were loaded, all of them, and that a client's include the agency's.
 - Shutting out a device takes it that ids start at 1, that no two things share one, and that a device
   has no methods. Sparing an agency method takes it that no client's thing recovers an agency account.
-- A leaver is only shut out of the methods that need their device itself. One who can recover an
-  account of the agency's can reach what that recovers, until the agency's list is done too.
+- A list only shuts a leaver out of the methods that need their device itself. What they can reach
+  through an account of the agency's is reported in `still_open`, and waits for the agency's list.
+- They take it that a leaver keeps nothing of a device that's been handed over. Nothing records
+  whether backup codes were then replaced.
 - They cover calls that return, and don't rule out a panic or a time limit.
 - They take it that a provider grants a reclaim, and that nothing else changes during a list.
 
@@ -131,10 +137,12 @@ is the agency's, someone who has left has no token, and nobody is marked as left
 recorded as known to them still works (src/database.stet).
 
 ### Only tested
-- The path from the routes through SQL. Random histories have to get the same refusals, standings and
-  counts as a plain model of the whole agency (src/model.tests, src/mirror.tests).
+- The path from the routes through SQL. Random histories have to get the same refusals, standings,
+  `still_open` and counts as a plain model of the whole agency (src/model.tests, src/mirror.tests).
 - That the server accepts each step, with everyone's lists interleaved, that no step is repeated, and
   that the lists are then empty.
+- That only the agency's devices count toward `still_open`, that a list's new methods add nothing to
+  it, that it's in order, and that it's empty in the agency's own list.
 - That no provider is asked for an account that the other steps would open, unless it's in a ring. The
   rest of a list's order has fixed examples.
 - That a step's words name the things that its ids do, even where two owners use the same name.

@@ -100,7 +100,7 @@ spec fn can_be_done(records: Records, done: [Step], step: Step) -> Bool {
   }
 }
 
-spec fn every_step_can_be_done(records: Records, steps: [Step]) -> Bool {
+pub spec fn every_step_can_be_done(records: Records, steps: [Step]) -> Bool {
   opaque
   every at in 0..steps.size { can_be_done(records, steps[..at], steps[at]) }
 }
@@ -121,7 +121,7 @@ spec fn has_to_go(records: Records, method: Method) -> Bool {
 }
 
 // Says exactly which devices these steps hand over, and which methods they remove.
-spec fn hands_over_and_removes(records: Records, steps: [Step]) -> Bool {
+pub spec fn hands_over_and_removes(records: Records, steps: [Step]) -> Bool {
   (every device: Int {
     steps.has(:hand_over(device)) == is_returnable(records, device)
   })

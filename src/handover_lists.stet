@@ -7,7 +7,7 @@ import ./access { Credential, Manager }
 import ./assets
 import ./handover { Step }
 import ./inventory { Inventory }
-import ./records { Standing }
+import ./records { Records, Standing }
 
 pub fn add_routes(edit router: http.Router<Credential>) {
   router.query("GET /clients/:id/handover", show_for_client)
@@ -43,6 +43,7 @@ fn show_for_agency(manager: Manager, edit tx: Tx) -> HandoverList {
 }
 
 spec fn lists_those_that_are(standing: Standing, listed: [Account], loaded: Inventory) -> Bool {
+  opaque
   every id: Int {
     (any account in listed { account.id == id })
       == (loaded.has_account(id) and loaded.standing(id) == standing)
@@ -52,19 +53,60 @@ spec fn lists_those_that_are(standing: Standing, listed: [Account], loaded: Inve
 fn list_for(loaded: Inventory) -> HandoverList {
   claim lists_those_that_are(:at_risk, result.at_risk, loaded)
   claim lists_those_that_are(:locked_out, result.locked_out, loaded)
-  claim result.steps == steps_for(loaded, handover.plan(loaded.records()))
+
+  spec planned = handover.plan(loaded.records())
+  claim result.still_open == still_open_after(loaded, loaded.records(), planned)
+  claim result.steps == steps_for(loaded, loaded.records(), planned)
+
+  // A finished list hides no open door.
+  claim if result.steps.is_empty() and result.still_open.is_empty() {
+    loaded.is_shut_to_leavers_and_finders()
+  }
 
   known = loaded.records()
-  reach = known.reach()
+  (at_risk, locked_out) = at_risk_and_locked_out(loaded, known)
   steps = handover.plan(known)
-  open = handover.left_open(known, steps)
-  accounts = known.accounts.map(id => Account { id, name: loaded.asset(id).name })
   HandoverList {
-    at_risk: accounts.filter(account => reach.standing(account.id) is :at_risk),
-    locked_out: accounts.filter(account => reach.standing(account.id) is :locked_out),
-    still_open: accounts.filter(account => open.has(account.id)),
-    steps: steps_for(loaded, steps),
+    at_risk,
+    locked_out,
+    still_open: still_open_after(loaded, known, steps),
+    steps: steps_for(loaded, known, steps),
   }
+}
+
+fn named(id: Int, loaded: Inventory) -> Account { Account { id, name: loaded.asset(id).name } }
+
+fn at_risk_and_locked_out(loaded: Inventory, known: Records) -> (List<Account>, List<Account>) {
+  proved require known == loaded.records()
+  claim lists_those_that_are(:at_risk, result.0, loaded)
+  claim lists_those_that_are(:locked_out, result.1, loaded)
+
+  reach = known.reach()
+  accounts = known.accounts.map(id => named(id, loaded))
+  (
+    accounts.filter(account => reach.standing(account.id) is :at_risk),
+    accounts.filter(account => reach.standing(account.id) is :locked_out),
+  )
+}
+
+fn still_open_after(loaded: Inventory, known: Records, steps: [Step]) -> List<Account> {
+  proved require known == loaded.records()
+  proved require handover.hands_over_and_removes(known, steps)
+  claim every id: Int {
+    (any account in result { account.id == id })
+      == (loaded.has_account(id) and handover.is_left_open(known, steps, id))
+  }
+
+  claim if steps.is_empty() and result.is_empty() { loaded.is_shut_to_leavers_and_finders() }
+
+  open = handover.left_open(known, steps)
+  prove if steps.is_empty() { loaded.bounds_leavers_and_finders(open) } by {
+    loaded.bound_from_records(known, open)
+  }
+
+  ids = known.accounts.filter(id => open.has(id))
+  prove every id: Int { ids.has(id) == (loaded.has_account(id) and open.has(id)) }
+  ids.map(id => named(id, loaded))
 }
 
 // A phone that isn't lost, and that the owner either has or will be handed.
@@ -75,8 +117,10 @@ spec fn is_owners_phone(id: Int, loaded: Inventory) -> Bool {
     and (row.is_in_hands_of(loaded.owner) or row.can_be_asked_for(loaded.owner))
 }
 
-fn steps_for(loaded: Inventory, steps: [Step]) -> List<WordedStep> {
-  proved require steps == handover.plan(loaded.records())
+fn steps_for(loaded: Inventory, known: Records, steps: [Step]) -> List<WordedStep> {
+  proved require known == loaded.records()
+  proved require handover.every_step_can_be_done(known, steps)
+  proved require handover.hands_over_and_removes(known, steps)
   claim result.size == steps.size and every at, step in steps { result[at].means(step) }
 
   // Nobody is asked for a device that's lost, personal or another owner's.
@@ -94,7 +138,7 @@ fn steps_for(loaded: Inventory, steps: [Step]) -> List<WordedStep> {
     }
   }
 
-  proof handover.new_methods_use_the_owners_phone(loaded.records(), steps)
+  proof handover.new_methods_use_the_owners_phone(known, steps)
   prove every step in steps {
     if step is :add_method(_, phone) | :reclaim(_, phone) and phone != handover.new_phone {
       is_owners_phone(phone, loaded)

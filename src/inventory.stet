@@ -142,6 +142,40 @@ pub spec fn Inventory.standing(self, account: Int) -> Standing {
   if @can_regain(:today, account) { :at_risk } else { :locked_out }
 }
 
+spec fn Asset.is_lost_or_a_leavers(self) -> Bool {
+  not @is_account and (@is_lost or @holder_status is some(:leaving | :left))
+}
+
+// `ids` has every leaver's device and every lost one, whoever owns it, and all that they recover.
+pub spec fn Inventory.bounds_leavers_and_finders(self, ids: Set<Int>) -> Bool {
+  opaque
+  is_closed(@methods, ids) and every id, asset in @assets {
+    if asset.is_lost_or_a_leavers() { ids.has(id) }
+  }
+}
+
+// None of the owner's accounts can be recovered from leavers' devices and lost ones alone.
+pub spec fn Inventory.is_shut_to_leavers_and_finders(self) -> Bool {
+  opaque
+  any ids: Set<Int> {
+    @bounds_leavers_and_finders(ids) and every id in ids { not @has_account(id) }
+  }
+}
+
+pub proof fn Inventory.bound_from_records(self, known: Records, ids: Set<Int>) {
+  require known == @records(), is_closed(known.methods, ids)
+  require every device in known.devices {
+    device.custody is :with_owner | :with_staff or ids.has(device.id)
+  }
+
+  claim @bounds_leavers_and_finders(ids)
+
+  prove every id, row in @assets {
+    row.is_account
+      or known.devices.has(Device { id, custody: row.custody(@owner), is_phone: row.is_phone })
+  }
+}
+
 pub fn Inventory.records(self) -> Records {
   claim result.methods == @methods
   claim every id: Int {

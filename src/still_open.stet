@@ -2,18 +2,51 @@
 // methods, so they may still get in through an account of the agency's.
 part of handover
 
+// Whether `assets` has each device that's lost or that a leaver keeps, and all that they recover by
+// the methods which these steps leave.
+spec fn bounds_leavers(records: Records, steps: [Step], assets: Set<Int>) -> Bool {
+  (every device in records.devices {
+    if device.custody is :leaving | :gone { assets.has(device.id) }
+  })
+    and every method in records.methods {
+      if method.works_with(assets) and not steps.has(:remove_method(method)) {
+        assets.has(method.account)
+      }
+    }
+}
+
+pub spec fn is_left_open(records: Records, steps: [Step], asset: Int) -> Bool {
+  opaque
+  every assets: Set<Int> {
+    if bounds_leavers(records, steps, assets) { assets.has(asset) }
+  }
+}
+
 // Returns all that can be recovered, once these steps are done, from just the devices that are lost
 // or that leavers keep. A list's new methods are no help, since they need the owner's phone.
 //
 // The list cuts each of those devices off from the owner's accounts. So only the agency's can still
 // open one of a client's, and none can open one of the agency's.
 pub fn left_open(records: Records, steps: [Step]) -> Set<Int> {
+  claim bounds_leavers(records, steps, result)
+  claim every asset: Int { result.has(asset) == is_left_open(records, steps, asset) }
+
   var removed = Set<Method>()
-  for step in steps {
+  for at, step in steps {
+    invariant every method: Method {
+      removed.has(method) == steps[..at].has(:remove_method(method))
+    }
+
     if step is :remove_method(method) { _ = removed.add(method) }
   }
 
   remaining = records.methods.filter(method => not removed.has(method))
-  out_of_hand = records.devices.filter(device => device.custody is :leaving | :gone)
-  Chains(remaining).regainable(out_of_hand.map(device => device.id))
+  start =
+    records.devices.filter(device => device.custody is :leaving | :gone).map(device => device.id)
+  prove every assets: Set<Int> {
+    bounds_leavers(records, steps, assets)
+      == (has_each(assets, start) and is_closed(remaining, assets))
+  }
+
+  Chains(remaining).regainable(start)
 }
