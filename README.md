@@ -47,7 +47,7 @@ leaver, or whoever finds a lost device, could still reach through one of those o
 The agency's list closes them. A client is finished when their list has no steps and nothing still open.
 
 ### Upgrading
-Stop an older build before you start this one. It can't be started on that database again.
+Stop an older build before you start this one. The older one won't start on that database again.
 
 A token that was stored before the service recorded issuers counts as issued by the admin, so it
 outlasts the manager who really issued it. **Replace each of those once,** using the admin's token.
@@ -74,7 +74,7 @@ things that may serve several clients, such as a shared mailbox or an assistant'
 | `DELETE /methods/:id` | staff | 409 `last_way_in` if an account would be less safe |
 | `POST /methods/:id/write-off` | managers | Deletes a method that doesn't really work, even the last |
 | `GET OWNER/handover` | managers | What's at risk or locked out, the steps, and what's still open after them |
-| `GET /handovers` | managers | How many of each the agency and each client has, in pages |
+| `GET /handovers` | managers | Counts of `at_risk`, `locked_out` and `steps` for the agency and each client, in pages. It leaves out `still_open` |
 
 A refusal is `{"error": "…"}`, often with a `code`. A write that adds a record can be retried under an
 `Idempotency-Key` header.
