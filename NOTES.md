@@ -15,6 +15,11 @@
    it was issued.
 9. A client's list with no steps and an empty `still_open` means that none of their accounts can be
    recovered from leavers' devices and lost ones alone.
+10. A rehearsal gives the answer that the real event would, and changes nothing.
+11. A person or device is listed as a weak point exactly when losing that one alone would cost the
+    owner a safe account, and its count is exact. The admin can't leave, and so is never listed.
+12. No step of a rehearsed list takes away a real last way in, whether or not the supposed events
+    happen.
 
 ## Other rules
 - A device that staying staff hold counts as the client's way in.
@@ -38,6 +43,17 @@
   that needs two things counts only with both. In the agency's own list it's always empty.
 - A step that hands over backup codes also says to replace them, since the holder may have kept a copy.
 - A device whose holder has left counts as lost, until it's given another holder.
+- Supposing never improves anything. Someone who has left, or is named in `left`, counts as left even
+  if named in `leaving`. Another client's device may be named, and makes no difference.
+- A manager may suppose their own departure, and may follow a rehearsed list before anything happens.
+- A rehearsal's ids are plain digits, and repeats count toward the 100 that a parameter may have.
+- The lists, the overview and the weak points give 400 for a query parameter that they don't take, so
+  that a misspelled one can't read as all clear. Other routes ignore one.
+- A person's departure takes all that they hold together. A device can be a weak point whoever holds
+  it, and the agency's can be a client's through any chain.
+- Weak points count only accounts that are safe now, which in a rehearsal means with those things
+  supposed.
+- Weak points are answered within five seconds, even with the client and the agency at their quotas.
 - Writes take turns, and reads don't wait for them. So an account that's shown as safe isn't lost to a
   removal that was under way, and nothing is saved under a token once its end has been confirmed.
 - A token is *known to* the manager who issued it, by adding a person or replacing a token, and to
