@@ -74,7 +74,7 @@ things that may serve several clients, such as a shared mailbox or an assistant'
 | `DELETE /methods/:id` | staff | 409 `last_way_in` if an account would be less safe |
 | `POST /methods/:id/write-off` | managers | Deletes a method that doesn't really work, even the last |
 | `GET OWNER/handover` | managers | What's at risk or locked out, the steps, and what's still open after them |
-| `GET /handovers` | managers | Counts of `at_risk`, `locked_out` and `steps` for the agency and each client, in pages. It leaves out `still_open` |
+| `GET /handovers` | managers | Counts of `at_risk`, `locked_out`, `steps` and `still_open` for the agency and each client, in pages |
 
 A refusal is `{"error": "…"}`, often with a `code`. A write that adds a record can be retried under an
 `Idempotency-Key` header.

@@ -861,6 +861,8 @@ test "a client's list shows what stays open through the agency, until the agency
 
     follow(acme, list, () => {})
     expect instructions_for(acme).is_empty() and still_open_for(acme) == ["Shop", "Ads"]
+    expect admin().get("/handovers").json_at("clients.0.counts")
+      == `{"at_risk":0,"locked_out":0,"steps":0,"still_open":2}`
 
     expect instructions_for(agency).size == 1
     follow(agency, admin().get("{agency}/handover"), () => {})
@@ -907,9 +909,9 @@ test "the overview shows each client that a lost phone affects" {
     expect steps_by_client("/handovers") == [0, 3, 0, 0, 3]
 
     first = admin().get("/handovers?limit=2")
-    expect first.json_at("agency") == `{"at_risk":0,"locked_out":0,"steps":0}`
+    expect first.json_at("agency") == `{"at_risk":0,"locked_out":0,"steps":0,"still_open":0}`
     expect first.json_at("clients.1")
-      == `{"id":2,"name":"Bolt","counts":{"at_risk":0,"locked_out":1,"steps":3}}`
+      == `{"id":2,"name":"Bolt","counts":{"at_risk":0,"locked_out":1,"steps":3,"still_open":0}}`
     expect steps_by_client("/handovers?after={first.text_at("next")}") == [0, 0, 3]
   })
 }

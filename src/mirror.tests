@@ -127,7 +127,7 @@ data HandoverList is Json {
   steps: List<Step>,
 }
 
-data Counts { at_risk: Int, locked_out: Int, steps: Int }
+data Counts { at_risk: Int, locked_out: Int, steps: Int, still_open: Int }
 data ClientCounts { counts: Counts }
 data Overview is Json { agency: Counts, clients: List<ClientCounts> }
 
@@ -162,6 +162,7 @@ pub fn Mirror.compare(self) {
       at_risk: list.at_risk.size,
       locked_out: list.locked_out.size,
       steps: list.steps.size,
+      still_open: list.still_open.size,
     }
   }
 }

@@ -11,7 +11,7 @@ import ./inventory { Inventory }
 
 pub fn add_routes(edit router: http.Router<Credential>) { router.query("GET /handovers", show) }
 
-data Counts { at_risk: Int, locked_out: Int, steps: Int }
+data Counts { at_risk: Int, locked_out: Int, steps: Int, still_open: Int }
 data ClientCounts { id: Int, name: Text, counts: Counts }
 data Overview is Json { agency: Counts, clients: List<ClientCounts>, next: Text? }
 
@@ -31,13 +31,20 @@ fn count(loaded: Inventory) -> Counts {
   spec own = loaded.records().accounts
   claim result.at_risk == own.count(account => loaded.standing(account) is :at_risk)
   claim result.locked_out == own.count(account => loaded.standing(account) is :locked_out)
-  claim result.steps == handover.plan(loaded.records()).size
+
+  spec planned = handover.plan(loaded.records())
+  claim result.steps == planned.size
+  claim result.still_open
+    == own.count(account => handover.is_left_open(loaded.records(), planned, account))
 
   known = loaded.records()
   reach = known.reach()
+  steps = handover.plan(known)
+  open = handover.left_open(known, steps)
   Counts {
     at_risk: known.accounts.count(account => reach.standing(account) is :at_risk),
     locked_out: known.accounts.count(account => reach.standing(account) is :locked_out),
-    steps: handover.plan(known).size,
+    steps: steps.size,
+    still_open: known.accounts.count(account => open.has(account)),
   }
 }
