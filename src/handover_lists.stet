@@ -4,10 +4,11 @@ import server/db { Tx }
 import server/http
 import server/verbs { Verbs }
 import ./access { Credential, Manager }
-import ./assets
+import ./assets { Owner }
 import ./handover { Step }
 import ./inventory { Inventory }
 import ./records { Records, Standing }
+import ./rehearsals { Asked, Supposition }
 
 pub fn add_routes(edit router: http.Router<Credential>) {
   router.query("GET /clients/:id/handover", show_for_client)
@@ -31,15 +32,39 @@ data HandoverList is Json {
   locked_out: List<Account>,
   still_open: List<Account>,
   steps: List<WordedStep>,
+  supposing: Supposition? = none,
 }
 
-fn show_for_client(manager: Manager, edit tx: Tx, id: Int) -> HandoverList {
+fn show_for_client(
+  manager: Manager,
+  edit tx: Tx,
+  id: Int,
+  asked: Asked,
+  request: http.Request,
+) -> HandoverList {
   owner = assets.client(manager.member, edit tx, id)
-  list_for(inventory.load(manager.member, edit tx, owner))
+  show(manager, edit tx, owner, asked, request)
 }
 
-fn show_for_agency(manager: Manager, edit tx: Tx) -> HandoverList {
-  list_for(inventory.load(manager.member, edit tx, :agency))
+fn show_for_agency(
+  manager: Manager,
+  edit tx: Tx,
+  asked: Asked,
+  request: http.Request,
+) -> HandoverList {
+  show(manager, edit tx, :agency, asked, request)
+}
+
+fn show(
+  manager: Manager,
+  edit tx: Tx,
+  owner: Owner,
+  asked: Asked,
+  request: http.Request,
+) -> HandoverList {
+  supposed = asked.checked(manager.member, edit tx, request)
+  loaded = inventory.load(manager.member, edit tx, owner).supposing(supposed)
+  HandoverList { ..list_for(loaded), supposing: supposed.shown() }
 }
 
 spec fn lists_those_that_are(standing: Standing, listed: [Account], loaded: Inventory) -> Bool {

@@ -6,6 +6,7 @@ import ./assets { Owner }
 import ./chains { Method, follows, is_closed }
 import ./methods
 import ./records { Custody, Device, Horizon, Records, Standing }
+import ./rehearsals { Supposition }
 
 pub data Asset {
   id: Int,
@@ -18,6 +19,7 @@ pub data Asset {
   is_lost: Bool,
 
   // These are none unless a member of staff holds it.
+  holder_id: Int?,
   holder_name: Text?,
   holder_status: Status?,
 }
@@ -94,7 +96,7 @@ fn Inventory.extended_to(take self, member: Member, edit tx: Tx, owner: Owner) -
     select asset.id, asset.client_id, asset.name, asset.is_personal, asset.is_lost,
       asset.kind = 'account' as is_account, asset.kind = 'phone' as is_phone,
       asset.kind = 'backup_codes' as is_backup_codes,
-      staff.name as holder_name, staff.status as holder_status
+      asset.holder_id, staff.name as holder_name, staff.status as holder_status
     from {assets.owned_by(member, owner)}
     left join {access.staff(member)} on staff.id = asset.holder_id
     order by asset.id
@@ -112,6 +114,21 @@ fn Inventory.extended_to(take self, member: Member, edit tx: Tx, owner: Owner) -
 
   @owner = owner
   self
+}
+
+// ## Rehearsals
+
+// Returns the inventory that would be loaded if these things had been recorded.
+pub fn Inventory.supposing(take self, supposed: Supposition) -> Inventory {
+  for _, edit asset in @assets { asset.suppose(supposed) }
+  self
+}
+
+fn Asset.suppose(edit self, supposed: Supposition) {
+  if supposed.lost.has(@id) { @is_lost = true }
+  holder = @holder_id else return
+  if supposed.leaving.has(holder) and @holder_status == some(:active) { @holder_status = :leaving }
+  if supposed.left.has(holder) { @holder_status = :left }
 }
 
 // ## What the rows mean

@@ -916,6 +916,186 @@ test "the overview shows each client that a lost phone affects" {
   })
 }
 
+// ## Rehearsals
+
+const acme_path: Str = "/clients/1"
+const birch_path: Str = "/clients/2"
+
+// Returns a client that's signed in as Ann, who is person 2. Bo is person 3.
+fn set_up_acme_and_birch() -> TestClient {
+  ((assistant, ann), (_, bo)) = (hire("Ann"), hire("Bo"))
+  (acme, birch) = (add_client("Acme"), add_client("Birch"))
+  anns = add_phone(agency, "Ann mobile", ann, is_personal: true)
+  (office, shared) = (add_phone(agency, "Office", bo), add_account(agency, "Shared"))
+  mobile = add_phone(acme, "Mobile")
+  key = admin()
+    .post("{acme}/devices", `{"name":"Key","kind":"security_key","holder":{"staff":2}}`)
+    .int_at("id")
+  (mail, shop, bank) =
+    (add_account(acme, "Mail"), add_account(acme, "Shop"), add_account(acme, "Bank"))
+  (domain, ads) = (add_account(acme, "Domain"), add_account(acme, "Ads"))
+  (phone, blog) = (add_phone(birch, "Phone"), add_account(birch, "Blog"))
+  expect [anns, office, shared, mobile, key, mail, shop, bank, domain, ads, phone, blog]
+    == [1, 2, 3, 4, 5, 6, 7, 8, 9, 10, 11, 12]
+
+  for (account, need) in [
+    (shared, anns),
+    (shared, office),
+    (mail, anns),
+    (mail, shop),
+    (shop, mail),
+  ] {
+    _ = link(account, [need])
+  }
+
+  _ = link(bank, [mail, mobile])
+  for (account, need) in [(domain, key), (domain, anns), (ads, shared), (blog, phone)] {
+    _ = link(account, [need])
+  }
+
+  assistant
+}
+
+fn rehearse(query: Str) -> Reply { admin().get("{acme_path}/handover?{query}") }
+
+// The body of a rehearsal's reply, as it would be with no `supposing`.
+fn without_supposing(reply: Reply) -> Text {
+  reply.body.replace(",\"supposing\":{reply.json_at("supposing")}", "")
+}
+
+fn names_in(reply: Reply, list: Str) -> Text { texts_in(reply, list, "name").join(", ") }
+
+test "a departure can be rehearsed, which changes nothing and gives the list that the real one does" {
+  with_server(() => {
+    ann = set_up_acme_and_birch()
+    before = all_records()
+    leaving = rehearse("leaving=2")
+    expect names_in(leaving, "at_risk") == "Mail, Shop, Bank, Domain"
+    expect names_in(leaving, "locked_out") == "" and names_in(leaving, "still_open") == "Ads"
+    expect texts_in(leaving, "steps", "instruction") == [
+      "Have Ann hand ‘Key’ to the client.",
+      "Sign in to ‘Mail’, and add recovery by ‘Mobile’.",
+      "Sign in to ‘Mail’, and remove recovery by the agency's ‘Ann mobile’.",
+      "Sign in to ‘Domain’, and remove recovery by the agency's ‘Ann mobile’.",
+    ]
+
+    left = rehearse("left=2")
+    expect names_in(left, "at_risk") == ""
+    expect names_in(left, "locked_out") == "Mail, Shop, Bank, Domain"
+    expect left.int_at("steps.size") == 5
+    expect texts_in(left, "steps", "instruction")[..2] == [
+      "Ask the provider to restore ‘Mail’, and add recovery by ‘Mobile’.",
+      "Ask the provider to restore ‘Domain’, and add recovery by ‘Mobile’.",
+    ]
+
+    expect ann.get("/staff").text_at("items.1.status") == "active" and all_records() == before
+    expect rehearse("").body == `{"at_risk":[],"locked_out":[],"still_open":[],"steps":[]}`
+
+    set_status(2, "leaving")
+    expect admin().get("{acme_path}/handover").body == without_supposing(leaving)
+  })
+}
+
+test "a loss can be supposed along with a departure, and another client's makes no difference" {
+  with_server(() => {
+    _ = set_up_acme_and_birch()
+    list = rehearse("leaving=2,2&lost=11,4")
+    expect list.json_at("supposing") == `{"leaving":[2],"left":[],"lost":[4,11]}`
+    expect names_in(list, "at_risk") == "Mail, Shop, Domain"
+    expect names_in(list, "locked_out") == "Bank" and names_in(list, "still_open") == "Ads"
+    expect list.int_at("steps.size") == 7 and list.text_at("steps.1.action") == "get_phone"
+    expect rehearse("leaving=2,2&lost=4").body == list.body.replace("[4,11]", "[4]")
+
+    // A client's library may escape the commas.
+    expect rehearse("lost=11%2C4&leaving=2").body == list.body
+  })
+}
+
+test "supposing that someone is leaving doesn't undo their having left" {
+  with_server(() => {
+    _ = set_up_acme_and_birch()
+    (left, both) = (without_supposing(rehearse("left=2")), rehearse("leaving=2&left=2"))
+    expect both.json_at("supposing") == `{"leaving":[2],"left":[2],"lost":[]}`
+    expect without_supposing(both) == left
+
+    set_status(2, "left")
+    expect without_supposing(rehearse("leaving=2")) == left
+  })
+}
+
+test "a manager may suppose their own departure, and keeps their token" {
+  with_server(() => {
+    (meg, id) = hire("Meg", "manager")
+    _ = link(add_account(agency, "Mail"), [add_phone(agency, "Office", id)])
+    expect names_in(meg.get("{agency}/handover?left={id}"), "locked_out") == "Mail"
+    expect names_in(meg.get("{agency}/handover"), "locked_out") == ""
+  })
+}
+
+test "a rehearsed list can be followed while nobody is leaving" {
+  with_server(() => {
+    _ = set_up_acme_and_birch()
+    follow(acme_path, rehearse("leaving=2"), () => {
+      expect standings_of(acme_path) == "Mail safe, Shop safe, Bank safe, Domain safe, Ads safe"
+    })
+
+    expect rehearse("leaving=2").int_at("steps.size") == 0
+  })
+}
+
+test "a rehearsal is refused unless it's well formed, could happen and comes from a manager" {
+  path = each("/clients/1/handover", "/agency/handover")
+  with_server(() => {
+    ann = set_up_acme_and_birch()
+    hundred = "2" + ",3".repeat(99)
+    refused: List<Text> = [
+      "leaving=",
+      "leaving=2,",
+      "leaving=x",
+      "leaving=99",
+      "left=1",
+      "lost=6",
+      "lost=99",
+      "leaving=2&leaving=3",
+      "leavng=2",
+      "leaving",
+      "left=",
+      "lost=",
+      "lost=,4",
+      "lost=4,,5",
+      "lost=-4",
+      "lost=%2B4",
+      "lost=4,+5",
+      "lost=4.0",
+      "lost=0",
+      "lost=%FF",
+      "lost=9223372036854775807",
+      "lost=9223372036854775808",
+      "leaving=1",
+      "left=2,99",
+      "left=4",
+      "lost=4,6",
+      "leaving=2,{hundred}",
+      "lost=4&lost=4",
+      "left=&left=2",
+      "left=2&%6Ceft=3",
+      "leaving=2&Lost=4",
+      "leaving=2&x",
+      "=2",
+      "leaving=2;left=3",
+    ]
+    for query in refused {
+      expect (query, admin().get("{path}?{query}").status()) == (query, 400)
+    }
+
+    expect admin().get("{path}?%6Ceaving={hundred}&").json_at("supposing.leaving") == "[2,3]"
+    for query in ["leaving=2", "leaving=99", "leavng=2"] {
+      expect ann.get("{path}?{query}").status() == 403
+      expect anonymous().get("{path}?{query}").status() == 401
+    }
+  })
+}
+
 // ## Against a model
 
 test "standings, lists, counts and refusals agree with the model" (seed: u64) {
