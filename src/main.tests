@@ -1043,8 +1043,36 @@ test "a rehearsed list can be followed while nobody is leaving" {
   })
 }
 
+fn counts_json(at_risk: Int, locked_out: Int, steps: Int, still_open: Int) -> Text {
+  "\{\"at_risk\":{at_risk},\"locked_out\":{locked_out},\"steps\":{steps},\"still_open\":{still_open}}"
+}
+
+test "the overview can be rehearsed, a page at a time" {
+  with_server(() => {
+    _ = set_up_acme_and_birch()
+    whole = admin().get("/handovers?leaving=2")
+    expect whole.json_at("supposing") == `{"leaving":[2],"left":[],"lost":[]}`
+    expect whole.json_at("agency") == counts_json(0, 0, 1, 0)
+    expect whole.json_at("clients.0.counts") == counts_json(4, 0, 4, 1)
+    expect whole.json_at("clients.1.counts") == counts_json(0, 0, 0, 0)
+
+    first = admin().get("/handovers?leaving=2&limit=1")
+    expect first.json_at("clients") == "[{whole.json_at("clients.0")}]"
+    second = admin().get("/handovers?after={first.text_at("next")}&leaving=2")
+    expect second.json_at("clients") == "[{whole.json_at("clients.1")}]"
+
+    // Only the overview has pages.
+    expect rehearse("limit=1").status() == 400 and rehearse("after=").status() == 400
+
+    set_status(3, "leaving")
+    plain = admin().get("/handovers")
+    expect plain.json_at("clients.0.counts") == counts_json(0, 0, 0, 1)
+    expect not plain.contains("supposing")
+  })
+}
+
 test "a rehearsal is refused unless it's well formed, could happen and comes from a manager" {
-  path = each("/clients/1/handover", "/agency/handover")
+  path = each("/clients/1/handover", "/agency/handover", "/handovers")
   with_server(() => {
     ann = set_up_acme_and_birch()
     hundred = "2" + ",3".repeat(99)

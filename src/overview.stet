@@ -8,23 +8,42 @@ import ./api { Paging }
 import ./clients { Client }
 import ./handover
 import ./inventory { Inventory }
+import ./rehearsals { Asked, Supposition }
 
 pub fn add_routes(edit router: http.Router<Credential>) { router.query("GET /handovers", show) }
 
 data Counts { at_risk: Int, locked_out: Int, steps: Int, still_open: Int }
 data ClientCounts { id: Int, name: Text, counts: Counts }
-data Overview is Json { agency: Counts, clients: List<ClientCounts>, next: Text? }
+
+data Overview is Json {
+  agency: Counts,
+  clients: List<ClientCounts>,
+  next: Text?,
+  supposing: Supposition?,
+}
 
 // Clients with nothing to do are listed too. Skipping them would put no bound on a page's work.
-fn show(manager: Manager, edit tx: Tx, paging: Paging) -> Overview {
+fn show(
+  manager: Manager,
+  edit tx: Tx,
+  paging: Paging,
+  asked: Asked,
+  request: http.Request,
+) -> Overview {
+  supposed = asked.checked(manager.member, edit tx, request, other_names: ["after", "limit"])
   agency = inventory.load(manager.member, edit tx, :agency)
   page = tx.page<Client>(access.clients(manager.member), "id", paging.page())
   counted = page.items.map(client => {
-    counts = count(agency.with_client(manager.member, edit tx, client.id))
+    counts = count(agency.with_client(manager.member, edit tx, client.id).supposing(supposed))
     ClientCounts { id: client.id, name: client.name, counts }
   })
 
-  Overview { agency: count(agency), clients: counted, next: page.next }
+  Overview {
+    agency: count(agency.supposing(supposed)),
+    clients: counted,
+    next: page.next,
+    supposing: supposed.shown(),
+  }
 }
 
 fn count(loaded: Inventory) -> Counts {

@@ -21,10 +21,16 @@ pub fn Supposition.shown(self) -> Supposition? {
 }
 
 // Fails with 400 if it couldn't be recorded, or the query has a name that the route doesn't take.
-pub fn Asked.checked(self, member: Member, edit tx: Tx, request: http.Request) -> Supposition {
+pub fn Asked.checked(
+  self,
+  member: Member,
+  edit tx: Tx,
+  request: http.Request,
+  other_names: [Str] = [],
+) -> Supposition {
   // The library would ignore a misspelled name, and the reply would then read as all clear.
   names = url.parse_query(request.target().cut('?').1 else "").map(param => param.name)
-  if names.any(name => name is not "leaving" | "left" | "lost") {
+  if names.any(name => name is not "leaving" | "left" | "lost" and not other_names.has(name)) {
     fail error.bad_request("This route doesn't take that parameter.", code: "unknown_parameter")
   }
 
