@@ -1032,6 +1032,15 @@ test "a manager may suppose their own departure, and keeps their token" {
   })
 }
 
+test "rehearsals and plain requests at the same time don't affect one another" {
+  with_server(() => {
+    _ = set_up_acme_and_birch()
+    queries: List<Text> = ["leaving=2", "", "left=3&lost=4"]
+    alone = queries.map(query => rehearse(query).body)
+    expect simulate(only: [], () => tasks.map_index(3, at => rehearse(queries[at]).body)) == alone
+  })
+}
+
 test "a rehearsed list can be followed while nobody is leaving" {
   with_server(() => {
     _ = set_up_acme_and_birch()
@@ -1175,6 +1184,34 @@ test "everyone's lists can be followed at once, and shut out only the leavers" (
     expect both.steps_to_do() == 0
     expect both.world.accounts.all(account => both.world.standing(account.id) is :safe)
     expect both.world.ways.all(way => way.needs.all(need => both.world.standing(need) is :safe))
+  })
+}
+
+test "a rehearsal changes nothing, and gives the replies that the real events then do" (seed: u64) {
+  set_time_limit(5m)
+  with_server(() => {
+    var rng = random.new(seed), both = Mirror(admin())
+    both.fill(edit rng)
+    for _ in 0..3 {
+      both.rehearse_and_record(both.suppose_at_random(edit rng))
+      for _ in 0..3 { both.change_at_random(edit rng) }
+    }
+  })
+}
+
+test "rehearsed lists can be followed early, whether or not the events happen" (seed: u64) {
+  set_time_limit(5m)
+  with_server(() => {
+    var rng = random.new(seed), both = Mirror(admin())
+    both.fill(edit rng)
+    for _ in 0..rng.below(6) { both.change_at_random(edit rng) }
+    supposed = both.suppose_at_random(edit rng)
+    both.follow_lists(edit rng, supposed)
+
+    for event in both.world.events(supposed) { _ = both.change(event) }
+    both.compare()
+    expect both.steps_to_do() == 0
+    expect both.world.accounts.all(account => both.world.standing(account.id) is :safe)
   })
 }
 

@@ -3,7 +3,7 @@ import json { Json }
 import random
 import tasks
 import server/scenarios { TestClient }
-import ./model { Account, Change, Device, Kind, Owner, Standing, Status, Way, World }
+import ./model { Account, Change, Device, Kind, Owner, Standing, Status, Supposed, Way, World }
 
 const admin = 1
 pub const assistants = [2, 3]
@@ -261,30 +261,80 @@ pub fn Mirror.change_at_random(edit self, edit rng: random.Rng) {
   _ = @change(change)
 }
 
+// ## Rehearsals
+
+// Supposes at least one thing. The ids may repeat, and are in any order.
+pub fn Mirror.suppose_at_random(self, edit rng: random.Rng) -> Supposed {
+  var supposed = Supposed {}
+  for _ in 0..=rng.below(4) {
+    match rng.below(4) {
+      0 | 1 => supposed.leaving.push(pick(edit rng, assistants))
+      2 => supposed.left.push(pick(edit rng, assistants))
+      else => supposed.lost.push(pick(edit rng, @world.devices).id)
+    }
+  }
+
+  supposed
+}
+
+fn query_for(supposed: Supposed) -> Text {
+  [("leaving", supposed.leaving), ("left", supposed.left), ("lost", supposed.lost)]
+    .filter(((_, ids)) => not ids.is_empty())
+    .map(((name, ids)) => "{name}={ids.map(id => "{id}").join(",")}")
+    .join("&")
+}
+
+fn ascending(ids: [Int]) -> List<Int> { Set.of(ids).keys().sorted() }
+
+// Rehearses on every route, and then records the events. Each reply has to be the same both times.
+pub fn Mirror.rehearse_and_record(edit self, supposed: Supposed) {
+  paths = Owner.all.map(owner => "{owner.path}/handover") + ["/handovers"]
+  rehearsed = paths.map(path => @manager.get("{path}?{query_for(supposed)}").body)
+  @compare()
+
+  for event in @world.events(supposed) { expect @change(event) == 204 }
+  supposing = json.object()
+    .put("leaving", ascending(supposed.leaving))
+    .put("left", ascending(supposed.left))
+    .put("lost", ascending(supposed.lost))
+    .finish()
+  for at, path in paths {
+    real = @manager.get(path).body
+    expect rehearsed[at] == "{real[..real.size - 1]},\"supposing\":{supposing}}"
+  }
+}
+
 // ## Following the lists
 
 // The steps that are left of a list, and the phone that its `get_phone` step recorded.
 type Progress { owner: Owner, steps: List<Step>, new_phone: Int? = none }
 
-// Fetches every owner's list, and then takes their steps in a random interleaving.
-pub fn Mirror.follow_lists(edit self, edit rng: random.Rng) {
+// Fetches every owner's list, and then takes their steps in a random interleaving. What the lists
+// suppose may happen between any two steps, or never.
+pub fn Mirror.follow_lists(edit self, edit rng: random.Rng, supposed: Supposed = Supposed {}) {
   var lists = Owner.all.map(owner => {
-    Progress { owner, steps: @get<HandoverList>("{owner.path}/handover").steps }
+    Progress {
+      owner,
+      steps: @get<HandoverList>("{owner.path}/handover?{query_for(supposed)}").steps,
+    }
   })
 
-  start = copy @world
+  start = @world.after(supposed)
+  var to_come = @world.events(supposed)
   loop {
     lists.retain(list => not list.steps.is_empty())
     if lists.is_empty() { return }
+    if rng.below(16) == 0 and to_come.pop() is some(event) { expect @change(event) == 204 }
     before = copy @world
     at = rng.below(lists.size)
-    @take_step(edit lists[at], start)
+    @take_step(edit lists[at], start, @world.after(supposed))
     expect not @world.is_worse_than(before)
   }
 }
 
-// The step has to be one that its owner can take. `start` is the world that it was planned in.
-fn Mirror.take_step(edit self, edit list: Progress, start: World) {
+// The step has to be one that its owner can take. `start` is the world that it was planned in,
+// and `now` is the latest. Both include what the list supposes.
+fn Mirror.take_step(edit self, edit list: Progress, start: World, now: World) {
   step = list.steps.remove(0)
   keeper: Int? = if list.owner is :agency { admin } else { none }
   if step.action == "get_phone" {
@@ -296,14 +346,14 @@ fn Mirror.take_step(edit self, edit list: Progress, start: World) {
   if step.action == "hand_over" {
     device = @world.device(step.device_id else panic("it names no device"))
     expect device.owner == list.owner and not device.is_personal
-    expect @world.standing(device.id) is :at_risk
+    expect now.standing(device.id) is :at_risk
     expect @change(:give(device.id, keeper)) == 204
     return
   }
 
   account = step.account_id else panic("it names no account")
   expect @world.owner_of(account) == list.owner
-  expect step.action == "reclaim" or @world.standing(account) is not :locked_out
+  expect step.action == "reclaim" or now.standing(account) is not :locked_out
   if step.action == "remove_method" {
     way = @world.ways.first_where(way => some(way.id) == step.method_id)
       else panic("no such method")
@@ -316,7 +366,7 @@ fn Mirror.take_step(edit self, edit list: Progress, start: World) {
   expect step.action == "add_method" or start.standing(account) is :locked_out
   phone = @world.device(step.device_id else list.new_phone else panic("it has no phone"))
   expect phone.owner == list.owner and phone.kind is :phone and not phone.is_personal
-  expect @world.standing(phone.id) is :safe and (list.owner is :agency or phone.holder is none)
+  expect now.standing(phone.id) is :safe and (list.owner is :agency or phone.holder is none)
   expect @link(account, [phone.id]) is not none
 }
 

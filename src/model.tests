@@ -139,3 +139,20 @@ pub fn World.apply(edit self, change: Change) -> Int {
 
   204
 }
+
+pub data Supposed { leaving: List<Int> = [], left: List<Int> = [], lost: List<Int> = [] }
+
+// What a manager would record if these things happened. Nobody comes back by giving notice.
+pub fn World.events(self, supposed: Supposed) -> List<Change> {
+  notices =
+    supposed.leaving.filter(id => @statuses.get(id) != some(:left) and not supposed.left.has(id))
+  notices.map(id => Change.set_status(id, :leaving))
+    + supposed.left.map(id => Change.set_status(id, :left))
+    + supposed.lost.map(id => Change.set_lost(id, true))
+}
+
+pub fn World.after(self, supposed: Supposed) -> World {
+  var world = copy self
+  for event in @events(supposed) { _ = world.apply(event) }
+  world
+}
