@@ -15,7 +15,7 @@ pub fn add_routes(edit router: http.Router<Credential>) {
   router.query("GET /agency/handover", show_for_agency)
 }
 
-data Account { id: Int, name: Text }
+pub data Account { id: Int, name: Text }
 
 type Action = hand_over | get_phone | add_method | reclaim | remove_method
 
@@ -99,7 +99,7 @@ fn list_for(loaded: Inventory) -> HandoverList {
   }
 }
 
-fn named(id: Int, loaded: Inventory) -> Account { Account { id, name: loaded.asset(id).name } }
+pub fn named(id: Int, loaded: Inventory) -> Account { Account { id, name: loaded.asset(id).name } }
 
 fn at_risk_and_locked_out(loaded: Inventory, known: Records) -> (List<Account>, List<Account>) {
   proved require known == loaded.records()

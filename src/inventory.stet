@@ -245,6 +245,8 @@ pub fn Inventory.records(self) -> Records {
   known
 }
 
+pub fn Inventory.ids(self) -> Set<Int> { Set.of(@assets.keys()) }
+
 pub fn Inventory.asset(self, id: Int) -> read Asset {
   @assets.get(id) else panic("a method only names its owner's assets and the agency's")
 }

@@ -17,6 +17,7 @@ import ./methods
 import ./overview
 import ./staff
 import ./standings
+import ./weak_points
 
 fn add_routes(edit router: http.Router<Credential>) {
   staff.add_routes(edit router)
@@ -27,6 +28,7 @@ fn add_routes(edit router: http.Router<Credential>) {
   standings.add_routes(edit router)
   handover_lists.add_routes(edit router)
   overview.add_routes(edit router)
+  weak_points.add_routes(edit router)
   router.health("/healthz", () => true)
 }
 

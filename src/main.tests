@@ -1020,6 +1020,7 @@ test "supposing that someone is leaving doesn't undo their having left" {
 
     set_status(2, "left")
     expect without_supposing(rehearse("leaving=2")) == left
+    expect weak_points_of(acme_path) == ["Bo 1: Ads", "Office 1: Ads"]
   })
 }
 
@@ -1049,6 +1050,7 @@ test "a rehearsed list can be followed while nobody is leaving" {
     })
 
     expect rehearse("leaving=2").int_at("steps.size") == 0
+    expect weak_points_of(acme_path) == ["Mobile 3: Mail, Shop, Bank", "Key 1: Domain"]
   })
 }
 
@@ -1081,7 +1083,13 @@ test "the overview can be rehearsed, a page at a time" {
 }
 
 test "a rehearsal is refused unless it's well formed, could happen and comes from a manager" {
-  path = each("/clients/1/handover", "/agency/handover", "/handovers")
+  path = each(
+    "/clients/1/handover",
+    "/agency/handover",
+    "/handovers",
+    "/clients/1/weak-points",
+    "/agency/weak-points",
+  )
   with_server(() => {
     ann = set_up_acme_and_birch()
     hundred = "2" + ",3".repeat(99)
@@ -1130,6 +1138,74 @@ test "a rehearsal is refused unless it's well formed, could happen and comes fro
       expect ann.get("{path}?{query}").status() == 403
       expect anonymous().get("{path}?{query}").status() == 401
     }
+  })
+}
+
+// ## Weak points
+
+// The people, and then the devices.
+fn weak_points_of(owner: Str, query: Str = "") -> List<Text> {
+  reply = admin().get("{owner}/weak-points?{query}")
+  ["people", "devices"].flat_map(list => {
+    List.filled_by(reply.int_at("{list}.size"), at => {
+      entry = "{list}.{at}"
+      "{reply.text_at("{entry}.name")} {reply.int_at("{entry}.count")}: {names_in(reply, "{entry}.accounts")}"
+    })
+  })
+}
+
+test "weak points show what hangs on one person or device, now or with something supposed" {
+  with_server(() => {
+    ann = set_up_acme_and_birch()
+    expect weak_points_of(acme_path)
+      == ["Ann 4: Mail, Shop, Bank, Domain", "Ann mobile 3: Mail, Shop, Bank", "Mobile 1: Bank"]
+    expect texts_in(admin().get("{acme_path}/weak-points"), "devices", "owner")
+      == ["agency", "client"]
+    expect weak_points_of(birch_path) == ["Phone 1: Blog"]
+    expect admin().get("{agency}/weak-points").body == `{"people":[],"devices":[]}`
+
+    expect weak_points_of(acme_path, "leaving=3") == [
+      "Ann 5: Mail, Shop, Bank, Domain, Ads",
+      "Ann mobile 4: Mail, Shop, Bank, Ads",
+      "Mobile 1: Bank",
+    ]
+    rehearsed = admin().get("{acme_path}/weak-points?leaving=2")
+    expect rehearsed.json_at("people")
+      == `[{"id":3,"name":"Bo","count":1,"accounts":[{"id":10,"name":"Ads"}]}]`
+    expect rehearsed.json_at("devices")
+      == `[{"id":2,"name":"Office","owner":"agency","count":1,"accounts":[{"id":10,"name":"Ads"}]}]`
+    expect rehearsed.json_at("supposing") == `{"leaving":[2],"left":[],"lost":[]}`
+
+    change_device(2, `{"holder":{"staff":1}}`)
+    expect weak_points_of(acme_path, "leaving=2") == ["Office 1: Ads"]
+
+    expect ann.get("{acme_path}/weak-points").status() == 403
+    expect anonymous().get("{acme_path}/weak-points").status() == 401
+    expect admin().get("/clients/3/weak-points").status() == 404
+  })
+}
+
+test "a weak point counts all of its accounts and lists the first 20, and a tie goes to the lower id" {
+  with_server(() => {
+    client = add_client("Core")
+    (a, b) = (add_phone(client, "A"), add_phone(client, "B"))
+    names = List.filled_by(21, at => "Account {21 - at}")
+    for name in names { _ = link(add_account(client, name), [b, a]) }
+    expect weak_points_of(client) == ["A", "B"].map(phone => "{phone} 21: {names[..20].join(", ")}")
+  })
+}
+
+test "a person is a weak point when their devices only cover for each other" {
+  with_server(() => {
+    ((_, ann), (_, bo), acme) = (hire("Ann"), hire("Bo"), add_client("Acme"))
+    for (name, holder) in [("Shop", bo), ("Blog", ann)] {
+      account = add_account(acme, name)
+      for owner in [acme, copy agency] {
+        _ = link(account, [add_phone(owner, "{name} phone", holder)])
+      }
+    }
+
+    expect weak_points_of(acme) == ["Ann 1: Blog", "Bo 1: Shop"]
   })
 }
 
@@ -1501,6 +1577,8 @@ fn set_up_agency(name: Str) -> Customer {
       (assistant, "GET /handovers"),
       (assistant, "GET /agency/handover"),
       (assistant, "GET /clients/:id/handover"),
+      (assistant, "GET /agency/weak-points"),
+      (assistant, "GET /clients/:id/weak-points"),
     ],
     never_changes: [
       ([assistant], "select staff::text from staff"),
