@@ -1263,6 +1263,18 @@ test "everyone's lists can be followed at once, and shut out only the leavers" (
   })
 }
 
+test "weak points agree with losing each person and device in the model" (seed: u64) {
+  set_time_limit(5m)
+  with_server(() => {
+    var rng = random.new(seed), both = Mirror(admin())
+    both.fill(edit rng)
+    for _ in 0..6 {
+      both.compare_weak_points()
+      for _ in 0..3 { both.change_at_random(edit rng) }
+    }
+  })
+}
+
 test "a rehearsal changes nothing, and gives the replies that the real events then do" (seed: u64) {
   set_time_limit(5m)
   with_server(() => {

@@ -209,6 +209,34 @@ fn Mirror.named_by(self, step: Step) -> List<Int> {
   [step.account_id, step.device_id].filter_map(id => id) + (way?.needs else [])
 }
 
+data WeakPoint { id: Int, owner: Text? = none, count: Int, accounts: List<Named> }
+data WeakPoints is Json { people: List<WeakPoint>, devices: List<WeakPoint> }
+
+// Has each assistant leave, and each device of any owner's get lost, in a copy of the model.
+pub fn Mirror.compare_weak_points(self) {
+  for owner in Owner.all {
+    people =
+      assistants.map(id => weak_point(id, none, @world.cost_of(Supposed { left: [id] }, owner)))
+    devices = @world.devices.map(device => {
+      whose: Text = if device.owner is :agency { "agency" } else { "client" }
+      weak_point(device.id, whose, @world.cost_of(Supposed { lost: [device.id] }, owner))
+    })
+
+    expect @get<WeakPoints>("{owner.path}/weak-points")
+      == WeakPoints { people: ranked(people), devices: ranked(devices) }
+  }
+}
+
+// No owner here has over 20 accounts.
+fn weak_point(id: Int, take owner: Text?, cost: [Int]) -> WeakPoint {
+  WeakPoint { id, owner, count: cost.size, accounts: cost.map(account => Named { id: account }) }
+}
+
+// The points come in order of id, and the sort is stable.
+fn ranked(points: [WeakPoint]) -> List<WeakPoint> {
+  points.filter(point => point.count > 0).sorted_by(point => -point.count)
+}
+
 // ## Random histories
 
 fn pick<T: Copy>(edit rng: random.Rng, choices: [T]) -> T { choices[rng.below(choices.size)] }
@@ -288,7 +316,8 @@ fn ascending(ids: [Int]) -> List<Int> { Set.of(ids).keys().sorted() }
 
 // Rehearses on every route, and then records the events. Each reply has to be the same both times.
 pub fn Mirror.rehearse_and_record(edit self, supposed: Supposed) {
-  paths = Owner.all.map(owner => "{owner.path}/handover") + ["/handovers"]
+  paths = Owner.all.flat_map(owner => ["{owner.path}/handover", "{owner.path}/weak-points"])
+    + ["/handovers"]
   rehearsed = paths.map(path => @manager.get("{path}?{query_for(supposed)}").body)
   @compare()
 

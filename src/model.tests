@@ -156,3 +156,9 @@ pub fn World.after(self, supposed: Supposed) -> World {
   for event in @events(supposed) { _ = world.apply(event) }
   world
 }
+
+// The owner's accounts that are safe now, and wouldn't be after these events.
+pub fn World.cost_of(self, supposed: Supposed, owner: Owner) -> List<Int> {
+  later = @after(supposed)
+  @accounts_of(owner).filter(id => @standing(id) is :safe and later.standing(id) is not :safe)
+}
