@@ -86,7 +86,7 @@ pub Member is verbs.Caller<Credential> {
   }
 }
 
-pub check Manager { pub id: Int, pub member: Member }
+pub check Manager { pub id: Int, pub member: Member, credential: Credential }
 
 pub Manager is verbs.Caller<Credential> {
   checks = ["employed", "manager"]
@@ -94,8 +94,14 @@ pub Manager is verbs.Caller<Credential> {
     claim if succeeds { Tx.lock returned _ }
 
     if current_role(edit tx, by.id) is not :manager { fail error.forbidden() }
-    Manager { id: by.id.staff_id, member: Member {} }
+    Manager { id: by.id.staff_id, member: Member {}, credential: by.id }
   }
+}
+
+// A `read` route's caller is let in before its handler's own transaction begins. So that has to
+// begin with this, or it could show what was recorded after their token ended.
+pub fn Manager.check_again(self, edit tx: Tx) {
+  if current_role(edit tx, @credential) is not :manager { fail error.forbidden() }
 }
 
 // ## Tables

@@ -1,6 +1,6 @@
 // Finds each person and device whose loss alone would cost an owner an account that's safe now.
 import json { Json }
-import server/db { Tx }
+import server/db
 import server/http
 import server/verbs { Verbs }
 import ./access { Credential, Manager }
@@ -13,8 +13,11 @@ import ./rehearsals { Asked, Supposition }
 const max_accounts_shown = 20
 
 pub fn add_routes(edit router: http.Router<Credential>) {
-  router.query("GET /clients/:id/weak-points", show_for_client)
-  router.query("GET /agency/weak-points", show_for_agency)
+  // With a time limit of their own, many of these can compute at once.
+  router.with(http.Options { time_limit: 30s }, group => {
+    group.read("GET /clients/:id/weak-points", show_for_client)
+    group.read("GET /agency/weak-points", show_for_agency)
+  })
 }
 
 type DeviceOwner = agency | client
@@ -30,34 +33,36 @@ data WeakPoints is Json {
 
 fn show_for_client(
   manager: Manager,
-  edit tx: Tx,
   id: Int,
   asked: Asked,
   request: http.Request,
-) -> WeakPoints {
-  owner = assets.client(manager.member, edit tx, id)
-  show(manager, edit tx, owner, asked, request)
+) -> http.Response {
+  show(manager, id, asked, request)
 }
 
-fn show_for_agency(
-  manager: Manager,
-  edit tx: Tx,
-  asked: Asked,
-  request: http.Request,
-) -> WeakPoints {
-  show(manager, edit tx, :agency, asked, request)
+fn show_for_agency(manager: Manager, asked: Asked, request: http.Request) -> http.Response {
+  show(manager, none, asked, request)
 }
 
-fn show(
-  manager: Manager,
-  edit tx: Tx,
-  owner: Owner,
-  asked: Asked,
-  request: http.Request,
-) -> WeakPoints {
-  supposed = asked.checked(manager.member, edit tx, request)
-  loaded = inventory.load(manager.member, edit tx, owner).supposing(supposed)
-  request.compute(() => WeakPoints { ..find(loaded), supposing: supposed.shown() })
+// At the quotas the search can take over a second, and the reply can be 70 MB. So both wait until
+// the transaction has ended, since Postgres would cancel one that's left idle.
+fn show(manager: Manager, client_id: Int?, asked: Asked, request: http.Request) -> http.Response {
+  (loaded, supposed) = db.snapshot(tx => {
+    manager.check_again(edit tx)
+    owner: Owner = if client_id is some(id) {
+      assets.client(manager.member, edit tx, id)
+    } else {
+      :agency
+    }
+
+    supposed = asked.checked(manager.member, edit tx, request)
+    (inventory.load(manager.member, edit tx, owner).supposing(supposed), supposed)
+  })
+
+  http.json(200, request.compute(() => json.encode(WeakPoints {
+    ..find(loaded),
+    supposing: supposed.shown(),
+  })))
 }
 
 // A person's departure takes all that they hold.

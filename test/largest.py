@@ -9,13 +9,14 @@ import subprocess
 import time
 import urllib.error
 import urllib.request
+from concurrent.futures import ThreadPoolExecutor
 
 TOKEN = "the-admin-token-for-this-script"
 CLIENTS = int(os.environ.get("CLIENTS", 3))
 ASSETS, METHODS = 2_000, 10_000
 
 
-def call(method, path, body=None, status=200):
+def call(method, path, body=None, status=200, seconds=60):
     request = urllib.request.Request(
         os.environ["URL"] + path,
         method=method,
@@ -28,8 +29,10 @@ def call(method, path, body=None, status=200):
     except urllib.error.HTTPError as refusal:
         reply = refusal
     text = reply.read()
-    print(f"{method} {path}: {len(text)} bytes in {time.monotonic() - started:.2f} s")
+    taken = time.monotonic() - started
+    print(f"{method} {path[:60]}: {len(text)} bytes in {taken:.2f} s")
     assert reply.status == status, (reply.status, text[:200])
+    assert taken < seconds
     return json.loads(text) if text.startswith(b"{") else None
 
 
@@ -65,6 +68,10 @@ def fill(owner, leaver):
         where n + gap < {ASSETS} order by gap, n limit {METHODS - 1}""")
 
 
+def ranking(weak_points):
+    return [(point["id"], point["count"]) for point in weak_points]
+
+
 def check_longest_list():
     """Each of one client's methods needs two lost phones, so the list has to remove them all."""
     client = call("POST", "/clients", {"name": "Unlucky"}, 201)["id"]
@@ -95,18 +102,26 @@ def check_longest_chains():
     standings = [account["standing"] for account in call("GET", "/clients/1/accounts")["items"]]
     assert standings == ["safe"] * (ASSETS - 1)
     assert {client["counts"]["steps"] for client in call("GET", "/handovers")["clients"]} == {0}
+    weak = call("GET", "/clients/1/weak-points", seconds=5)
+    assert ranking(weak["people"]) == [(leaver, ASSETS - 1)]
+    assert ranking(weak["devices"]) == [(ASSETS, ASSETS - 1)]
 
     for status, standing, actions in [
         ("leaving", "at_risk", ["hand_over", "add_method", "remove_method"]),
         ("left", "locked_out", ["get_phone", "reclaim", "remove_method"]),
     ]:
+        rehearsed = call("GET", f"/clients/1/handover?{status}={leaver}")
+        overview = call("GET", f"/handovers?{status}={leaver}")
+        assert rehearsed.pop("supposing") == overview.pop("supposing")
         call("PUT", f"/staff/{leaver}/status", {"status": status}, 204)
         handover = call("GET", "/clients/1/handover")
+        assert handover == rehearsed
         assert len(handover[standing]) == ASSETS - 1
         assert [step["action"] for step in handover["steps"]] == actions
         assert handover["still_open"] == []
         assert len(call("GET", "/agency/handover")["steps"]) == 3
-        assert len(call("GET", "/handovers")["clients"]) == min(CLIENTS, 100)
+        assert call("GET", "/handovers") == overview
+        assert len(overview["clients"]) == min(CLIENTS, 100)
 
 
 def check_most_still_open():
@@ -120,12 +135,84 @@ def check_most_still_open():
     assert call("GET", "/agency/handover")["still_open"] == []
 
 
+def start_again(phones):
+    """Fills the agency and client 1 with assets, and no methods. Each has that many phones.
+
+    A phone has a holder of its own, whose id is 10,000 more. Every name takes nearly 800 bytes.
+    """
+    run_sql(f"""
+        delete from method;
+        delete from asset;
+        insert into staff (id, name, role)
+        select 10000 + n, rpad(n::text, 200, chr(128273)), 'assistant'
+        from generate_series(1, {2 * ASSETS}) n on conflict do nothing;
+        insert into asset (id, client_id, name, kind, holder_id)
+        select owner * {ASSETS} + n, nullif(owner, 0), rpad(n::text, 200, chr(128273)),
+          case when n <= {phones} then 'phone' else 'account' end,
+          case when n <= {phones} then 10000 + owner * {ASSETS} + n end
+        from generate_series(0, 1) owner, generate_series(1, {ASSETS}) n""")
+
+
+def check_most_losses_to_try():
+    """Nearly all assets are phones, and each account has a thousand ways in by two of them."""
+    accounts = 10
+    phones = ASSETS - accounts
+    start_again(phones)
+    run_sql(f"""
+        insert into method (client_id, account_id, first_id, second_id)
+        select nullif(owner, 0), base + {phones} + account, n, base + n + {phones // 2 - 5}
+        from generate_series(0, 1) owner, lateral (select owner * {ASSETS} as base) b,
+          generate_series(1, {accounts}) account, generate_series(1, {METHODS // accounts}) n""")
+    none = {"people": [], "devices": []}
+    assert call("GET", "/clients/1/weak-points", seconds=5) == none
+
+    # These once ran inside their transactions, and some got 500.
+    with ThreadPoolExecutor(12) as pool:
+        assert all(pool.map(lambda _: call("GET", "/clients/1/weak-points") == none, range(12)))
+
+
+def check_most_weak_points():
+    """One chain runs through both owners' accounts, and each needs one more phone than the last."""
+    half = ASSETS // 2
+    start_again(half)
+    run_sql(f"""
+        insert into method (client_id, account_id, first_id, second_id)
+        values (null, {half + 1}, 1, null), (1, {ASSETS + half + 1}, {ASSETS}, {ASSETS + 1});
+        insert into method (client_id, account_id, first_id, second_id)
+        select nullif(owner, 0), base + {half} + n, base + n, base + {half} + n - 1
+        from generate_series(0, 1) owner, lateral (select owner * {ASSETS} as base) b,
+          generate_series(2, {half}) n;
+        insert into method (client_id, account_id, first_id, second_id)
+        select nullif(owner, 0), base + {half} + n, base + gap, base + {half} + n % {half} + 1
+        from generate_series(0, 1) owner, lateral (select owner * {ASSETS} as base) b,
+          generate_series(1, {half}) n, generate_series(1, 10) gap
+        where n < {half} order by gap, n, owner limit {2 * (METHODS - half)}""")
+    expected = [(n, half) for n in range(1, half + 1)]
+    expected += [(ASSETS + n, half + 1 - n) for n in range(1, half + 1)]
+    weak = call("GET", "/clients/1/weak-points", seconds=5)
+    assert ranking(weak["devices"]) == expected
+    assert ranking(weak["people"]) == [(10_000 + phone, count) for phone, count in expected]
+    assert all(len(point["accounts"]) == min(point["count"], 20) for point in weak["devices"])
+    assert len(call("GET", "/agency/weak-points", seconds=5)["devices"]) == half
+
+    # These are the client's last hundred phones, so each count is that much lower.
+    phones = range(ASSETS + half - 99, ASSETS + half + 1)
+    lost, people = ",".join(map(str, phones)), ",".join(str(10_000 + phone) for phone in phones)
+    query = f"leaving={people}&left={people}&lost={lost}"
+    rest = [(phone, count - 100) for phone, count in expected if count > 100]
+    assert ranking(call("GET", f"/clients/1/weak-points?{query}", seconds=5)["devices"]) == rest
+    assert len(call("GET", f"/clients/1/handover?{query}")["locked_out"]) == 100
+    assert call("GET", f"/handovers?{query}")["clients"][0]["counts"]["locked_out"] == 100
+
+
 server = subprocess.Popen([os.environ["PROGRAM"]], env={**os.environ, "ADMIN_TOKEN": TOKEN})
 try:
     wait_until_ready()
     check_longest_chains()
     check_longest_list()
     check_most_still_open()
+    check_most_losses_to_try()
+    check_most_weak_points()
 finally:
     server.terminate()
     server.wait()
