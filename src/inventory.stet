@@ -1,10 +1,13 @@
 // Reads all that bears on one owner's accounts, and turns it into the records that the rules use.
+part losses
+
 import sql { Row }
 import server/db { Tx }
 import ./access { Member, Status }
 import ./assets { Owner }
-import ./chains { Method, follows, is_closed }
+import ./chains { Method, follows, has_each, is_closed }
 import ./methods
+import ./numbered_chains { NumberedChains }
 import ./records { Custody, Device, Horizon, Records, Standing }
 import ./rehearsals { Supposition }
 
@@ -244,8 +247,6 @@ pub fn Inventory.records(self) -> Records {
 
   known
 }
-
-pub fn Inventory.ids(self) -> Set<Int> { Set.of(@assets.keys()) }
 
 pub fn Inventory.asset(self, id: Int) -> read Asset {
   @assets.get(id) else panic("a method only names its owner's assets and the agency's")

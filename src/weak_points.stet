@@ -6,8 +6,7 @@ import server/verbs { Verbs }
 import ./access { Credential, Manager }
 import ./assets { Owner }
 import ./handover_lists { Account, named }
-import ./inventory { Inventory }
-import ./numbered_chains { NumberedChains }
+import ./inventory { Footing, Inventory, Loss }
 import ./rehearsals { Asked, Supposition }
 
 const max_accounts_shown = 20
@@ -47,6 +46,8 @@ fn show_for_agency(manager: Manager, asked: Asked, request: http.Request) -> htt
 // At the quotas the search can take over a second, and the reply can be 70 MB. So both wait until
 // the transaction has ended, since Postgres would cancel one that's left idle.
 fn show(manager: Manager, client_id: Int?, asked: Asked, request: http.Request) -> http.Response {
+  claim before inventory.load { Manager.check_again returned _ }
+
   (loaded, supposed) = db.snapshot(tx => {
     manager.check_again(edit tx)
     owner: Owner = if client_id is some(id) {
@@ -65,68 +66,151 @@ fn show(manager: Manager, client_id: Int?, asked: Asked, request: http.Request) 
   })))
 }
 
-// A person's departure takes all that they hold.
-type Loss = person(Int) | device(Int)
+// ## What the claims mean
 
-data Held { device: Int, holder: Int? }
-
-fn Held.goes_with(self, loss: Loss) -> Bool {
-  match loss {
-    :person(id) => @holder == some(id)
-    :device(id) => @device == id
-  }
+spec fn WeakPoint.loss(self) -> Loss {
+  if @owner is none { :person(@id) } else { :device(@id) }
 }
 
-// The devices that are staying, and the owner's accounts that those make safe.
-type Footing { held: List<Held>, safe: List<Int>, chains: NumberedChains }
-
-fn Footing.new(loaded: Inventory) -> Footing {
-  known = loaded.records()
-  reach = known.reach()
-  Footing {
-    held: known.held(:after_departures)
-      .map(device => Held { device, holder: loaded.asset(device).holder_id }),
-    safe: known.accounts.filter(account => reach.standing(account) is :safe),
-    chains: NumberedChains(known.methods, loaded.ids()),
-  }
+// It counts all of `own` that hang on it, which isn't none, and has the first 20.
+spec fn WeakPoint.is_exact(self, loaded: Inventory, own: [Int]) -> Bool {
+  opaque
+  hanging = own.filter(account => loaded.hangs_on(@loss(), account))
+  @count == hanging.size
+    and @count > 0
+    and @accounts.size == min(@count, 20)
+    and every at, account in @accounts { account.id == hanging[at] }
 }
 
-// The accounts that are safe now, and wouldn't be after this loss.
-fn Footing.cost_of(self, loss: Loss) -> List<Int> {
-  kept = @held.filter(held => not held.goes_with(loss)).map(held => held.device)
-  @chains.out_of_reach(kept, @safe)
+// The loss is listed if any of `own` hangs on it.
+spec fn covers(points: [WeakPoint], loss: Loss, loaded: Inventory, own: [Int]) -> Bool {
+  (any point in points { point.loss() == loss })
+    or every account in own { not loaded.hangs_on(loss, account) }
 }
+
+// ## Finding them
 
 fn find(loaded: Inventory) -> WeakPoints {
+  spec own = loaded.records().accounts
+  claim every point in result.people {
+    point.owner is none and point.id != access.admin_id and point.is_exact(loaded, own)
+  }
+
+  claim every point in result.devices { point.owner is not none and point.is_exact(loaded, own) }
+  claim every id: Int {
+    id == access.admin_id or covers(result.people, :person(id), loaded, own)
+  }
+
+  claim every id: Int { covers(result.devices, :device(id), loaded, own) }
+
   footing = Footing(loaded)
-  var people = List<WeakPoint>(), devices = List<WeakPoint>(), tried = Set<Int>()
-  for held in footing.held {
-    row = loaded.asset(held.device)
-    owner: DeviceOwner = if row.client_id is none { :agency } else { :client }
-    add(edit devices, held.device, row.name, owner, footing.cost_of(:device(held.device)), loaded)
+  WeakPoints {
+    people: worst_first(weak_people(footing)),
+    devices: worst_first(weak_devices(footing)),
+  }
+}
+
+fn weak_people(footing: Footing) -> List<WeakPoint> {
+  claim every point in result {
+    point.owner is none
+      and point.id != access.admin_id
+      and point.is_exact(footing.loaded, footing.accounts)
+  }
+
+  claim every id: Int {
+    id == access.admin_id or covers(result, :person(id), footing.loaded, footing.accounts)
+  }
+
+  var points = List<WeakPoint>(), tried = Set<Int>()
+  for at, held in footing.held {
+    invariant every point in points {
+      point.owner is none
+        and point.id != access.admin_id
+        and point.is_exact(footing.loaded, footing.accounts)
+    }
+
+    invariant every id in tried {
+      covers(points, :person(id), footing.loaded, footing.accounts)
+    }
+
+    invariant every done in footing.held[..at] {
+      if done.holder is some(id) { id == access.admin_id or tried.has(id) }
+    }
+
     if held.holder is some(id) and id != access.admin_id and tried.add(id) {
-      name = row.holder_name else panic("a holder has a name")
-      add(edit people, id, name, none, footing.cost_of(:person(id)), loaded)
+      name = footing.loaded.asset(held.device).holder_name else panic("a holder has a name")
+      if weak_point(footing, id, name, none) is some(point) { points.push(point) }
     }
   }
 
-  WeakPoints { people: worst_first(people), devices: worst_first(devices) }
+  prove every id: Int {
+    if id != access.admin_id and not tried.has(id) {
+      covers(points, :person(id), footing.loaded, footing.accounts)
+    }
+  } by {
+    footing.nothing_hangs_on_the_rest(:person(id))
+  }
+
+  points
 }
 
-fn add(
-  edit points: List<WeakPoint>,
-  id: Int,
-  name: Str,
-  owner: DeviceOwner?,
-  cost: [Int],
-  loaded: Inventory,
-) {
-  if cost.is_empty() { return }
-  accounts = cost.first_items(max_accounts_shown).map(account => named(account, loaded))
-  points.push(WeakPoint { id, name, owner, count: cost.size, accounts })
+fn weak_devices(footing: Footing) -> List<WeakPoint> {
+  claim every point in result {
+    point.owner is not none and point.is_exact(footing.loaded, footing.accounts)
+  }
+
+  claim every id: Int {
+    covers(result, :device(id), footing.loaded, footing.accounts)
+  }
+
+  var points = List<WeakPoint>()
+  for at, held in footing.held {
+    invariant every point in points {
+      point.owner is not none and point.is_exact(footing.loaded, footing.accounts)
+    }
+
+    invariant every done in footing.held[..at] {
+      covers(points, :device(done.device), footing.loaded, footing.accounts)
+    }
+
+    row = footing.loaded.asset(held.device)
+    owner: DeviceOwner = if row.client_id is none { :agency } else { :client }
+    if weak_point(footing, held.device, row.name, owner) is some(point) { points.push(point) }
+  }
+
+  prove every id: Int {
+    if (every held in footing.held { held.device != id }) {
+      covers(points, :device(id), footing.loaded, footing.accounts)
+    }
+  } by {
+    footing.nothing_hangs_on_the_rest(:device(id))
+  }
+
+  points
+}
+
+// It's a person if it has no owner. Returns none if nothing hangs on it.
+fn weak_point(footing: Footing, id: Int, name: Str, owner: DeviceOwner?) -> WeakPoint? {
+  claim if result is some(point) {
+    point.id == id and point.owner == owner and point.is_exact(footing.loaded, footing.accounts)
+  } else {
+    covers(
+      [],
+      if owner is none { :person(id) } else { :device(id) },
+      footing.loaded,
+      footing.accounts,
+    )
+  }
+
+  cost = footing.cost_of(if owner is none { :person(id) } else { :device(id) })
+  if cost.is_empty() { return none }
+  accounts = cost.first_items(max_accounts_shown).map(account => named(account, footing.loaded))
+  WeakPoint { id, name, owner, count: cost.size, accounts }
 }
 
 fn worst_first(take points: List<WeakPoint>) -> List<WeakPoint> {
+  claim every point: WeakPoint { result.has(point) == (old points).has(point) }
+
   points.sort_by(point => (-point.count, point.id))
   points
 }
