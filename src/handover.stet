@@ -1,5 +1,5 @@
 // Works out one owner's handover list.
-part still_open, two_lists
+part rehearsed_lists, still_open, two_lists
 
 import graph
 import ./chains { Chains, Method, follows, has_each, is_closed }

@@ -59,6 +59,17 @@ pub spec fn Records.includes(self, agency: Records) -> Bool {
     })
 }
 
+// These have the same methods as `other`, and no device that works here and not there.
+pub spec fn Records.is_no_better_than(self, other: Records) -> Bool {
+  @methods == other.methods and every device in @devices {
+    any theirs in other.devices {
+      theirs.id == device.id and every horizon: Horizon {
+        if device.works(horizon) { theirs.works(horizon) }
+      }
+    }
+  }
+}
+
 pub fn Records.held(self, horizon: Horizon) -> List<Int> {
   claim every id: Int {
     result.has(id) == any device in @devices { device.id == id and device.works(horizon) }
