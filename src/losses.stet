@@ -91,15 +91,6 @@ pub fn Footing.cost_of(self, loss: Loss) -> List<Int> {
     has_each(ids, kept) == @loaded.remaining_devices_are_in(ids, loss)
   }
 
-  prove every account: Int {
-    follows(@chains.methods, kept, account) == @loaded.is_safe_after(loss, account)
-  }
-
-  prove every account: Int {
-    @loaded.hangs_on(loss, account)
-      == (@loaded.standing(account) is :safe and not follows(@chains.methods, kept, account))
-  }
-
   proof filter_twice(@loaded, loss, @accounts, kept)
   @chains.out_of_reach(kept, @safe)
 }
@@ -129,9 +120,5 @@ pub proof fn Footing.nothing_hangs_on_the_rest(self, loss: Loss) {
     if asset.is_usable_device(:after_departures) {
       @held.has(Held { device: id, holder: asset.holder_id })
     }
-  }
-
-  prove every ids: Set<Int> {
-    @loaded.devices_are_in(ids, :after_departures) == @loaded.remaining_devices_are_in(ids, loss)
   }
 }

@@ -57,11 +57,7 @@ pub fn NumberedChains.new(take methods: List<Method>, take assets: Set<Int>) -> 
   claim result.methods == methods
 
   var by_need = List.filled(assets.size, List<Link>())
-  for at, method in methods {
-    invariant by_need.size == assets.size
-    invariant every done in methods[..at] { is_indexed(done, assets, by_need) }
-    invariant has_only(methods, assets, by_need)
-
+  for method in methods {
     account = number(assets, method.account)
     (first, second) =
       (number(assets, method.first), number(assets, method.second else method.first))
@@ -84,6 +80,7 @@ fn index(edit by_need: List<List<Link>>, need: Size, link: Link) {
   by_need[need].push(link)
 }
 
+// `marks` has an item for each asset, by its number.
 spec fn NumberedChains.is_marked(self, marks: [Bool], id: Int) -> Bool {
   @assets.position(id) is some(at) and at < marks.size and marks[at]
 }
@@ -107,6 +104,7 @@ fn NumberedChains.marked(self, marks: [Bool]) -> Set<Int> {
   ids
 }
 
+// Marks what's held, and all that can be recovered from it.
 fn NumberedChains.mark(self, held: [Int]) -> List<Bool> {
   claim result.size == @assets.size
   claim every id in held { @is_marked(result, id) }
@@ -121,9 +119,7 @@ fn NumberedChains.mark(self, held: [Int]) -> List<Bool> {
   }
 
   var is_reached = List.filled(@assets.size, false), waiting = List<Size>()
-  for at, id in held {
-    invariant is_reached.size == @assets.size
-    invariant every done in held[..at] { @is_marked(is_reached, done) }
+  for id in held {
     invariant every other: Int {
       if @is_marked(is_reached, other) { held.has(other) }
     }
@@ -137,11 +133,7 @@ fn NumberedChains.mark(self, held: [Int]) -> List<Bool> {
   }
 
   while not waiting.is_empty() {
-    invariant is_reached.size == @assets.size
     invariant every id in held { @is_marked(is_reached, id) }
-    invariant every id: Int {
-      if @is_marked(is_reached, id) { follows(@methods, held, id) }
-    }
 
     invariant every asset in waiting { asset < is_reached.size and is_reached[asset] }
     invariant every method in @methods { @is_followed(method, is_reached, waiting) }
@@ -153,6 +145,7 @@ fn NumberedChains.mark(self, held: [Int]) -> List<Bool> {
   is_reached
 }
 
+// It's marked, and its links have been followed.
 spec fn NumberedChains.is_done(self, marks: [Bool], waiting: [Size], id: Int) -> Bool {
   @assets.position(id) is some(at) and at < marks.size and marks[at] and not waiting.has(at)
 }
@@ -164,6 +157,7 @@ spec fn NumberedChains.is_followed(self, method: Method, marks: [Bool], waiting:
   }
 }
 
+// Marks each account that `need` opens along with what's marked, and has it wait its own turn.
 fn NumberedChains.follow(self, need: Size, edit is_reached: List<Bool>, edit waiting: List<Size>) {
   proved require is_reached.size == @assets.size, need < is_reached.size, is_reached[need]
   claim is_reached.size == @assets.size
@@ -192,31 +186,7 @@ fn NumberedChains.follow(self, need: Size, edit is_reached: List<Bool>, edit wai
   }
 
   links = @by_need[need]
-  for at, link in links {
-    invariant is_reached.size == @assets.size
-    invariant every asset in 0..is_reached.size {
-      if (old is_reached)[asset] { is_reached[asset] }
-    }
-
-    invariant every asset: Size {
-      waiting.has(asset)
-        == ((old waiting).has(asset)
-          or asset < is_reached.size and is_reached[asset] and not (old is_reached)[asset])
-    }
-
-    invariant every done in links[..at] {
-      if done.other < is_reached.size and (old is_reached)[done.other] {
-        done.account < is_reached.size and is_reached[done.account]
-      }
-    }
-
-    invariant every closed: Set<Int> {
-      if is_closed(@methods, closed) and @is_within(old is_reached, closed) {
-        @is_within(is_reached, closed)
-      }
-    }
-
-    prove lists(@by_need, need, link)
+  for link in links {
     if not is_reached[link.account] and is_reached[link.other] {
       is_reached[link.account] = true
       waiting.push(link.account)

@@ -13,7 +13,6 @@ pub proof fn a_rehearsed_list_loses_nothing_real(
   claim loses_nothing(real, steps[..at], steps[at])
 
   removed_methods_are_spare(supposed, steps, at + 1)
-  prove steps[..at + 1] == steps[..at] + [steps[at]]
   spare_in_reality(supposed, real, steps[..at], steps[at])
 }
 
@@ -35,8 +34,12 @@ pub proof fn rehearsed_lists_can_be_followed_side_by_side(
   claim if shared_done < shared.size { loses_nothing(real, done, shared[shared_done]) }
   claim if own_done < own.size { loses_nothing(real, done, own[own_done]) }
 
+  // In the rehearsal, no method that either list has removed would add anything if it were put
+  // back.
   removed_methods_are_spare(agency, shared, shared_done)
   removed_methods_are_spare(client, own, own_done)
+
+  // That still holds after the agency's next step, which therefore loses nothing real.
   if shared_done < shared.size {
     spec next = done + [shared[shared_done]]
     removed_methods_are_spare(agency, shared, shared_done + 1)
@@ -44,6 +47,7 @@ pub proof fn rehearsed_lists_can_be_followed_side_by_side(
     spare_in_reality(client, real, done, shared[shared_done])
   }
 
+  // The same goes for the client's.
   if own_done < own.size {
     spec next = done + [own[own_done]]
     removed_methods_are_spare(client, own, own_done + 1)
@@ -56,6 +60,7 @@ proof fn spare_in_reality(supposed: Records, real: Records, done: [Step], step: 
   require supposed.is_no_better_than(real), misses_no_method(supposed, done + [step])
   claim loses_nothing(real, done, step)
 
+  // What has all the real devices has the rehearsal's, so it has the removed methods' accounts.
   prove every horizon: Horizon {
     every assets: Set<Int> {
       if is_settled(real, done + [step], horizon, assets) {

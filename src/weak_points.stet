@@ -123,12 +123,6 @@ fn weak_people(footing: Footing) -> List<WeakPoint> {
 
   var points = List<WeakPoint>(), tried = Set<Int>()
   for at, held in footing.held {
-    invariant every point in points {
-      point.owner is none
-        and point.id != access.admin_id
-        and point.is_exact(footing.loaded, footing.accounts)
-    }
-
     invariant every id in tried {
       covers(points, :person(id), footing.loaded, footing.accounts)
     }
@@ -165,10 +159,6 @@ fn weak_devices(footing: Footing) -> List<WeakPoint> {
 
   var points = List<WeakPoint>()
   for at, held in footing.held {
-    invariant every point in points {
-      point.owner is not none and point.is_exact(footing.loaded, footing.accounts)
-    }
-
     invariant every done in footing.held[..at] {
       covers(points, :device(done.device), footing.loaded, footing.accounts)
     }
