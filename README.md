@@ -6,6 +6,7 @@ an assistant's departure never locks a client out.
 Staff record accounts, devices, who holds each device, and the methods that link them. No passwords
 are recorded. Each account is then **safe**, **at risk** (it can only be regained with the help of
 someone who's leaving) or **locked out**, and managers get an ordered list of steps that puts it right.
+They can also find the weak points, and rehearse a handover, before anyone gives notice.
 
 ## Running it
 Build it with `stet build`, and give it an empty database on Postgres 14 or later. It creates its
@@ -14,7 +15,7 @@ tables, and listens on `HOST` and `PORT` (127.0.0.1:8080). `HOSTS` lists any pub
     export ADMIN_TOKEN=$(openssl rand -hex 16)
     DATABASE_URL=postgres://localhost/recovery tmp/main &
 
-Here Ann's own phone recovers a client's mailbox, which recovers their shop. Then she gives notice.
+Here Ann's own phone recovers a client's mailbox, which recovers their shop.
 
     api() { curl -sX "$1" "127.0.0.1:8080$2" -H "Authorization: Bearer $ADMIN_TOKEN" --json "$3"; echo; }
     api POST /staff '{"name": "Ann", "role": "assistant"}'
@@ -25,8 +26,21 @@ Here Ann's own phone recovers a client's mailbox, which recovers their shop. The
     api POST /clients/1/accounts '{"name": "Shop"}'
     api POST /accounts/3/methods '{"needs": [1]}'
     api POST /accounts/4/methods '{"needs": [3]}'
-    api PUT /staff/2/status '{"status": "leaving"}'
-    api GET /clients/1/handover
+
+### Finding a weak point, and rehearsing it
+Both accounts are safe, but they hang on one person and one phone.
+
+    api GET /clients/1/weak-points
+
+```json
+{"people": [{"id": 2, "name": "Ann", "count": 2, "accounts": [{"id": 3, "name": "Mailbox"}, {"id": 4, "name": "Shop"}]}],
+ "devices": [{"id": 1, "name": "Ann mobile", "owner": "agency", "count": 2, "accounts": [{"id": 3, "name": "Mailbox"}, {"id": 4, "name": "Shop"}]}]}
+```
+
+`count` is how many of the owner's safe accounts that loss alone would cost, and `accounts` has the
+first 20. The highest count comes first, and then the lower id. Now ask what her notice would mean.
+
+    api GET '/clients/1/handover?leaving=2'
 
 ```json
 {"at_risk": [{"id": 3, "name": "Mailbox"}, {"id": 4, "name": "Shop"}],
@@ -34,8 +48,20 @@ Here Ann's own phone recovers a client's mailbox, which recovers their shop. The
  "still_open": [],
  "steps": [
   {"action": "add_method", "instruction": "Sign in to ‘Mailbox’, and add recovery by ‘Acme mobile’.", "account_id": 3, "device_id": 2},
-  {"action": "remove_method", "instruction": "Sign in to ‘Mailbox’, and remove recovery by the agency's ‘Ann mobile’.", "account_id": 3, "method_id": 1}]}
+  {"action": "remove_method", "instruction": "Sign in to ‘Mailbox’, and remove recovery by the agency's ‘Ann mobile’.", "account_id": 3, "method_id": 1}],
+ "supposing": {"leaving": [2], "left": [], "lost": []}}
 ```
+
+That records nothing, and its steps can be done now. A list, the overview and the weak points all take
+`leaving` and `left`, which name staff, and `lost`, which names devices. Each is 1 to 100 ids, as in
+`?left=2&lost=1,2`. A bad or unknown id, the admin, and a parameter that's repeated or that the route
+doesn't take all get 400. Send the same ones with each page of the overview.
+
+### Handing over
+Once she really gives notice, the plain list is that same one, without `supposing`.
+
+    api PUT /staff/2/status '{"status": "leaving"}'
+    api GET /clients/1/handover
 
 Do the steps in order, and record each through the routes below. A list is worked out from the
 records whenever it's asked for, so fetch it again after anything else has changed. The other actions
@@ -74,6 +100,7 @@ things that may serve several clients, such as a shared mailbox or an assistant'
 | `DELETE /methods/:id` | staff | 409 `last_way_in` if an account would be less safe |
 | `POST /methods/:id/write-off` | managers | Deletes a method that doesn't really work, even the last |
 | `GET OWNER/handover` | managers | What's at risk or locked out, the steps, and what's still open after them |
+| `GET OWNER/weak-points` | managers | Each person and device whose loss alone would cost the owner a safe account |
 | `GET /handovers` | managers | Counts of `at_risk`, `locked_out`, `steps` and `still_open` for the agency and each client, in pages |
 
 A refusal is `{"error": "…"}`, often with a `code`. A write that adds a record can be retried under an
@@ -112,12 +139,26 @@ From the rows that were loaded to the reply (src/inventory.stet and the routes' 
 - A list's actions and ids are those of the proved plan. It never asks for a device that's lost,
   personal or another owner's.
 - `still_open` has exactly the owner's accounts that the methods which the list leaves would recover
-  from lost devices, and from leavers' that it doesn't hand over (src/still_open.stet).
+  from lost devices, and from leavers' that it doesn't hand over (src/still_open.stet). The overview
+  counts those too.
 - If a list has no steps and nothing still open, none of its owner's accounts can be recovered from
   leavers' devices and lost ones alone.
 - `DELETE /methods/:id` deletes only after the check for a last way in has said no.
 - A caller is let in only after a lock has been asked for (src/access.stet). That this makes writes
   take turns is only tested.
+
+Rehearsals (src/inventory.stet, src/rehearsed_lists.stet):
+- Supposing changes only which of the loaded devices are lost and their holders' statuses, just as
+  asked. It never makes a device count that otherwise wouldn't.
+- No step of a rehearsed list loses anything that the owner could really regain, whether all, some or
+  none of the events have happened. Nor does a step of the agency's take anything from a client, when
+  both lists suppose the same.
+
+Weak points, from the rows that were loaded (src/weak_points.stet, src/losses.stet):
+- A device, or a person other than the admin, is listed exactly when one of the owner's accounts is
+  safe and wouldn't be after that loss alone. The admin is never listed.
+- Its `count` is exactly the number of those accounts, and `accounts` has the ids of the first 20.
+- The rows are loaded only after the caller has been checked again.
 
 ### Where the proofs stop
 - They don't see what SQL does, or the JSON that's sent. So they take it that the right owner's rows
@@ -145,6 +186,11 @@ recorded as known to them still works (src/database.stet).
   it, that it's in order, and that it's empty in the agency's own list.
 - That no provider is asked for an account that the other steps would open, unless it's in a ring. The
   rest of a list's order has fixed examples.
+- That a rehearsal's reply is the real event's, byte for byte, and that it changes nothing. Random
+  histories rehearse on each route, and then record the events. Which queries are refused has examples.
+- That the server accepts a rehearsed list's steps, while its events happen partway or not at all.
+- The weak points' order, names and `owner`, and that none is listed twice. Random histories also lose
+  each person and device in the model.
 - That a step's words name the things that its ids do, even where two owners use the same name.
 - Which names are refused, and that backup codes are to be replaced.
 - Races: removals on one account or in a ring, and a slow removal beside each other kind of write.
@@ -156,4 +202,5 @@ recorded as known to them still works (src/database.stet).
   after the end of its token has been confirmed.
 - That each write which reads a body refuses a `password` in it, and that no password or token reaches
   the database or the log.
-- Lists and standings at the quotas, on the built server (test/largest.py).
+- Lists, standings and rehearsals at the quotas, on the built server, and that weak points then take
+  under five seconds (test/largest.py). Many such requests at once share the cores, and take longer.
