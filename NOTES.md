@@ -1,5 +1,10 @@
 # Notes
 
+## Open question
+Should several accounts be able to move together, or take a client's device with them? Moving just one
+of them would break rule 6, so it's refused. A client's account that needs their own phone, or is in a
+ring of their accounts, therefore can't move until those methods have been removed.
+
 ## Rules that must always hold
 1. Accounts that can only recover one another never count as safe.
 2. A method that needs two things works only when both can be recovered.
@@ -20,6 +25,9 @@
     owner a safe account, and its count is exact. The admin can't leave, and so is never listed.
 12. No step of a rehearsed list takes away a real last way in, whether or not the supposed events
     happen.
+13. A move adds, drops and alters no method, and changes no account's standing.
+14. A refused move changes nothing.
+15. No move puts an owner over a quota.
 
 ## Other rules
 - A device that staying staff hold counts as the client's way in.
@@ -53,7 +61,8 @@
   it, and the agency's can be a client's through any chain.
 - Weak points count only accounts that are safe now, which in a rehearsal means with those things
   supposed.
-- Weak points are answered within five seconds, even with the client and the agency at their quotas.
+- A request for weak points, by itself, is answered within five seconds, even with the client and the
+  agency at their quotas.
 - Writes take turns, and reads don't wait for them. So an account that's shown as safe isn't lost to a
   removal that was under way, and nothing is saved under a token once its end has been confirmed.
 - A token is *known to* the manager who issued it, by adding a person or replacing a token, and to
@@ -69,3 +78,8 @@
 - An account can't be one of its own method's needs, and a method is recorded only once.
 - Each owner may have 2,000 devices and accounts, and 10,000 methods. A list's steps get no room past
   that, so at a quota something has to be deleted first.
+- A move is refused if a client's thing would then recover an account that isn't that client's, even
+  one of the agency's, since other clients' chains may pass through those. Every method counts, even
+  one that can't work or isn't needed. That refusal comes before one for a quota or a name.
+- An account that's moved needs room for itself and its own methods. So one with no methods can go to
+  an owner who has 10,000. Naming the owner that it already has is never refused.
