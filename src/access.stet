@@ -121,11 +121,7 @@ pub fn clients(_: Member) -> sql.Rows<Clients> { Clients.rows().read_only() }
 pub fn editable_clients(_: Manager) -> sql.Writable<Clients, sql.Everyone> { Clients.rows() }
 
 pub type Assets {}
-
-Assets is tables.Shared {
-  name = "asset"
-  fixed = ["client_id"]
-}
+Assets is tables.Shared { name = "asset" }
 
 pub fn assets(_: Member) -> sql.Writable<Assets, sql.Everyone> { Assets.rows() }
 

@@ -96,5 +96,10 @@ pub Migrations is db.Schema {
           where token_hash is not null and new.id = any(token_known_to))
         """,
     ),
+    db_rules.on_update(
+      "device_keeps_its_owner",
+      "asset",
+      "old.kind = 'account' or new.client_id is not distinct from old.client_id",
+    ),
   ]
 }

@@ -347,6 +347,7 @@ test "the database itself refuses a link between clients" {
   with_server(() => {
     (acme, bolt) = (add_client("Acme"), add_client("Bolt"))
     _ = link(add_account(acme, "Shop"), [add_phone(acme, "Phone")])
+    _ = link(add_account(acme, "Blog"), [add_account(acme, "Inbox")])
     foreign = add_account(bolt, "Mail")
     with db.Pool = db.new_pool(), db.Db = test_db.of_scene() {
       expect db.execute("update method set first_id = {foreign}") fails error.Error {
@@ -370,6 +371,11 @@ test "the database itself refuses a link between clients" {
         ..,
       }
 
+      expect db.execute("update asset set client_id = 2 where name = 'Inbox'") fails error.Error {
+        status: 500,
+        ..,
+      }
+
       expect db.execute("update asset set client_id = null where name = 'Shop'") fails error.Error {
         status: 500,
         ..,
@@ -381,7 +387,25 @@ test "the database itself refuses a link between clients" {
         ..,
       }
 
-      expect db.execute("update method set second_id = null") == 1
+      expect db.execute("update method set second_id = null") == 2
+    }
+  })
+}
+
+test "the database itself lets an account change owner, and never a device" {
+  with_server(() => {
+    ((_, ann), acme, _) = (hire("ann"), add_client("Acme"), add_client("Bolt"))
+    (shop, phone, office) =
+      (add_account(acme, "Shop"), add_phone(acme, "Phone", ann), add_phone(agency, "Office", ann))
+    with db.Pool = db.new_pool(), db.Db = test_db.of_scene() {
+      moves: List<(Int, Int?)> = [(phone, 2), (phone, none), (office, 2)]
+      for (device, client) in moves {
+        expect db.execute(
+          "update asset set client_id = {client} where id = {device}"
+        ) fails error.Error { status: 500, .. }
+      }
+
+      expect db.execute("update asset set client_id = 2 where id = {shop}") == 1
     }
   })
 }
