@@ -1,9 +1,10 @@
 // What devices and accounts have in common: an owner, and a name that the owner uses only once.
 import error
+import json { Json }
 import sql
 import server/db { Tx }
 import server/row
-import ./access { Assets, Member }
+import ./access { Assets, Member, Methods }
 import ./clients { Client }
 
 const max_assets_per_owner = 2_000
@@ -11,6 +12,7 @@ const max_assets_per_owner = 2_000
 // The agency's assets are those that aren't any one client's, such as a shared mailbox or an
 // assistant's phone.
 pub type Owner = agency | client(Int)
+pub Owner is Json
 
 pub fn Owner.of(client_id: Int?) -> Owner {
   if client_id is some(id) { :client(id) } else { :agency }
@@ -39,11 +41,14 @@ pub fn check_quota(member: Member, edit tx: Tx, owner: Owner) {
   }
 }
 
+pub fn methods_needing(member: Member, id: Int) -> sql.Writable<Methods, sql.Everyone> {
+  access.methods(member).where_any(["first_id = {id}", "second_id = {id}"])
+}
+
 // Deletes one of `rows`, unless an account's recovery needs it.
 pub fn delete(member: Member, edit tx: Tx, rows: sql.Writable<Assets, sql.Everyone>, id: Int) {
   _ = error.found(tx.one<Int>("select id from {rows} where id = {id}"))
-  needing = access.methods(member).where_any(["first_id = {id}", "second_id = {id}"])
-  if tx.one<Int>("select id from {needing} limit 1") is not none {
+  if tx.one<Int>("select id from {methods_needing(member, id)} limit 1") is not none {
     fail error.conflict("A recovery method needs this.", code: "in_use")
   }
 

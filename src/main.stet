@@ -14,6 +14,7 @@ import ./database
 import ./devices
 import ./handover_lists
 import ./methods
+import ./moves
 import ./overview
 import ./staff
 import ./standings
@@ -25,6 +26,7 @@ fn add_routes(edit router: http.Router<Credential>) {
   devices.add_routes(edit router)
   accounts.add_routes(edit router)
   methods.add_routes(edit router)
+  moves.add_routes(edit router)
   standings.add_routes(edit router)
   handover_lists.add_routes(edit router)
   overview.add_routes(edit router)

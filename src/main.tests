@@ -1233,6 +1233,207 @@ test "a person is a weak point when their devices only cover for each other" {
   })
 }
 
+// ## Moving an account
+
+fn try_move(account: Int, owner: Str) -> Reply {
+  body = if owner.strip_prefix("/clients/") is some(id) { "\{\"client\":{id}}" } else { `"agency"` }
+  admin().put("/accounts/{account}/owner", "\{\"owner\":{body}}")
+}
+
+fn move(account: Int, owner: Str) { expect try_move(account, owner).status() == 204 }
+
+// The move has to get 409, and change nothing.
+fn refusal_of_move(account: Int, owner: Str) -> Reply {
+  before = all_records()
+  reply = try_move(account, owner)
+  expect reply.status() == 409 and all_records() == before
+  reply
+}
+
+// Ann is person 2, and her phone is device 1.
+type Filed { ann: TestClient, inbox: Int, mobile: Int, shop: Int, blog: Int }
+
+fn set_up_misfiled() -> Filed {
+  ((ann, ann_id), acme, birch) = (hire("Ann"), add_client("Acme"), add_client("Birch"))
+  anns = add_phone(agency, "Ann mobile", ann_id, is_personal: true)
+  (inbox, mobile) = (add_account(agency, "Inbox"), add_phone(acme, "Mobile"))
+  (shop, blog) = (add_account(acme, "Shop"), add_account(acme, "Blog"))
+  expect [anns, inbox, mobile, shop, blog, add_phone(birch, "Phone")] == [1, 2, 3, 4, 5, 6]
+  expect [link(inbox, [anns]), link(shop, [inbox]), link(blog, [anns])] == [1, 2, 3]
+  Filed { ann, inbox, mobile, shop, blog }
+}
+
+test "an account moves to another client with its methods, and moving it again changes nothing" {
+  with_server(() => {
+    Filed { blog, .. } = set_up_misfiled()
+    expect weak_points_of(acme_path) == ["Ann 2: Shop, Blog", "Ann mobile 2: Shop, Blog"]
+    expect weak_points_of(birch_path).is_empty()
+
+    move(blog, birch_path)
+    expect admin().get("{birch_path}/accounts").json_at("items")
+      == `[{"id":5,"name":"Blog","standing":"safe","methods":[{"id":3,"needs":[1]}]}]`
+    expect standings_of(acme_path) == "Shop safe"
+    expect weak_points_of(acme_path) == ["Ann 1: Shop", "Ann mobile 1: Shop"]
+    expect weak_points_of(birch_path) == ["Ann 1: Blog", "Ann mobile 1: Blog"]
+
+    before = all_records()
+    move(blog, birch_path)
+    expect all_records() == before
+  })
+}
+
+test "a moved account is on its new owner's list, and keeps its last way in" {
+  with_server(() => {
+    move(set_up_misfiled().blog, birch_path)
+    list = admin().get("{birch_path}/handover?leaving=2")
+    expect names_in(list, "at_risk") == "Blog"
+    expect texts_in(list, "steps", "instruction") == [
+      "Sign in to ‘Blog’, and add recovery by ‘Phone’.",
+      "Sign in to ‘Blog’, and remove recovery by the agency's ‘Ann mobile’.",
+    ]
+    expect list.int_at("steps.1.method_id") == 3
+
+    refused = admin().delete("/methods/3")
+    expect refused.status() == 409 and refused.text_at("code") == "last_way_in"
+    follow(birch_path, list, () => { expect standings_of(birch_path) == "Blog safe" })
+  })
+}
+
+fn accounts_and_lists() -> List<Text> {
+  [agency, acme_path, birch_path].flat_map(owner => {
+    [admin().get("{owner}/accounts").body, admin().get("{owner}/handover").body]
+  })
+}
+
+test "the agency's mailbox moves to the one client that it recovers, and back again" {
+  with_server(() => {
+    Filed { inbox, .. } = set_up_misfiled()
+    set_status(2, "leaving")
+    overview = admin().get("/handovers")
+    expect overview.json_at("agency") == counts_json(1, 0, 3, 0)
+    expect overview.json_at("clients.0.counts") == counts_json(2, 0, 4, 0)
+    before = accounts_and_lists()
+
+    move(inbox, acme_path)
+    expect admin().get("/handovers").json_at("agency") == counts_json(0, 0, 0, 0)
+    list = admin().get("{acme_path}/handover")
+    expect names_in(list, "at_risk") == "Inbox, Shop, Blog"
+    expect texts_in(list, "steps", "instruction") == [
+      "Sign in to ‘Inbox’, and add recovery by ‘Mobile’.",
+      "Sign in to ‘Blog’, and add recovery by ‘Mobile’.",
+      "Sign in to ‘Inbox’, and remove recovery by the agency's ‘Ann mobile’.",
+      "Sign in to ‘Blog’, and remove recovery by the agency's ‘Ann mobile’.",
+    ]
+    expect (list.int_at("steps.2.method_id"), list.int_at("steps.3.method_id")) == (1, 3)
+
+    move(inbox, agency)
+    expect accounts_and_lists() == before
+  })
+}
+
+test "an account that moves to the agency frees its name" {
+  with_server(() => {
+    move(set_up_misfiled().blog, agency)
+    expect standings_of(agency) == "Inbox safe, Blog safe"
+    expect weak_points_of(agency) == ["Ann 2: Inbox, Blog", "Ann mobile 2: Inbox, Blog"]
+    expect admin().post("{acme_path}/accounts", `{"name":"Blog"}`).status() == 201
+  })
+}
+
+test "an account can't move to an owner who uses its name, in any case" {
+  owner = each(birch_path, agency)
+  with_server(() => {
+    Filed { blog, .. } = set_up_misfiled()
+    device = add_phone(owner, "BLOG", 2)
+    expect refusal_of_move(blog, owner).text_at("code") == "name_taken"
+    expect admin().get("{acme_path}/accounts").json_at("items.1.methods")
+      == `[{"id":3,"needs":[1]}]`
+
+    change_device(device, `{"name":"Tablet"}`)
+    move(blog, owner)
+  })
+}
+
+test "an account can't move away from a client's thing that it needs" {
+  owner = each(birch_path, agency)
+  with_server(() => {
+    Filed { mobile, shop, blog, .. } = set_up_misfiled()
+    (office, lost) = (add_phone(agency, "Office", 2), add_phone(acme_path, "Lost"))
+    change_device(lost, `{"is_lost":true}`)
+    clients_things: List<List<Int>> = [[mobile], [shop], [mobile, office], [office, lost]]
+    for needs in clients_things {
+      method = link(blog, needs)
+      refusal = refusal_of_move(blog, owner)
+      expect refusal.text_at("code") == "bad_need" and refusal.contains("method {method} needs")
+
+      move(blog, acme_path)
+      expect admin().delete("/methods/{method}").status() == 204
+    }
+
+    move(blog, owner)
+  })
+}
+
+test "an account can't move to a client while it recovers anyone else's" {
+  with_server(() => {
+    Filed { inbox, .. } = set_up_misfiled()
+    expect refusal_of_move(inbox, birch_path).text_at("error")
+      == "Method 2 needs this to recover account 4, which isn't that client's."
+
+    // The agency counts too, since any client's chain may pass through its accounts.
+    ways: List<List<Int>> = [[inbox], [1, inbox]]
+    for owner in [birch_path, agency] {
+      for needs in ways {
+        other = add_account(owner, "Other")
+        _ = link(other, needs)
+        expect refusal_of_move(inbox, acme_path).text_at("code") == "in_use"
+        expect admin().delete("/accounts/{other}").status() == 204
+      }
+    }
+
+    move(inbox, acme_path)
+    expect refusal_of_move(inbox, birch_path).text_at("code") == "in_use"
+  })
+}
+
+test "a move is refused unless it's well formed, names an account and comes from a manager" {
+  with_server(() => {
+    Filed { ann, mobile, blog, .. } = set_up_misfiled()
+    (before, path) = (all_records(), "/accounts/{blog}/owner")
+    expect ann.put(path, `{"owner":"agency"}`).status() == 403
+    expect anonymous().put(path, `{"owner":"agency"}`).status() == 401
+    for id in [99, mobile] {
+      for owner in [agency, acme_path, birch_path] { expect try_move(id, owner).status() == 404 }
+    }
+
+    refused: List<Text> = [
+      `{}`,
+      `{"owner":null}`,
+      `{"owner":"client"}`,
+      `{"owner":{"client":99}}`,
+      `{"owner":{"client":0}}`,
+      `{"owner":{"client":-1}}`,
+      `{"owner":{"client":9223372036854775808}}`,
+      `{"owner":{"client":null}}`,
+      `{"owner":{"client":"2"}}`,
+      `{"owner":{"client":[2]}}`,
+      `{"owner":{"client":2,"password":"hunter2"}}`,
+      `{"owner":{"agency":2}}`,
+      `{"owner":{"agency":null}}`,
+      `{"owner":{"staff":2}}`,
+      `{"owner":{}}`,
+      `{"owner":2}`,
+      `{"owner":"Agency"}`,
+      "",
+    ]
+    for body in refused {
+      expect (body, admin().put(path, body).status()) == (body, 400)
+    }
+
+    expect all_records() == before
+  })
+}
+
 // ## Against a model
 
 test "standings, lists, counts and refusals agree with the model" (seed: u64) {
@@ -1389,6 +1590,7 @@ fn every_write() -> List<Write> {
     ("POST", "{agency}/accounts", `"name":"Mail"`),
     ("PATCH", "/accounts/{shop}", `"name":"Store"`),
     ("POST", "/accounts/{shop}/methods", "\"needs\":[{phone}]"),
+    ("PUT", "/accounts/{add_account(acme, "Misfiled")}/owner", `"owner":"agency"`),
     ("POST", "/staff/2/token", none),
     ("DELETE", "/methods/{spare}", none),
     ("POST", "/methods/{old}/write-off", none),
@@ -1598,7 +1800,10 @@ fn set_up_agency(name: Str) -> Customer {
     }
   }
 
-  _ = add_phone(add_client("{name} two"), "{name} own phone")
+  second = add_client("{name} two")
+  _ = add_phone(second, "{name} own phone")
+  misfiled = add_account(agency, "{name} misfiled")
+  for owner in [second, copy agency] { move(misfiled, owner) }
   set_status(former_id, "left")
   _ = manager.get("/handovers?after={manager.get("/handovers?limit=1").text_at("next")}")
   Customer {
@@ -1609,6 +1814,7 @@ fn set_up_agency(name: Str) -> Customer {
       (assistant, "POST PUT /staff/*"),
       (assistant, "POST /clients"),
       (assistant, "DELETE /accounts/:id"),
+      (assistant, "PUT /accounts/:id/owner"),
       (assistant, "POST /methods/:id/write-off"),
       (assistant, "GET /handovers"),
       (assistant, "GET /agency/handover"),

@@ -28,6 +28,13 @@ pub fn owned_by(member: Member, owner: Owner) -> sql.Writable<Methods, sql.Every
   })
 }
 
+pub fn check_quota(member: Member, edit tx: Tx, owner: Owner, adding: Int) {
+  count = row.required(tx.one<Int>("select count(*) from {owned_by(member, owner)}"))
+  if count + adding > max_methods_per_owner {
+    fail error.conflict("This owner has too many methods.", code: "quota")
+  }
+}
+
 // Whose an asset or a method is.
 data Ownership is Row { id: Int, client_id: Int? }
 
@@ -39,11 +46,7 @@ data NewMethod is Json { needs: Needs }
 fn add(member: Member, edit tx: Tx, id: Int, new: NewMethod) -> Created<Added> {
   account = error.found(tx.find<Ownership>(access.accounts(member), id))
   for need in new.needs { check_need(member, edit tx, account, need) }
-
-  existing = owned_by(member, Owner.of(account.client_id))
-  if row.required(tx.one<Int>("select count(*) from {existing}")) >= max_methods_per_owner {
-    fail error.conflict("This owner has too many methods.", code: "quota")
-  }
+  check_quota(member, edit tx, Owner.of(account.client_id), adding: 1)
 
   needs = new.needs.sorted()
   second: Int? = needs.get(1)
