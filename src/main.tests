@@ -1434,6 +1434,81 @@ test "a move is refused unless it's well formed, names an account and comes from
   })
 }
 
+// Adds accounts to client 2, or to the agency, by SQL. Their methods each need one of the others.
+fn fill(owner: Str, accounts: Int, methods: Int) {
+  client: Int? = if owner == agency { none } else { 2 }
+  with db.Pool = db.new_pool(), db.Db = test_db.of_scene() {
+    expect db.execute("""
+      insert into asset (client_id, name, kind)
+      select {client}, 'Filler ' || n, 'account' from generate_series(1, {accounts}) n
+      """)
+      == accounts
+    expect db.execute("""
+      with filler as (select id from asset where name like 'Filler %' order by id limit 200)
+      insert into method (client_id, account_id, first_id)
+      select {client}, account.id, need.id from filler account, filler need
+      where account.id <> need.id order by need.id, account.id limit {methods}
+      """)
+      == methods
+  }
+}
+
+test "an account can't move to an owner with 2,000 devices and accounts, but can stay with one" {
+  // Birch starts with one of those, and the agency with two.
+  (owner, room) = each((birch_path, 1_999), (agency, 1_998))
+  with_server(() => {
+    Filed { blog, .. } = set_up_misfiled()
+    fill(owner, accounts: room, methods: 0)
+    expect refusal_of_move(blog, owner).text_at("code") == "quota"
+
+    expect admin().delete("/accounts/7").status() == 204
+    move(blog, owner)
+    move(blog, owner)
+    expect admin().post("{owner}/accounts", `{"name":"More"}`).text_at("code") == "quota"
+
+    move(blog, acme_path)
+    expect admin().post("{owner}/accounts", `{"name":"More"}`).status() == 201
+  })
+}
+
+test "an account moves only if all of its methods fit in the new owner's 10,000" {
+  set_time_limit(2m)
+  (owner, room) = each((birch_path, 10_000), (agency, 9_999))
+  with_server(() => {
+    Filed { inbox, blog, .. } = set_up_misfiled()
+    fill(owner, accounts: 200, methods: room)
+    expect refusal_of_move(blog, owner).text_at("code") == "quota"
+    empty = add_account(acme_path, "No methods")
+    move(empty, owner)
+
+    // There's now room for one method, and not for two.
+    expect admin().post("/methods/4/write-off", "").status() == 204
+    second = link(blog, [inbox])
+    expect refusal_of_move(blog, owner).text_at("code") == "quota"
+    expect admin().delete("/methods/{second}").status() == 204
+    move(blog, owner)
+    move(blog, owner)
+    expect try_link(empty, [inbox]).text_at("code") == "quota"
+
+    move(blog, acme_path)
+    expect try_link(empty, [inbox]).status() == 201
+  })
+}
+
+test "when two accounts are moved into the last place at once, one is refused" {
+  set_time_limit(2m)
+  with_server(() => {
+    Filed { shop, blog, .. } = set_up_misfiled()
+    fill(birch_path, accounts: 1_998, methods: 0)
+    statuses = simulate(only: [], () => {
+      tasks.map([shop, blog], account => try_move(account, birch_path).status())
+    })
+
+    expect statuses.sorted() == [204, 409]
+    expect test_db.rows("select count(*) from asset where client_id = 2") == [["2000"]]
+  })
+}
+
 // ## Against a model
 
 test "standings, lists, counts and refusals agree with the model" (seed: u64) {
