@@ -1434,6 +1434,35 @@ test "a move is refused unless it's well formed, names an account and comes from
   })
 }
 
+test "of a move and a new method that would mix two clients' things, only one is accepted" {
+  is_needed = each(true, false)
+  with_server(() => {
+    Filed { mobile, shop, blog, .. } = set_up_misfiled()
+    (account, need) = if is_needed { (shop, blog) } else { (blog, mobile) }
+    statuses = simulate(only: [], () => {
+      tasks.all(() => try_move(blog, birch_path).status(), () => try_link(account, [need]).status())
+    })
+
+    expect statuses == (204, 400) or statuses == (409, 201)
+    expect standings_of(birch_path) == if statuses.0 == 204 { "Blog safe" } else { "" }
+  })
+}
+
+test "a read during a move sees it either done or not begun" {
+  path = each("/clients/1/accounts", "/clients/1/weak-points", "/handovers?leaving=2")
+  (source, target) = each((agency, acme_path), (acme_path, agency))
+  with_server(() => {
+    Filed { inbox, .. } = set_up_misfiled()
+    move(inbox, source)
+    before = admin().get(path).body
+    (during, _) = simulate(only: [], () => {
+      tasks.all(() => admin().get(path).body, () => move(inbox, target))
+    })
+
+    expect during == before or during == admin().get(path).body
+  })
+}
+
 // Adds accounts to client 2, or to the agency, by SQL. Their methods each need one of the others.
 fn fill(owner: Str, accounts: Int, methods: Int) {
   client: Int? = if owner == agency { none } else { 2 }
@@ -1540,6 +1569,32 @@ test "what stays open through the agency's safe accounts agrees with the model" 
       both.change_at_random(edit rng)
       both.compare()
     }
+  })
+}
+
+test "moves agree with the model, and change no method or standing" (seed: u64) {
+  set_time_limit(5m)
+  with_server(() => {
+    var rng = random.new(seed), both = Mirror(admin())
+    both.fill(edit rng)
+    _ = both.change(:set_status(mirror.assistants[0], :leaving))
+
+    // With fewer methods, more of the accounts are free to move.
+    for way in copy both.world.ways {
+      if rng.below(2) == 0 { _ = both.change(:write_off(way.id)) }
+    }
+
+    before = copy both.world
+    for _ in 0..4 {
+      for _ in 0..4 { both.move_at_random(edit rng) }
+      both.compare()
+    }
+
+    both.compare_weak_points()
+    expect both.world.ways == before.ways
+    expect before.accounts.all(
+      account => both.world.standing(account.id) == before.standing(account.id)
+    )
   })
 }
 

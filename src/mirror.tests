@@ -12,7 +12,6 @@ pub type Mirror {
   manager: TestClient,
   pub readonly world: World = World {},
   names_used: Map<Owner, Int> = Map(),
-  names: Map<Int, Text> = Map(),
 }
 
 // The server has to be new.
@@ -34,6 +33,12 @@ fn holder_json(holder: Int?) -> Text {
   if holder is some(id) { "\{\"staff\":{id}}" } else { `"client"` }
 }
 
+table owner_json(owner: Owner) -> Str {
+  :agency => `"agency"`
+  :acme   => `{"client":1}`
+  :bolt   => `{"client":2}`
+}
+
 // Every owner uses the same names.
 fn Mirror.new_name(edit self, owner: Owner) -> Text {
   @names_used.increment(owner)
@@ -49,7 +54,7 @@ pub fn Mirror.add_device(edit self, device: Device) -> Int {
     .put("is_personal", device.is_personal)
     .put("is_lost", device.is_lost)
   id = @manager.post("{device.owner.path}/devices", body.finish()).int_at("id")
-  @names[id] = name
+  @world.names[id] = name
   @world.devices.push(Device { ..device, id })
   id
 }
@@ -57,7 +62,7 @@ pub fn Mirror.add_device(edit self, device: Device) -> Int {
 pub fn Mirror.add_account(edit self, owner: Owner) -> Int {
   name = @new_name(owner)
   id = @manager.post("{owner.path}/accounts", json.object().put("name", name).finish()).int_at("id")
-  @names[id] = name
+  @world.names[id] = name
   @world.accounts.push(Account { id, owner })
   id
 }
@@ -80,6 +85,8 @@ fn send(manager: TestClient, change: Change) -> Int {
     :set_status(id, status) => manager.put("/staff/{id}/status", "\{\"status\":\"{status.name}\"}")
     :delete_device(id) => manager.delete("/devices/{id}")
     :delete_account(id) => manager.delete("/accounts/{id}")
+    :rename(id, name) => manager.patch("/accounts/{id}", json.object().put("name", name).finish())
+    :move(id, owner) => manager.put("/accounts/{id}/owner", "\{\"owner\":{owner_json(owner)}}")
   }
 
   reply.status()
@@ -114,7 +121,7 @@ pub fn Mirror.race(edit self, changes: [Change; 3]) {
 // ## Comparing
 
 data ListedMethod { id: Int, needs: List<Int> }
-data ListedAccount { id: Int, standing: Standing, methods: List<ListedMethod> }
+data ListedAccount { id: Int, name: Text, standing: Standing, methods: List<ListedMethod> }
 data Accounts is Json { items: List<ListedAccount> }
 
 data Named { id: Int }
@@ -136,7 +143,7 @@ fn Mirror.get<T: Json + Owned>(self, path: Str) -> T { json.decode<T>(@manager.g
 fn Mirror.expected_account(self, id: Int) -> ListedAccount {
   ways = @world.ways.filter(way => way.account == id)
   methods = ways.map(way => ListedMethod { id: way.id, needs: way.needs })
-  ListedAccount { id, standing: @world.standing(id), methods }
+  ListedAccount { id, name: @world.names[id], standing: @world.standing(id), methods }
 }
 
 // Every owner's standings, their list's accounts and their counts have to be the model's.
@@ -198,8 +205,7 @@ fn Mirror.read(self, instruction: Str, owner: Owner) -> List<Int> {
     (before, rest) = part.cut_text("‘")
     name = try rest
     whose = if before.ends_with("the agency's ") { Owner.agency } else { owner }
-    ids = @world.devices.map(device => device.id) + @world.accounts.map(account => account.id)
-    ids.first_where(id => @names[id] == name and @world.owner_of(id) == whose).map(id => copy id)
+    @world.named(whose, name)
   })
 }
 
@@ -273,8 +279,15 @@ fn Mirror.link_at_random(edit self, edit rng: random.Rng) {
   _ = @link(account.id, choices.first_items(if rng.below(3) == 0 { 2 } else { 1 }))
 }
 
+// The other owners use the account's name too, so it's usually given one of its own first.
+pub fn Mirror.move_at_random(edit self, edit rng: random.Rng) {
+  id = (rng.choice(@world.accounts) else return).id
+  if rng.below(4) > 0 { expect @change(:rename(id, "Account {id}")) == 204 }
+  _ = @change(:move(id, pick(edit rng, Owner.all)))
+}
+
 pub fn Mirror.change_at_random(edit self, edit rng: random.Rng) {
-  change: Change = match rng.below(16) {
+  change: Change = match rng.below(18) {
     0..=3 => :remove((rng.choice(@world.ways) else return).id)
     4..=7 =>
       :set_status(pick(edit rng, assistants), pick(edit rng, [:active, :leaving, :leaving, :left]))
@@ -283,6 +296,7 @@ pub fn Mirror.change_at_random(edit self, edit rng: random.Rng) {
     11 => :write_off((rng.choice(@world.ways) else return).id)
     12 => :delete_device((rng.choice(@world.devices) else return).id)
     13 => :delete_account((rng.choice(@world.accounts) else return).id)
+    14 | 15 => return @move_at_random(edit rng)
     else => return @link_at_random(edit rng)
   }
 

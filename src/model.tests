@@ -35,6 +35,7 @@ pub data World {
   devices: List<Device> = [],
   accounts: List<Account> = [],
   ways: List<Way> = [],
+  names: Map<Int, Text> = Map(),
 }
 
 pub fn World.owner_of(self, id: Int) -> Owner {
@@ -45,6 +46,15 @@ pub fn World.owner_of(self, id: Int) -> Owner {
 
 pub fn World.device(self, id: Int) -> Device {
   @devices.first_where(device => device.id == id) else panic("there's no device {id}")
+}
+
+// The owner's device or account of exactly this name.
+pub fn World.named(self, owner: Owner, name: Str) -> Int? {
+  for id, other in @names {
+    if other == name and @owner_of(id) == owner { return id }
+  }
+
+  none
 }
 
 pub fn World.accounts_of(self, owner: Owner) -> List<Int> {
@@ -100,6 +110,13 @@ pub fn World.answer_to_link(self, account: Int, needs: [Int]) -> Int {
   if @ways.any(way => way.account == account and way.needs == needs) { 409 } else { 201 }
 }
 
+// Whether a client's thing helps to recover an account that isn't theirs.
+fn World.mixes_clients(self) -> Bool {
+  @ways.any(way => {
+    way.needs.any(need => not [Owner.agency, @owner_of(way.account)].has(@owner_of(need)))
+  })
+}
+
 // A request that adds nothing.
 pub type Change =
   | remove(way: Int)
@@ -109,6 +126,8 @@ pub type Change =
   | set_status(person: Int, status: Status)
   | delete_device(Int)
   | delete_account(Int)
+  | rename(account: Int, name: Text)
+  | move(account: Int, owner: Owner)
 
 // Returns the status that the request should get.
 pub fn World.apply(edit self, change: Change) -> Int {
@@ -134,6 +153,20 @@ pub fn World.apply(edit self, change: Change) -> Int {
       @devices.retain(device => device.id != id)
       @accounts.retain(account => account.id != id)
       @ways.retain(way => way.account != id)
+      _ = @names.swap_remove(id)
+    }
+    :rename(id, name) => {
+      if @named(@owner_of(id), name) is some(other) and other != id { return 409 }
+      @names[id] = name
+    }
+    :move(id, owner) => {
+      if not @accounts.any(account => account.id == id) { return 404 }
+      if @named(owner, @names[id]) is some(other) and other != id { return 409 }
+      accounts =
+        @accounts.map(account => if account.id == id { Account { id, owner } } else { account })
+      after = World { ..self, accounts }
+      if after.mixes_clients() { return 409 }
+      self = after
     }
   }
 
