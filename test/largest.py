@@ -205,6 +205,41 @@ def check_most_weak_points():
     assert call("GET", f"/handovers?{query}")["clients"][0]["counts"]["locked_out"] == 100
 
 
+def move(account, owner, status=204):
+    body = {"owner": {"client": owner} if owner else "agency"}
+    return call("PUT", f"/accounts/{account}/owner", body, status, seconds=20)
+
+
+def check_largest_moves():
+    """One account has all 10,000 of the agency's methods, and all of client 1's need it."""
+    phones, mailbox = ASSETS // 2, ASSETS
+    start_again(phones)
+    run_sql(f"""
+        update asset set name = 'Mailbox' where id = {mailbox};
+        insert into method (account_id, first_id, second_id)
+        select {mailbox}, n, {phones // 2} + gap
+        from generate_series(1, {phones // 2}) n, generate_series(1, {2 * METHODS // phones}) gap""")
+    before = call("GET", "/agency/accounts")["items"]
+    assert len(before[-1]["methods"]) == METHODS
+    assert move(mailbox, 1, 409)["code"] == "quota"
+    for owner in [2, 3]:
+        move(mailbox, owner)
+        assert call("GET", f"/clients/{owner}/accounts")["items"] == before[-1:]
+    move(mailbox, 0)
+    assert call("GET", "/agency/accounts")["items"] == before
+
+    # It can only go to that client once it has no methods of its own, and they have room for it.
+    run_sql(f"""
+        delete from method;
+        delete from asset where id = {2 * ASSETS};
+        insert into method (client_id, account_id, first_id, second_id)
+        select 1, {ASSETS + phones} + account, n, {mailbox}
+        from generate_series(1, {METHODS // phones}) account, generate_series(1, {phones}) n""")
+    assert move(mailbox, 2, 409)["code"] == "in_use"
+    move(mailbox, 1)
+    move(mailbox, 0)
+
+
 server = subprocess.Popen([os.environ["PROGRAM"]], env={**os.environ, "ADMIN_TOKEN": TOKEN})
 try:
     wait_until_ready()
@@ -213,6 +248,7 @@ try:
     check_most_still_open()
     check_most_losses_to_try()
     check_most_weak_points()
+    check_largest_moves()
 finally:
     server.terminate()
     server.wait()
