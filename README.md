@@ -72,8 +72,28 @@ A client's steps can't change the agency's accounts. So `still_open` has the cli
 leaver, or whoever finds a lost device, could still reach through one of those once the steps are done.
 The agency's list closes them. A client is finished when their list has no steps and nothing still open.
 
+### Moving an account
+If the mailbox is really the agency's, a manager can move it. It keeps its id, name, methods and
+standing, and from then on is in the new owner's lists, counts and quotas.
+
+    api PUT /accounts/3/owner '{"owner": "agency"}'
+
+A move that can't be made gets 409, and changes nothing. Its `code` says why, and for the first two its
+`error` names a method that's in the way.
+
+| `code` | Why |
+|-|-|
+| `bad_need` | One of its methods needs a device or an account of the client that it would leave |
+| `in_use` | It would go to a client, but helps to recover another client's account or the agency's |
+| `quota` | The new owner has no room for it, or for its methods |
+| `name_taken` | The new owner has a device or an account of that name, in any case |
+
+To move a chain between clients, go through the agency. Here the shop could now go to another client,
+and then the mailbox could follow it.
+
 ### Upgrading
-Stop an older build before you start this one. The older one won't start on that database again.
+Stop an older build before you start this one. One from before the service recorded issuers won't start
+on that database again.
 
 A token that was stored before the service recorded issuers counts as issued by the admin, so it
 outlasts the manager who really issued it. **Replace each of those once,** using the admin's token.
@@ -95,6 +115,7 @@ things that may serve several clients, such as a shared mailbox or an assistant'
 | `DELETE /devices/:id` | staff | Refused while a method needs it |
 | `GET OWNER/accounts` | staff | Each with its methods and its `standing` |
 | `POST OWNER/accounts`, `PATCH /accounts/:id` | staff | `name` |
+| `PUT /accounts/:id/owner` | managers | `owner`: `"agency"` or `{"client": id}`. Moves the account with its methods |
 | `DELETE /accounts/:id` | managers | Deletes its own methods too. Refused while a method needs it |
 | `POST /accounts/:id/methods` | staff | `needs`: the ids of one or two devices or accounts |
 | `DELETE /methods/:id` | staff | 409 `last_way_in` if an account would be less safe |
@@ -174,8 +195,8 @@ Weak points, from the rows that were loaded (src/weak_points.stet, src/losses.st
 
 ### Checked by the database on every write
 A client's things recover only that client's accounts, only accounts have methods, a personal device
-is the agency's, someone who has left has no token, and nobody is marked as left while a token that's
-recorded as known to them still works (src/database.stet).
+is the agency's, a device never changes owner, someone who has left has no token, and nobody is marked
+as left while a token that's recorded as known to them still works (src/database.stet).
 
 ### Only tested
 - The path from the routes through SQL. Random histories have to get the same refusals, standings,
@@ -191,9 +212,12 @@ recorded as known to them still works (src/database.stet).
 - That the server accepts a rehearsed list's steps, while its events happen partway or not at all.
 - The weak points' order, names and `owner`, and that none is listed twice. Random histories also lose
   each person and device in the model.
+- That a move changes no method or standing, and that a refused one changes nothing. Random histories
+  move accounts in the model too. The quotas have examples, on both sides of each limit.
 - That a step's words name the things that its ids do, even where two owners use the same name.
 - Which names are refused, and that backup codes are to be replaced.
 - Races: removals on one account or in a ring, and a slow removal beside each other kind of write.
+  A move is raced with a new method, with a read, and with another move into the last place.
 - Who knows each token, and that a departure ends exactly the leaver's own and those known to them.
   Random histories try every token against a plain model (src/tokens.tests), and a departure is raced
   with the issue of new ones.
@@ -202,5 +226,6 @@ recorded as known to them still works (src/database.stet).
   after the end of its token has been confirmed.
 - That each write which reads a body refuses a `password` in it, and that no password or token reaches
   the database or the log.
-- Lists, standings and rehearsals at the quotas, on the built server, and that weak points then take
-  under five seconds (test/largest.py). Many such requests at once share the cores, and take longer.
+- Lists, standings, rehearsals and moves at the quotas, on the built server, and that weak points then
+  take under five seconds (test/largest.py). Many such requests at once share the cores, and take
+  longer.
