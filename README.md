@@ -133,20 +133,27 @@ name with a zero-width space, and then only a step's ids tell them apart.
 
 ## What's proved, and what's tested
 ### Proved
+An *owner* is a client or the agency. A device is *staying* if it isn't lost, and its holder isn't
+leaving and hasn't left. So an active assistant's personal phone is enough to make an account safe.
+
 Chains and standings, for any records (src/chains.stet, src/records.stet):
 - An account is safe exactly when a chain of methods leads to it from devices that are staying, and
-  locked out exactly when none does even with the leavers' devices. A method that needs two things
-  counts only with both, and accounts that can only recover one another are never regained.
-- The check for a last way in says yes exactly when the owner would lose something.
+  locked out exactly when none does even with the help of those who are leaving.
+- A method that needs two things counts only with both, and accounts that can only recover one another
+  are never regained.
+- A method counts as a last way in exactly when the owner would lose something without it, either
+  today or once the leavers have gone.
 
 One owner's list, for any records (src/handover.stet):
-- No step loses anything that they could regain before it, with the leavers' help or without. If
-  every step succeeds, all of their accounts end up safe.
+- No step loses anything that the owner could regain before it, with the leavers' help or without. If
+  every step succeeds, all of the owner's accounts end up safe.
 - A step signs in only to an account that can be entered by then, and a provider is asked only for
   one that can't. A new method uses a phone that the owner has by then.
 - It hands over exactly the owner's devices that someone who's leaving holds, unless they're lost or
-  personal. It removes exactly those methods of the owner's accounts that need something that won't
-  last, each once its account is safe.
+  personal.
+- It removes exactly those methods of the owner's accounts that need a lost device, one that a leaver
+  keeps or, in a client's list, an agency account that isn't safe. Each goes only once its own account
+  is safe.
 - Afterward no method of the owner's accounts needs a lost device, or one that a leaver keeps.
 
 The agency and a client together (src/two_lists.stet, src/records.stet):
@@ -154,7 +161,7 @@ The agency and a client together (src/two_lists.stet, src/records.stet):
   client's accounts are all safe once their own list is done.
 - If one of the agency's methods isn't a last way in for the agency, it isn't one for the client.
 
-From the rows that were loaded to the reply (src/inventory.stet and the routes' modules):
+Working out an answer from the rows that were loaded (src/inventory.stet and the routes' modules):
 - Each of the owner's accounts is listed with the standing that the rows give it. A list's `at_risk`
   and `locked_out` have exactly those accounts, and the overview counts them and the list's steps.
 - A list's actions and ids are those of the proved plan. It never asks for a device that's lost,
@@ -165,12 +172,12 @@ From the rows that were loaded to the reply (src/inventory.stet and the routes' 
 - If a list has no steps and nothing still open, none of its owner's accounts can be recovered from
   leavers' devices and lost ones alone.
 - `DELETE /methods/:id` deletes only after the check for a last way in has said no.
-- A caller is let in only after a lock has been asked for (src/access.stet). That this makes writes
-  take turns is only tested.
+- A lock is asked for before any caller is let in (src/access.stet). That writes then take turns is
+  only tested.
 
 Rehearsals (src/inventory.stet, src/rehearsed_lists.stet):
-- Supposing changes only which of the loaded devices are lost and their holders' statuses, just as
-  asked. It never makes a device count that otherwise wouldn't.
+- A rehearsal treats the named devices as lost and the named people as leaving or left, and supposes
+  nothing else. It never counts on a device that wouldn't count without it.
 - No step of a rehearsed list loses anything that the owner could really regain, whether all, some or
   none of the events have happened. Nor does a step of the agency's take anything from a client, when
   both lists suppose the same.
@@ -178,19 +185,22 @@ Rehearsals (src/inventory.stet, src/rehearsed_lists.stet):
 Weak points, from the rows that were loaded (src/weak_points.stet, src/losses.stet):
 - A device, or a person other than the admin, is listed exactly when one of the owner's accounts is
   safe and wouldn't be after that loss alone. The admin is never listed.
-- Its `count` is exactly the number of those accounts, and `accounts` has the ids of the first 20.
-- The rows are loaded only after the caller has been checked again.
+- Its `count` is exactly the number of those accounts, and `accounts` has the ids of 20 of them, or
+  of all if there are fewer.
+- A second check of the caller runs before the rows are loaded. Whom it refuses isn't proved.
 
 ### Where the proofs stop
-- They don't see what SQL does, or the JSON that's sent. So they take it that the right owner's rows
-  were loaded, all of them, and that a client's include the agency's.
-- Shutting out a device takes it that ids start at 1, that no two things share one, and that a device
-  has no methods. Sparing an agency method takes it that no client's thing recovers an agency account.
+- Nothing is proved about who may call a route, or about tokens, names, quotas or moves.
+- The proofs don't cover reading a request, running SQL or sending the reply. So they take it that the
+  right owner's rows were loaded, all of them, and that a client's include the agency's. They also take
+  it that a route supposes what its query names, and sends each answer unchanged, for the right owner.
+- They rely on the database for these: ids start at 1 and are never shared, a device has no methods,
+  staff hold each of the agency's devices, and no client's thing recovers an agency account.
 - A list only shuts a leaver out of the methods that need their device itself. What they can reach
   through an account of the agency's is reported in `still_open`, and waits for the agency's list.
 - They take it that a leaver keeps nothing of a device that's been handed over. Nothing records
   whether backup codes were then replaced.
-- They cover calls that return, and don't rule out a panic or a time limit.
+- They don't rule out a request that crashes or runs out of time.
 - They take it that a provider grants a reclaim, and that nothing else changes during a list.
 
 ### Checked by the database on every write
@@ -228,4 +238,4 @@ as left while a token that's recorded as known to them still works (src/database
   the database or the log.
 - Lists, standings, rehearsals and moves at the quotas, on the built server, and that weak points then
   take under five seconds (test/largest.py). Many such requests at once share the cores, and take
-  longer.
+  longer. Several overviews at once can get 500 (REVIEWS.md).
