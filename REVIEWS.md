@@ -51,3 +51,49 @@ Each of these looks deliberate, and I saw each happen.
   list as soon as the new holder is recorded, though the leaver's copy may still work.
 - **Names that look the same are accepted,** such as ‘Mail’ with and without a zero-width space, or the
   two spellings of ‘Café’. So is a name that's just a zero-width space, and shows as nothing.
+
+## 2027-01-08, at 8e6aa02
+No new bug. The code hasn't changed since the review above, so its two bugs are still open.
+
+### What I tried
+All on the built server, with Postgres 15 as `stet run` starts it, and mostly where that review didn't look.
+- 250 random agencies against a model of my own, fetching the lists again after every step, while people
+  gave notice, left and came back, and devices were lost and found. In about 2,000 steps, each was accepted,
+  shortened its list and lost no way in. Every agency ended safe, and shut to leavers and finders.
+- A dump and restore, which changed no answer. Three copies starting together on an empty database, one
+  copy frozen during a write, and writes held up past their time limit, which got 503.
+- Filling the agency nearly to its quotas through the routes alone, and then moving and deleting an
+  account with 9,990 methods. Each took under a second.
+- A million methods over 100 clients, with the longest names, with 200 people supposed to go, and with
+  every phone lost. One overview took at most 3.3 s. At one client's quotas, 40 lists, standings or
+  removals at once got no 500.
+- Escaped and oddly joined queries, paging, nulls and partial holders in a patch, a key reused for
+  another request, and the commands in README.md as they're written.
+- Not tried: a database with another locale or encoding, since the app's role can't create one.
+
+### For the owner to decide
+I saw each of these happen. Ids are those of the ticket's records.
+- **Replacing a stolen token doesn't end those that were issued with it.** A thief uses a manager's token
+  to add another manager. Once the stolen token is replaced it gets 401, but the new one still works,
+  and `GET /staff` doesn't say who issued it. Marking the robbed manager `left` does end it. Should
+  README.md say to do that after a theft?
+- **An assistant can drop a last way in, though a write-off is for managers.** Ann gets 409 from
+  `DELETE /methods/3`, and 403 from its write-off. She marks device 1 lost, deletes the method (204), and
+  marks the device found. ‘Blog’ is then locked out with no methods, and no list says to remove her phone
+  from it. Tidying up while a phone is mislaid would do the same.
+- **A list turns two things into one without saying so.** ‘Bank’ needs ‘Ann mobile’ with Acme's security
+  key. Her notice has it recovered by ‘Mobile’ alone, so whoever finds that phone needs no key. NOTES.md
+  gives the rule, but the step has no warning.
+- **A role can't be changed, so a promotion makes two people.** Ann is added again as a manager, and later
+  that record is marked `left`. The overview shows all zeros, ‘Shop’ and ‘Blog’ stay safe by her personal
+  phone, and her first token still works. Nothing warns that two members of staff have one name.
+- **Nothing shows which tokens are from before issuers were recorded.** On the build at de7d5c8, Meg adds
+  Bob. After the upgrade she's marked `left`, and the token that she saw still works. README.md says to
+  replace each such token, but `GET /staff` can't show which are still to do.
+- **Reads do wait once 14 writes are waiting,** though NOTES.md says that they don't wait for writes. With
+  one write held up for 4 s by a row lock, `GET /clients` took 0.01 s beside 13 writes, and 3.2 s beside
+  14. Beside 40 removals at the quotas, with nothing held up, it took about 1 s. No answer was wrong. That
+  matches the library's limit on connections, so I don't count it as a bug, but NOTES.md promises more.
+- **In a ring, the order of entry can cost an extra reclaim.** ‘Mail’ recovers ‘Shop’ and ‘Blog’, and
+  needs both. If ‘Mail’ was entered last, the list asks providers for ‘Shop’ and ‘Mail’. If it was entered
+  first, it asks for ‘Mail’ alone, which is enough. NOTES.md allows this.
