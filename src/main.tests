@@ -1538,6 +1538,73 @@ test "when two accounts are moved into the last place at once, one is refused" {
   })
 }
 
+// ## People who are leaving
+
+test "someone who's leaving can report a loss, but can't clear the warnings about herself" {
+  with_server(() => {
+    Filed { ann, blog, .. } = set_up_misfiled()
+    set_status(2, "leaving")
+    for patch in [
+      `{"holder":{"staff":1}}`,
+      `{"is_personal":false}`,
+      `{"is_lost":true,"holder":{"staff":1}}`,
+    ] {
+      expect (patch, ann.patch("/devices/1", patch).status()) == (patch, 403)
+    }
+
+    expect ann.patch("/accounts/{blog}", `{"name":"Diary"}`).status() == 403
+    expect ann.delete("/devices/6").status() == 403
+    list = admin().get("{acme_path}/handover")
+    expect names_in(list, "at_risk") == "Shop, Blog" and list.int_at("steps.size") == 4
+
+    expect ann.patch("/devices/1", `{"is_lost":true}`).status() == 204
+    expect ann.patch("/devices/1", `{"is_lost":false}`).status() == 403
+    expect standings_of(acme_path) == "Shop locked_out, Blog locked_out"
+
+    set_status(2, "active")
+    expect ann.patch("/devices/1", `{"is_lost":false}`).status() == 204
+  })
+}
+
+test "someone who's leaving can read and add, but can't remove the method that needs her phone" {
+  with_server(() => {
+    Filed { ann, blog, .. } = set_up_misfiled()
+    set_status(2, "leaving")
+    expect ann.get("{acme_path}/accounts").status() == 200
+    forum = ann.post("{acme_path}/accounts", `{"name":"Forum"}`)
+    expect forum.status() == 201
+    expect ann.post("/accounts/{forum.int_at("id")}/methods", `{"needs":[1]}`).status() == 201
+    expect ann.post("/accounts/{blog}/methods", `{"needs":[3]}`).status() == 201
+
+    expect ann.delete("/methods/3").status() == 403
+    expect instructions_for(acme_path)
+      .has("Sign in to ‘Blog’, and remove recovery by the agency's ‘Ann mobile’.")
+  })
+}
+
+test "a manager who's leaving can read the lists, but can't manage" {
+  with_server(() => {
+    Filed { ann, blog, .. } = set_up_misfiled()
+    (meg, id) = hire("Meg", "manager")
+    set_status(id, "leaving")
+    for path in ["/handovers", "/clients/1/handover", "/clients/1/weak-points"] {
+      expect meg.get(path).status() == 200
+    }
+
+    for person in [id, 2] {
+      expect meg.put("/staff/{person}/status", `{"status":"active"}`).status() == 403
+    }
+
+    expect meg.post("/staff", `{"name":"Bo","role":"assistant"}`).status() == 403
+    expect meg.post("/clients", `{"name":"Core"}`).status() == 403
+    expect meg.post("/staff/2/token", "").status() == 403
+    expect meg.post("/methods/3/write-off", "").status() == 403
+    expect meg.put("/accounts/{blog}/owner", `{"owner":"agency"}`).status() == 403
+    expect meg.delete("/accounts/{blog}").status() == 403
+    expect ann.get("/staff").text_at("items.2.status") == "leaving"
+  })
+}
+
 // ## Against a model
 
 test "standings, lists, counts and refusals agree with the model" (seed: u64) {
