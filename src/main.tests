@@ -1927,6 +1927,109 @@ test "no slow write is saved after the end of its token has been confirmed" {
   })
 }
 
+// Any other write is refused to someone who's leaving, including one that's added later.
+const routes_that_add: List<Text> = [
+  "POST /clients/:id/devices",
+  "POST /agency/devices",
+  "POST /clients/:id/accounts",
+  "POST /agency/accounts",
+  "POST /accounts/:id/methods",
+]
+
+test "someone who's leaving can only add, on any route, until they're active again" {
+  role = each("assistant", "manager")
+  with_server(() => {
+    writes = every_write()
+    (leaver, id) = hire("Lee", role)
+    for write in writes {
+      set_status(id, "leaving")
+      before = Set.of(all_records())
+      answer = (write.route(), write.send_as(leaver))
+      after = Set.of(all_records())
+      expect after.has_all(before)
+      if routes_that_add.has(write.route()) {
+        expect answer == (write.route(), 201) and after.size == before.size + 1
+      } else {
+        expect answer == (write.route(), 403) and after.size == before.size
+        set_status(id, "active")
+        expect write.send_as(if role == "manager" { leaver } else { admin() }) is 201 | 204
+      }
+    }
+  })
+}
+
+test "the only patch that someone who's leaving can send is a loss, and it changes nothing else" {
+  role = each("assistant", "manager")
+  with_server(() => {
+    ((leaver, id), acme) = (hire("Lee", role), add_client("Acme"))
+    (phone, _) = (add_phone(acme, "Phone", id), add_phone(acme, "Spare"))
+    repeater = leaver.with_header("idempotency-key", "k")
+    expect repeater.patch("/devices/{phone}", `{"kind":"phone"}`).status() == 204
+    set_status(id, "leaving")
+    (records, listed) = (all_records(), admin().get("{acme}/devices").body)
+
+    // It makes no difference whether a value is new, is the stored one, or is invalid.
+    var refused: List<Text> = ["", "null", "[]", `{}`, `{"is_lost":null}`, `{"is_lost":"true"}`]
+    for field in [
+      `"name":"Mine"`,
+      `"name":"Phone"`,
+      `"name":" "`,
+      `"kind":"other"`,
+      `"holder":"client"`,
+      `"holder":{"staff":2}`,
+      `"holder":{"staff":9}`,
+      `"is_personal":false`,
+      `"is_lost":false`,
+      `"unknown":null`,
+    ] {
+      refused += ["\{{field}}", "\{{field},\"is_lost\":true}", "\{\"is_lost\":true,{field}}"]
+    }
+
+    for patch in refused {
+      for device in [phone, 99] {
+        expect (patch, leaver.patch("/devices/{device}", patch).status()) == (patch, 403)
+      }
+    }
+
+    expect repeater.patch("/devices/{phone}", `{"kind":"phone"}`).status() == 403
+    for missing in [99, add_account(agency, "Mail")] {
+      expect leaver.patch("/devices/{missing}", `{"is_lost":true}`).status() == 404
+    }
+
+    expect Set.of(all_records()).has_all(Set.of(records))
+    for _ in 0..2 {
+      expect leaver.patch("/devices/{phone}", `{ "is_lost": true }`).status() == 204
+      expect admin().get("{acme}/devices").body
+        == listed.replace(`"is_lost":false},`, `"is_lost":true},`)
+    }
+  })
+}
+
+test "no slow change is saved after its sender's notice has been confirmed" {
+  is_body_slow = each(true, false)
+  with_server(() => {
+    for write in every_write() {
+      (meg, id) = hire("meg", "manager")
+      if routes_that_add.has(write.route()) {
+        expect write.send_as(meg) == 201
+        continue
+      }
+
+      sender = meg.with_header("idempotency-key", "k")
+      status = overtake(
+        () => if is_body_slow {
+          write.send_as(sender.with_slow_body(2s))
+        } else {
+          held_up(:what_every_write_needs, () => write.send_as(sender))
+        },
+        () => set_status(id, "leaving"),
+      )
+
+      expect (if status == 403 { write.send_as(admin()) } else { status }) is 201 | 204
+    }
+  })
+}
+
 test "no write is answered before a slow removal that didn't take it into account" {
   with_server(() => {
     writes = every_write()
