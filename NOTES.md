@@ -28,12 +28,15 @@ ring of their accounts, therefore can't move until those methods have been remov
 13. A move adds, drops and alters no method, and changes no account's standing.
 14. A refused move changes nothing.
 15. No move puts an owner over a quota.
+16. Nobody who's leaving changes or deletes a record, except to report a loss.
 
 ## Other rules
 - A device that staying staff hold counts as the client's way in.
 - All staff see all clients.
 - A departure or a loss is always recorded, even if it locks a client out. Any member of staff may
-  record a loss, or undo it.
+  record a loss, and any who's staying may undo it.
+- A leaver's 403 comes before any 400 or 404. If they retry a device's patch that was saved before their
+  notice, under the same `Idempotency-Key`, they get the first reply, and nothing is saved again.
 - Each client has one list, and so does the agency. It covers all leavers and lost devices together,
   and also any account that never had a way in.
 - A list hands devices over first. It then secures the accounts that can be entered today and removes
@@ -65,6 +68,7 @@ ring of their accounts, therefore can't move until those methods have been remov
   agency at their quotas.
 - Writes take turns, and reads don't wait for them. So an account that's shown as safe isn't lost to a
   removal that was under way, and nothing is saved under a token once its end has been confirmed.
+  Nor is a change that a leaver may not make, once their notice has been.
 - A token is *known to* the manager who issued it, by adding a person or replacing a token, and to
   everyone to whom the token on that request was known.
 - Marking someone `left` ends their own token and every token known to them, even the caller's, and no

@@ -72,6 +72,16 @@ A client's steps can't change the agency's accounts. So `still_open` has the cli
 leaver, or whoever finds a lost device, could still reach through one of those once the steps are done.
 The agency's list closes them. A client is finished when their list has no steps and nothing still open.
 
+### Someone who's leaving
+They can read as before, add devices, accounts and methods, and report a loss by a patch of just
+`{"is_lost": true}`. Every other write of theirs gets 403 and changes nothing, whatever their role, so
+someone who's staying records the steps that hand over or remove. Marking them `active` gives their
+rights back.
+
+That has two limits. What they add is taken on trust, so a method that doesn't really work can make an
+account look safe. And other people's tokens that they know, such as those that they issued, work until
+they've left.
+
 ### Moving an account
 If the mailbox is really the agency's, a manager can move it. It keeps its id, name, methods and
 standing, and from then on is in the new owner's lists, counts and quotas.
@@ -100,7 +110,8 @@ outlasts the manager who really issued it. **Replace each of those once,** using
 
 ## Routes
 Each takes a bearer token, apart from `GET /healthz`. `OWNER` is `/clients/:id`, or `/agency` for
-things that may serve several clients, such as a shared mailbox or an assistant's phone.
+things that may serve several clients, such as a shared mailbox or an assistant's phone. Someone who's
+leaving may use only the reads and the few writes that are given above.
 
 | Route | Who | What it takes or does |
 |-|-|-|
@@ -232,6 +243,8 @@ as left while a token that's recorded as known to them still works (src/database
   Random histories try every token against a plain model (src/tokens.tests), and a departure is raced
   with the issue of new ones.
 - Who may call each route, and that someone who has left learns nothing from any of them.
+- That someone who's leaving can only add and report a loss. Every route that writes is tried in both
+  roles, and each change is raced with its sender's notice.
 - That each write is refused if its token ends while its body is arriving, and that none is saved
   after the end of its token has been confirmed.
 - That each write which reads a body refuses a `password` in it, and that no password or token reaches

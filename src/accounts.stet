@@ -4,7 +4,7 @@ import server/db { Tx }
 import server/http { Created }
 import server/row
 import server/verbs { Verbs }
-import ./access { Credential, Manager, Member }
+import ./access { Credential, Member, Staying, StayingManager }
 import ./api { Added, Name }
 import ./assets { Owner }
 
@@ -29,16 +29,16 @@ fn add_for_agency(member: Member, edit tx: Tx, new: Details) -> Created<Added> {
 fn add(member: Member, edit tx: Tx, owner: Owner, new: Details) -> Created<Added> {
   assets.check_quota(member, edit tx, owner)
   Created(row.required(tx.execute_one<Added>("""
-    insert into {access.assets(member)} (client_id, name, kind)
+    insert into {access.new_assets(member)} (client_id, name, kind)
     values ({owner.client_id()}, {new.name}, 'account') returning id
     """)))
 }
 
-fn rename(member: Member, edit tx: Tx, id: Int, new: Details) {
-  tx.must_change("update {access.accounts(member)} set name = {new.name} where id = {id}")
+fn rename(staying: Staying, edit tx: Tx, id: Int, new: Details) {
+  tx.must_change("update {access.editable_accounts(staying)} set name = {new.name} where id = {id}")
 }
 
 // This is for managers, since it takes the account off every handover list.
-fn delete(manager: Manager, edit tx: Tx, id: Int) {
-  assets.delete(manager.member, edit tx, access.accounts(manager.member), id)
+fn delete(manager: StayingManager, edit tx: Tx, id: Int) {
+  assets.delete(manager.staying.member, edit tx, access.editable_accounts(manager.staying), id)
 }

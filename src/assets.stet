@@ -27,7 +27,7 @@ pub fn client(member: Member, edit tx: Tx, id: Int) -> Owner {
   :client(error.found(tx.find<Client>(access.clients(member), id)).id)
 }
 
-pub fn owned_by(member: Member, owner: Owner) -> sql.Writable<Assets, sql.Everyone> {
+pub fn owned_by(member: Member, owner: Owner) -> sql.Rows<Assets> {
   access.assets(member).where(match owner {
     :agency => "client_id is null"
     :client(id) => "client_id = {id}"
@@ -41,7 +41,7 @@ pub fn check_quota(member: Member, edit tx: Tx, owner: Owner) {
   }
 }
 
-pub fn methods_needing(member: Member, id: Int) -> sql.Writable<Methods, sql.Everyone> {
+pub fn methods_needing(member: Member, id: Int) -> sql.Rows<Methods> {
   access.methods(member).where_any(["first_id = {id}", "second_id = {id}"])
 }
 

@@ -5,7 +5,7 @@ import server/db { Page, Tx }
 import server/http { Created }
 import server/row
 import server/verbs { Verbs }
-import ./access { Credential, Manager, Member }
+import ./access { Credential, Member, StayingManager }
 import ./api { Added, Name, Paging }
 
 pub fn add_routes(edit router: http.Router<Credential>) {
@@ -23,7 +23,7 @@ fn list_clients(member: Member, edit tx: Tx, paging: Paging) -> Page<Client> {
 
 data NewClient is Json { name: Name }
 
-fn add_client(manager: Manager, edit tx: Tx, new: NewClient) -> Created<Added> {
+fn add_client(manager: StayingManager, edit tx: Tx, new: NewClient) -> Created<Added> {
   Created(
     row.required(
       tx.execute_one<Added>(

@@ -7,7 +7,7 @@ import server/db { Tx }
 import server/http { Created }
 import server/row
 import server/verbs { Verbs }
-import ./access { Credential, Member }
+import ./access { Credential, Member, Staying }
 import ./api { Added, Items, Name }
 import ./assets { Owner }
 
@@ -101,20 +101,39 @@ fn add(member: Member, edit tx: Tx, owner: Owner, new: Details<Name>) -> Created
   check_details(member, edit tx, owner, new)
   assets.check_quota(member, edit tx, owner)
   Created(row.required(tx.execute_one<Added>("""
-    insert into {access.assets(member)} (client_id, name, kind, holder_id, is_personal, is_lost)
+    insert into {access.new_assets(member)} (client_id, name, kind, holder_id, is_personal, is_lost)
     values ({owner.client_id()}, {new.name}, {new.kind}, {new.holder.staff_id()},
       {new.is_personal}, {new.is_lost})
     returning id
     """)))
 }
 
+data LossReport is Json { is_lost: Bool }
+
+// A body that has any other field can't be read as one.
+fn is_just_a_loss(report: http.Later<LossReport>) -> Bool {
+  report.read().is_lost catch _ { false }
+}
+
 // A loss or a change of hands is a fact, so it's recorded even if it locks a client out.
-fn change(member: Member, edit tx: Tx, id: Int, patch: http.Patch<Details<Name?>>) {
+fn change(
+  member: Member,
+  edit tx: Tx,
+  id: Int,
+  report: http.Later<LossReport>,
+  patch: http.Later<http.Patch<Details<Name?>>>,
+) {
+  staying = member.staying() else {
+    if not is_just_a_loss(report) { fail error.forbidden() }
+    return access.report_loss(member, edit tx, id)
+  }
+
+  changes = patch.read()
   stored = error.found(tx.find<Stored>(access.devices(member), id))
-  new = patch.applied_to(stored.details<Name?>(none))
+  new = changes.applied_to(stored.details<Name?>(none))
   check_details(member, edit tx, Owner.of(stored.client_id), new)
   tx.must_change("""
-    update {access.devices(member)}
+    update {access.editable_devices(staying)}
     set name = {new.name else stored.name}, kind = {new.kind}, holder_id = {new.holder.staff_id()},
       is_personal = {new.is_personal}, is_lost = {new.is_lost}
     where id = {id}
@@ -139,6 +158,6 @@ fn check_details<N>(member: Member, edit tx: Tx, owner: Owner, details: Details<
   }
 }
 
-fn delete(member: Member, edit tx: Tx, id: Int) {
-  assets.delete(member, edit tx, access.devices(member), id)
+fn delete(staying: Staying, edit tx: Tx, id: Int) {
+  assets.delete(staying.member, edit tx, access.editable_devices(staying), id)
 }

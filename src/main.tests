@@ -111,8 +111,8 @@ fn answers_to(people: [TestClient]) -> List<Int> {
 test "a manager who has left can't get in by the tokens that they issued" {
   with_server(() => {
     ((mia, mia_id), (_, di_id)) = (hire("Mia", "manager"), hire("Di", "manager"))
-    set_status(mia_id, "leaving")
     ((ghost, _), di) = (hire_as(mia, "Ghost", "manager"), replace_token_as(mia, di_id))
+    set_status(mia_id, "leaving")
     expect answers_to([ghost, di]) == [200, 200]
 
     set_status(mia_id, "left")
@@ -125,8 +125,8 @@ test "a departure ends tokens through any number of others, and their holders ke
     ((mia, mia_id), (cy, _)) = (hire("Mia", "manager"), hire("Cy"))
     (bo, bo_id) = hire_as(mia, "Bo")
     _ = link(add_account(agency, "Mail"), [add_phone(agency, "Bo's", bo_id)])
-    set_status(mia_id, "leaving")
     (first_ghost, ghost_id) = hire_as(mia, "Ghost", "manager")
+    set_status(mia_id, "leaving")
     (second, _) = hire_as(first_ghost, "Second", "manager")
     everyone = [admin(), mia, cy, bo, replace_token_as(first_ghost, ghost_id), second]
     expect answers_to(everyone) == [200, 200, 200, 200, 200, 200]
@@ -509,15 +509,15 @@ test "two mailboxes that recover each other are only as safe as the phone behind
 
 test "the last way in can't be removed, though a manager can write it off" {
   with_server(() => {
-    ((ann, ann_id), acme) = (hire("ann"), add_client("Acme"))
+    ((_, ann_id), (bo, _), acme) = (hire("ann"), hire("bo"), add_client("Acme"))
     shop = add_account(acme, "Shop")
     by_client = link(shop, [add_phone(acme, "Phone")])
     by_ann = link(shop, [add_phone(agency, "Ann's phone", ann_id)])
     set_status(ann_id, "leaving")
-    expect ann.delete("/methods/{by_client}").text_at("code") == "last_way_in"
-    expect ann.delete("/methods/{by_ann}").status() == 204
+    expect bo.delete("/methods/{by_client}").text_at("code") == "last_way_in"
+    expect bo.delete("/methods/{by_ann}").status() == 204
     expect admin().delete("/methods/{by_client}").text_at("code") == "last_way_in"
-    expect ann.post("/methods/{by_client}/write-off", "").status() == 403
+    expect bo.post("/methods/{by_client}/write-off", "").status() == 403
     expect standings_of(acme) == "Shop safe"
 
     expect admin().post("/methods/{by_client}/write-off", "").status() == 204
@@ -527,22 +527,22 @@ test "the last way in can't be removed, though a manager can write it off" {
 
 test "an agency method that's a client's last way in can't be removed" {
   with_server(() => {
-    ((ann, ann_id), (_, bo), acme) = (hire("ann"), hire("bo"), add_client("Acme"))
+    ((_, ann_id), (bo, bo_id), acme) = (hire("ann"), hire("bo"), add_client("Acme"))
     (mail, vault) = (add_account(agency, "Mail"), add_account(agency, "Vault"))
     by_ann = link(vault, [add_phone(agency, "Ann's phone", ann_id, is_personal: true)])
     by_vault = link(mail, [vault])
     _ = link(add_account(acme, "Shop"), [mail, add_phone(acme, "Phone")])
     for method in [by_ann, by_vault] {
-      expect ann.delete("/methods/{method}").text_at("code") == "last_way_in"
+      expect bo.delete("/methods/{method}").text_at("code") == "last_way_in"
     }
 
     // It's kept even when it only works until Ann goes, and a leaver's phone is no spare.
     set_status(ann_id, "leaving")
-    expect ann.delete("/methods/{by_ann}").text_at("code") == "last_way_in"
+    expect bo.delete("/methods/{by_ann}").text_at("code") == "last_way_in"
     expect standings_of(acme) == "Shop at_risk"
-    by_bo = link(vault, [add_phone(agency, "Office phone", bo)])
-    expect ann.delete("/methods/{by_bo}").text_at("code") == "last_way_in"
-    expect ann.delete("/methods/{by_ann}").status() == 204
+    by_bo = link(vault, [add_phone(agency, "Office phone", bo_id)])
+    expect bo.delete("/methods/{by_bo}").text_at("code") == "last_way_in"
+    expect bo.delete("/methods/{by_ann}").status() == 204
     expect standings_of(acme) == "Shop safe"
   })
 }
@@ -1964,7 +1964,8 @@ test "the only patch that someone who's leaving can send is a loss, and it chang
     ((leaver, id), acme) = (hire("Lee", role), add_client("Acme"))
     (phone, _) = (add_phone(acme, "Phone", id), add_phone(acme, "Spare"))
     repeater = leaver.with_header("idempotency-key", "k")
-    expect repeater.patch("/devices/{phone}", `{"kind":"phone"}`).status() == 204
+    expect repeater.patch("/devices/{phone}", `{"kind":"other"}`).status() == 204
+    change_device(phone, `{"kind":"phone"}`)
     set_status(id, "leaving")
     (records, listed) = (all_records(), admin().get("{acme}/devices").body)
 
@@ -1991,7 +1992,8 @@ test "the only patch that someone who's leaving can send is a loss, and it chang
       }
     }
 
-    expect repeater.patch("/devices/{phone}", `{"kind":"phone"}`).status() == 403
+    // A retry is told that the patch was saved before the notice, and it isn't saved again.
+    expect repeater.patch("/devices/{phone}", `{"kind":"other"}`).status() == 204
     for missing in [99, add_account(agency, "Mail")] {
       expect leaver.patch("/devices/{missing}", `{"is_lost":true}`).status() == 404
     }

@@ -6,7 +6,7 @@ import server/db { Tx }
 import server/http { Created }
 import server/row
 import server/verbs { Verbs }
-import ./access { Credential, Manager, Member, Methods }
+import ./access { Credential, Member, Methods, Staying, StayingManager }
 import ./api { Added }
 import ./assets { Owner }
 import ./inventory
@@ -21,7 +21,7 @@ pub fn add_routes(edit router: http.Router<Credential>) {
 }
 
 // The methods that recover this owner's accounts.
-pub fn owned_by(member: Member, owner: Owner) -> sql.Writable<Methods, sql.Everyone> {
+pub fn owned_by(member: Member, owner: Owner) -> sql.Rows<Methods> {
   access.methods(member).where(match owner {
     :agency => "client_id is null"
     :client(id) => "client_id = {id}"
@@ -51,7 +51,7 @@ fn add(member: Member, edit tx: Tx, id: Int, new: NewMethod) -> Created<Added> {
   needs = new.needs.sorted()
   second: Int? = needs.get(1)
   added = tx.execute_one<Added>("""
-    insert into {access.methods(member)} (client_id, account_id, first_id, second_id)
+    insert into {access.new_methods(member)} (client_id, account_id, first_id, second_id)
     values ({account.client_id}, {id}, {needs[0]}, {second})
     on conflict do nothing returning id
     """)
@@ -75,9 +75,10 @@ fn check_need(member: Member, edit tx: Tx, account: Ownership, id: Int) {
 
 // Only the method's own owner is checked. If the agency loses nothing, then nor does a client whose
 // chains pass through its accounts, as records.stet proves.
-fn remove(member: Member, edit tx: Tx, id: Int) {
+fn remove(staying: Staying, edit tx: Tx, id: Int) {
   claim before Tx.must_change { last records.Records.is_last_way(_, id) returned false }
 
+  member = staying.member
   method = error.found(tx.find<Ownership>(access.methods(member), id))
   owner = Owner.of(method.client_id)
   if inventory.load(member, edit tx, owner).records().is_last_way(id) {
@@ -87,10 +88,10 @@ fn remove(member: Member, edit tx: Tx, id: Int) {
     )
   }
 
-  tx.must_change("delete from {access.methods(member)} where id = {id}")
+  tx.must_change("delete from {access.editable_methods(staying)} where id = {id}")
 }
 
 // Deletes a method that doesn't really work. Keeping it would make its account look safe.
-fn write_off(manager: Manager, edit tx: Tx, id: Int) {
-  tx.must_change("delete from {access.methods(manager.member)} where id = {id}")
+fn write_off(manager: StayingManager, edit tx: Tx, id: Int) {
+  tx.must_change("delete from {access.editable_methods(manager.staying)} where id = {id}")
 }

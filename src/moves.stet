@@ -6,7 +6,7 @@ import server/db { Tx }
 import server/http
 import server/row
 import server/verbs { Verbs }
-import ./access { Credential, Manager, Member }
+import ./access { Credential, Member, StayingManager }
 import ./assets { Owner }
 import ./clients { Client }
 import ./methods
@@ -19,8 +19,8 @@ data Move is Json { owner: Owner }
 
 data Account is Row { id: Int, client_id: Int?, name: Text }
 
-fn move_account(manager: Manager, edit tx: Tx, id: Int, move: Move) {
-  member = manager.member
+fn move_account(manager: StayingManager, edit tx: Tx, id: Int, move: Move) {
+  (staying, member) = (manager.staying, manager.staying.member)
   account = error.found(tx.find<Account>(access.accounts(member), id))
   if move.owner is :client(client) and tx.find<Client>(access.clients(member), client) is none {
     fail error.bad_request("There's no such client.", code: "no_such_client")
@@ -30,13 +30,15 @@ fn move_account(manager: Manager, edit tx: Tx, id: Int, move: Move) {
 
   check_links(member, edit tx, id, move.owner)
   assets.check_quota(member, edit tx, move.owner)
-  own_methods = access.methods(member).where("account_id = {id}")
+  own_methods = access.editable_methods(staying).where("account_id = {id}")
   moving = row.required(tx.one<Int>("select count(*) from {own_methods}"))
   methods.check_quota(member, edit tx, move.owner, adding: moving)
   check_name(member, edit tx, account.name, move.owner)
 
   client_id = move.owner.client_id()
-  tx.must_change("update {access.accounts(member)} set client_id = {client_id} where id = {id}")
+  tx.must_change(
+    "update {access.editable_accounts(staying)} set client_id = {client_id} where id = {id}"
+  )
   tx.execute("update {own_methods} set client_id = {client_id}")
 }
 

@@ -45,7 +45,7 @@ pub fn Asked.checked(
     fail error.bad_request("There's no such member of staff.", code: "no_such_person")
   }
 
-  if not has_all(edit tx, access.devices(member).read_only(), lost) {
+  if not has_all(edit tx, access.devices(member), lost) {
     fail error.bad_request("There's no such device.", code: "no_such_device")
   }
 

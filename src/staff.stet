@@ -7,7 +7,7 @@ import server/db { Page, Tx }
 import server/http
 import server/row
 import server/verbs { Verbs }
-import ./access { Credential, Manager, Member, Role, Status }
+import ./access { Credential, Member, Role, Status, StayingManager }
 import ./api { Name, Paging }
 
 pub fn add_routes(edit router: http.Router<Credential>) {
@@ -33,7 +33,7 @@ fn list_people(member: Member, edit tx: Tx, paging: Paging) -> Page<Person> {
 data NewPerson is Json { name: Name, role: Role }
 
 // The token is shown once, and only its hash is kept.
-fn add_person(manager: Manager, edit tx: Tx, new: NewPerson) -> http.Response {
+fn add_person(manager: StayingManager, edit tx: Tx, new: NewPerson) -> http.Response {
   token = auth.new_token()
   known_to = who_sees_a_new_token(manager, edit tx)
   id = row.required(tx.execute_one<Int>("""
@@ -47,7 +47,7 @@ data NewStatus is Json { status: Status }
 
 // A departure is a fact, so it's recorded even if the handover isn't finished, or it ends the
 // caller's own token.
-fn set_status(manager: Manager, edit tx: Tx, id: Int, new: NewStatus) {
+fn set_status(manager: StayingManager, edit tx: Tx, id: Int, new: NewStatus) {
   refuse_admin(id)
   people = access.editable_staff(manager)
   if new.status is :left {
@@ -60,7 +60,7 @@ fn set_status(manager: Manager, edit tx: Tx, id: Int, new: NewStatus) {
   tx.must_change("update {people} set status = {new.status} where id = {id}")
 }
 
-fn replace_token(manager: Manager, edit tx: Tx, id: Int) -> http.Response {
+fn replace_token(manager: StayingManager, edit tx: Tx, id: Int) -> http.Response {
   refuse_admin(id)
   people = access.editable_staff(manager)
   if error.found(tx.one<Status>("select status from {people} where id = {id}")) is :left {
@@ -77,9 +77,9 @@ fn replace_token(manager: Manager, edit tx: Tx, id: Int) -> http.Response {
 }
 
 // Anyone who knows the manager's token could be the one who sent this request.
-fn who_sees_a_new_token(manager: Manager, edit tx: Tx) -> List<Int> {
+fn who_sees_a_new_token(manager: StayingManager, edit tx: Tx) -> List<Int> {
   var known_to = tx.all<Int>(
-    "select unnest(token_known_to) from {access.staff(manager.member)} where id = {manager.id}"
+    "select unnest(token_known_to) from {access.staff(manager.staying.member)} where id = {manager.id}"
   )
   known_to.push_unique(manager.id)
   known_to

@@ -28,7 +28,7 @@ fn History.is_known_to(self, token: Int, person: Int) -> Bool {
 }
 
 // ## Changes
-// Each is sent with the token at `sender`, which has to be a manager's and still work.
+// Each is sent with the token at `sender`, which has to work, and be a staying manager's.
 
 fn History.keep(edit self, sender: Size, holder: Int, token: Str) {
   client = as_user("token {@tokens.size}").with_header("authorization", "Bearer {token}")
@@ -71,7 +71,13 @@ fn History.set_status(edit self, sender: Size, person: Int, status: Status) {
 pub fn History.change_at_random(edit self, edit rng: random.Rng) {
   var senders = List<Size>()
   for at, token in reverse @tokens {
-    if not token.has_ended and @people[token.holder].is_manager { senders.push(at) }
+    holder = @people[token.holder]
+    if token.has_ended or not holder.is_manager { continue }
+    if holder.status is :active {
+      senders.push(at)
+    } else {
+      expect token.client.post("/staff/{token.holder}/token", "").status() == 403
+    }
   }
 
   sender = senders[if rng.below(2) == 0 { 0 } else { rng.below(senders.size) }]
