@@ -1605,6 +1605,25 @@ test "a manager who's leaving can read the lists, but can't manage" {
   })
 }
 
+// ## An assistant's removals
+
+test "an assistant can't drop a last way in while its phone is marked as lost" {
+  with_server(() => {
+    Filed { ann, mobile, blog, .. } = set_up_misfiled()
+    expect ann.patch("/devices/1", `{"is_lost":true}`).status() == 204
+    for method in [3, 2] {
+      refusal = ann.delete("/methods/{method}")
+      expect refusal.status() == 409 and refusal.text_at("code") == "last_way_in"
+      expect refusal.text_at("error").ends_with("Add another method, or ask a manager.")
+    }
+
+    expect ann.post("/accounts/{blog}/methods", "\{\"needs\":[{mobile}]}").status() == 201
+    expect ann.delete("/methods/3").status() == 204
+    expect admin().delete("/methods/2").status() == 204
+    expect standings_of(acme_path) == "Shop locked_out, Blog safe"
+  })
+}
+
 // ## Against a model
 
 test "standings, lists, counts and refusals agree with the model" (seed: u64) {
