@@ -1684,6 +1684,25 @@ test "moves agree with the model, and change no method or standing" (seed: u64) 
   })
 }
 
+test "an assistant removes a method exactly when its account is safe without it" (seed: u64) {
+  set_time_limit(5m)
+  with_server(() => {
+    var rng = random.new(seed), both = Mirror(admin())
+    both.fill(edit rng)
+    var ways = copy both.world.ways
+    rng.shuffle(edit ways)
+    for way in ways {
+      both.change_at_random(edit rng)
+      before = copy both.world
+      if both.change(:remove_as_assistant(way.id)) == 204 {
+        expect both.world.standing(way.account) is :safe and not both.world.is_worse_than(before)
+      }
+    }
+
+    both.compare()
+  })
+}
+
 test "everyone's lists can be followed at once, and shut out only the leavers" (seed: u64) {
   set_time_limit(5m)
   with_server(() => {

@@ -2,7 +2,7 @@
 import json { Json }
 import random
 import tasks
-import server/scenarios { TestClient }
+import server/scenarios { TestClient, as_user }
 import ./model { Account, Change, Device, Kind, Owner, Standing, Status, Supposed, Way, World }
 
 const admin = 1
@@ -10,6 +10,7 @@ pub const assistants = [2, 3]
 
 pub type Mirror {
   manager: TestClient,
+  assistant: TestClient,  // This isn't one of `assistants`, and so never leaves.
   pub readonly world: World = World {},
   names_used: Map<Owner, Int> = Map(),
 }
@@ -24,7 +25,8 @@ pub fn Mirror.new(take manager: TestClient) -> Mirror {
     expect manager.post("/clients", `{"name":"Client"}`).status() == 201
   }
 
-  Mirror { manager }
+  token = manager.post("/staff", `{"name":"Staying","role":"assistant"}`).text_at("token")
+  Mirror { manager, assistant: as_user("assistant").with_header("authorization", "Bearer {token}") }
 }
 
 // ## Changes
@@ -76,24 +78,25 @@ pub fn Mirror.link(edit self, account: Int, take needs: List<Int>) -> Int? {
   reply.int_at("id")
 }
 
-fn send(manager: TestClient, change: Change) -> Int {
+fn Mirror.send(self, change: Change) -> Int {
   reply = match change {
-    :remove(way) => manager.delete("/methods/{way}")
-    :write_off(way) => manager.post("/methods/{way}/write-off", "")
-    :set_lost(id, is_lost) => manager.patch("/devices/{id}", "\{\"is_lost\":{is_lost}}")
-    :give(id, holder) => manager.patch("/devices/{id}", "\{\"holder\":{holder_json(holder)}}")
-    :set_status(id, status) => manager.put("/staff/{id}/status", "\{\"status\":\"{status.name}\"}")
-    :delete_device(id) => manager.delete("/devices/{id}")
-    :delete_account(id) => manager.delete("/accounts/{id}")
-    :rename(id, name) => manager.patch("/accounts/{id}", json.object().put("name", name).finish())
-    :move(id, owner) => manager.put("/accounts/{id}/owner", "\{\"owner\":{owner_json(owner)}}")
+    :remove(way) => @manager.delete("/methods/{way}")
+    :remove_as_assistant(way) => @assistant.delete("/methods/{way}")
+    :write_off(way) => @manager.post("/methods/{way}/write-off", "")
+    :set_lost(id, is_lost) => @manager.patch("/devices/{id}", "\{\"is_lost\":{is_lost}}")
+    :give(id, holder) => @manager.patch("/devices/{id}", "\{\"holder\":{holder_json(holder)}}")
+    :set_status(id, status) => @manager.put("/staff/{id}/status", "\{\"status\":\"{status.name}\"}")
+    :delete_device(id) => @manager.delete("/devices/{id}")
+    :delete_account(id) => @manager.delete("/accounts/{id}")
+    :rename(id, name) => @manager.patch("/accounts/{id}", json.object().put("name", name).finish())
+    :move(id, owner) => @manager.put("/accounts/{id}/owner", "\{\"owner\":{owner_json(owner)}}")
   }
 
   reply.status()
 }
 
 pub fn Mirror.change(edit self, change: Change) -> Int {
-  status = send(@manager, change)
+  status = @send(change)
   expect (change, status) == (change, @world.apply(change))
   status
 }
@@ -101,8 +104,8 @@ pub fn Mirror.change(edit self, change: Change) -> Int {
 // Sends three changes at once. Some order of them has to explain all three answers, and what the
 // server is left with.
 pub fn Mirror.race(edit self, changes: [Change; 3]) {
-  manager = copy @manager
-  statuses = simulate(only: [], () => tasks.map_index(3, at => send(manager, changes[at])))
+  before = copy self
+  statuses = simulate(only: [], () => tasks.map_index(3, at => before.send(changes[at])))
   orders = [[0, 1, 2], [0, 2, 1], [1, 0, 2], [1, 2, 0], [2, 0, 1], [2, 1, 0]]
   outcomes = orders.filter_map(order => {
     var world = copy @world

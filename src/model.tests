@@ -117,9 +117,10 @@ fn World.mixes_clients(self) -> Bool {
   })
 }
 
-// A request that adds nothing.
+// A request that adds nothing. A manager sends it, unless it says otherwise.
 pub type Change =
   | remove(way: Int)
+  | remove_as_assistant(way: Int)
   | write_off(way: Int)
   | set_lost(device: Int, is_lost: Bool)
   | give(device: Int, holder: Int?)
@@ -132,10 +133,11 @@ pub type Change =
 // Returns the status that the request should get.
 pub fn World.apply(edit self, change: Change) -> Int {
   match change {
-    :remove(id) | :write_off(id) => {
-      if not @ways.any(way => way.id == id) { return 404 }
+    :remove(id) | :remove_as_assistant(id) | :write_off(id) => {
+      account = @ways.first_where(way => way.id == id)?.account else return 404
       after = World { ..self, ways: @ways.filter(way => way.id != id) }
       if change is :remove(_) and after.is_worse_than(self) { return 409 }
+      if change is :remove_as_assistant(_) and after.standing(account) is not :safe { return 409 }
       self = after
     }
     :set_lost(id, is_lost) => for edit device in @devices {
