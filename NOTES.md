@@ -29,6 +29,7 @@ ring of their accounts, therefore can't move until those methods have been remov
 14. A refused move changes nothing.
 15. No move puts an owner over a quota.
 16. Nobody who's leaving changes or deletes a record, except to report a loss.
+17. After an assistant removes a method, its account is safe.
 
 ## Other rules
 - A device that staying staff hold counts as the client's way in.

@@ -129,7 +129,7 @@ leaving may use only the reads and the few writes that are given above.
 | `PUT /accounts/:id/owner` | managers | `owner`: `"agency"` or `{"client": id}`. Moves the account with its methods |
 | `DELETE /accounts/:id` | managers | Deletes its own methods too. Refused while a method needs it |
 | `POST /accounts/:id/methods` | staff | `needs`: the ids of one or two devices or accounts |
-| `DELETE /methods/:id` | staff | 409 `last_way_in` if an account would be less safe |
+| `DELETE /methods/:id` | staff | 409 `last_way_in` if an account would be less safe. An assistant also gets that unless the method's account is safe without it |
 | `POST /methods/:id/write-off` | managers | Deletes a method that doesn't really work, even the last |
 | `GET OWNER/handover` | managers | What's at risk or locked out, the steps, and what's still open after them |
 | `GET OWNER/weak-points` | managers | Each person and device whose loss alone would cost the owner a safe account |
@@ -154,6 +154,7 @@ Chains and standings, for any records (src/chains.stet, src/records.stet):
   are never regained.
 - A method counts as a last way in exactly when the owner would lose something without it, either
   today or once the leavers have gone.
+- The check on an assistant's removal passes exactly when the method's account is safe without it.
 
 One owner's list, for any records (src/handover.stet):
 - No step loses anything that the owner could regain before it, with the leavers' help or without. If
@@ -182,7 +183,8 @@ Working out an answer from the rows that were loaded (src/inventory.stet and the
   counts those too.
 - If a list has no steps and nothing still open, none of its owner's accounts can be recovered from
   leavers' devices and lost ones alone.
-- `DELETE /methods/:id` deletes only after the check for a last way in has said no.
+- `DELETE /methods/:id` deletes only after the check for a last way in has said no and, unless the
+  caller is a manager, the check that the account is safe without the method has said yes.
 - A lock is asked for before any caller is let in (src/access.stet). That writes then take turns is
   only tested.
 
@@ -222,6 +224,8 @@ as left while a token that's recorded as known to them still works (src/database
 ### Only tested
 - The path from the routes through SQL. Random histories have to get the same refusals, standings,
   `still_open` and counts as a plain model of the whole agency (src/model.tests, src/mirror.tests).
+- That an assistant's removal is accepted whenever its account is safe without the method. Random
+  histories have one try each method.
 - That the server accepts each step, with everyone's lists interleaved, that no step is repeated, and
   that the lists are then empty.
 - That only the agency's devices count toward `still_open`, that a list's new methods add nothing to

@@ -101,6 +101,8 @@ pub Staying is verbs.Caller<Credential> {
   }
 }
 
+pub fn Member.role(self) -> Role { @position.role }
+
 pub fn Member.staying(self) -> Staying? {
   if @position.is_leaving { none } else { Staying { member: self } }
 }

@@ -77,11 +77,23 @@ fn check_need(member: Member, edit tx: Tx, account: Ownership, id: Int) {
 // chains pass through its accounts, as records.stet proves.
 fn remove(staying: Staying, edit tx: Tx, id: Int) {
   claim before Tx.must_change { last records.Records.is_last_way(_, id) returned false }
+  claim before Tx.must_change {
+    staying.member.role() is :manager or last records.Records.is_safe_without(_, id) returned true
+  }
 
   member = staying.member
   method = error.found(tx.find<Ownership>(access.methods(member), id))
-  owner = Owner.of(method.client_id)
-  if inventory.load(member, edit tx, owner).records().is_last_way(id) {
+  known = inventory.load(member, edit tx, Owner.of(method.client_id)).records()
+
+  // A method that can't work now may be a last way in again, as when its phone is found.
+  if member.role() is :assistant and not known.is_safe_without(id) {
+    fail error.conflict(
+      "The account wouldn't be safe without that method. Add another method, or ask a manager.",
+      code: "last_way_in",
+    )
+  }
+
+  if known.is_last_way(id) {
     fail error.conflict(
       "The account would be less safe without that method. Add another first.",
       code: "last_way_in",

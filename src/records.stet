@@ -131,6 +131,17 @@ pub fn Records.is_last_way(self, method_id: Int) -> Bool {
     and after.after_departures.has_all(before.after_departures))
 }
 
+// Whether the account that this method recovers would be safe without it.
+pub fn Records.is_safe_without(self, method_id: Int) -> Bool {
+  spec rest = @methods.filter(method => method.id != method_id)
+  claim result == every method in @methods {
+    method.id != method_id or follows(rest, @held(:after_departures), method.account)
+  }
+
+  after = @without(method_id).reach()
+  @methods.all(method => method.id != method_id or after.standing(method.account) is :safe)
+}
+
 fn Records.without(self, method_id: Int) -> Records {
   Records { ..self, methods: @methods.filter(method => method.id != method_id) }
 }
