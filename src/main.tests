@@ -1624,6 +1624,31 @@ test "an assistant can't drop a last way in while its phone is marked as lost" {
   })
 }
 
+// ## Methods that need two things
+
+test "a step warns that its one phone stands in for two things" {
+  (query, opening) =
+    each(("leaving=2", "Sign in to ‘Bank’"), ("lost=1", "Ask the provider to restore ‘Bank’"))
+  with_server(() => {
+    Filed { mobile, .. } = set_up_misfiled()
+    key = admin()
+      .post("{acme_path}/devices", `{"name":"Key","kind":"security_key","holder":"client"}`)
+      .int_at("id")
+    before = texts_in(rehearse(query), "steps", "instruction")
+    bank = add_account(acme_path, "Bank")
+    _ = link(bank, [1, key])
+    removal = "Sign in to ‘Bank’, and remove recovery by the agency's ‘Ann mobile’ with ‘Key’."
+    warned = "{opening}, and add recovery by ‘Mobile’. It has a method that needs two things, so pair the phone with a second if you can."
+    expect texts_in(rehearse(query), "steps", "instruction")
+      == before[..2] + [warned] + before[2..] + [copy removal]
+    expect before.size == 4 and not before.any(step => step.contains("two things"))
+
+    _ = link(bank, [mobile, key])
+    steps = texts_in(rehearse(query), "steps", "instruction")
+    expect steps.sorted() == (before + [removal]).sorted()
+  })
+}
+
 // ## Against a model
 
 test "standings, lists, counts and refusals agree with the model" (seed: u64) {
