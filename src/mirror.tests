@@ -167,7 +167,11 @@ pub fn Mirror.compare(self) {
       )
     }
 
-    for step in list.steps { expect @read(step.instruction, owner) == @named_by(step) }
+    for step in list.steps {
+      expect @read(step.instruction, owner) == @named_by(step)
+      expect (step, step.instruction.ends_with(pairing_advice)) == (step, @may_drop_a_pair(step))
+    }
+
     expect counts[at] == Counts {
       at_risk: list.at_risk.size,
       locked_out: list.locked_out.size,
@@ -216,6 +220,15 @@ fn Mirror.read(self, instruction: Str, owner: Owner) -> List<Int> {
 fn Mirror.named_by(self, step: Step) -> List<Int> {
   way = @world.ways.first_where(way => some(way.id) == step.method_id)
   [step.account_id, step.device_id].filter_map(id => id) + (way?.needs else [])
+}
+
+const pairing_advice: Str =
+  ". It has a method that needs two things, so pair the phone with a second if you can."
+
+// Whether the step adds a way into an account that has one which needs two things.
+fn Mirror.may_drop_a_pair(self, step: Step) -> Bool {
+  step.action is "add_method" | "reclaim"
+    and @world.ways.any(way => some(way.account) == step.account_id and way.needs.size == 2)
 }
 
 data WeakPoint { id: Int, owner: Text? = none, count: Int, accounts: List<Named> }
