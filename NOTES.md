@@ -45,7 +45,8 @@ ring of their accounts, therefore can't move until those methods have been remov
 - An account is secured before those that it recovers, which then need no step. A method that can't
   work, as when it needs a lost phone, doesn't count for that. Where accounts recover one another, a
   list isn't always the shortest there could be.
-- A new method always uses one phone of the owner's, even where the old one needed two things.
+- A new method always uses one phone of the owner's. The advice to pair it is given even if the
+  account's method that needs two things can't work, or is one that the list keeps.
 - A personal device is never asked for, and a client is never given the agency's. Record an
   assistant's private mailbox as a personal device, since it leaves with them.
 - A client's list doesn't count on the agency's being done. It removes a method that needs something

@@ -68,6 +68,9 @@ records whenever it's asked for, so fetch it again after anything else has chang
 are `hand_over` (a device), `get_phone`, and `reclaim` (an account, from its provider). Do the
 agency's list first, since that can shorten the clients'.
 
+An `add_method` or `reclaim` step names one phone. If its account has any method that needs two things,
+the step ends by saying to pair the phone with a second if you can.
+
 A client's steps can't change the agency's accounts. So `still_open` has the client's accounts that a
 leaver, or whoever finds a lost device, could still reach through one of those once the steps are done.
 The agency's list closes them. A client is finished when their list has no steps and nothing still open.
@@ -240,6 +243,7 @@ as left while a token that's recorded as known to them still works (src/database
 - That a move changes no method or standing, and that a refused one changes nothing. Random histories
   move accounts in the model too. The quotas have examples, on both sides of each limit.
 - That a step's words name the things that its ids do, even where two owners use the same name.
+- That exactly the steps which should say to pair the phone do. Random histories check each step.
 - Which names are refused, and that backup codes are to be replaced.
 - Races: removals on one account or in a ring, and a slow removal beside each other kind of write.
   A move is raced with a new method, with a read, and with another move into the last place.

@@ -170,7 +170,9 @@ fn steps_for(loaded: Inventory, known: Records, steps: [Step]) -> List<WordedSte
     }
   }
 
-  steps.map(step => worded(step, loaded))
+  paired =
+    Set.of(known.methods.filter(method => method.second is not none).map(method => method.account))
+  steps.map(step => worded(step, loaded, paired))
 }
 
 // Whether the action and the ids say what the step does. A new phone has no id.
@@ -185,7 +187,8 @@ spec fn WordedStep.means(self, step: Step) -> Bool {
   }
 }
 
-fn worded(step: Step, loaded: Inventory) -> WordedStep {
+// `paired` has the accounts that have a method which needs two things.
+fn worded(step: Step, loaded: Inventory, paired: Set<Int>) -> WordedStep {
   claim result.means(step)
 
   keeper = if loaded.owner is :agency { "a colleague who is staying" } else { "the client" }
@@ -206,13 +209,13 @@ fn worded(step: Step, loaded: Inventory) -> WordedStep {
     }
     :add_method(account, phone) => WordedStep {
       action: :add_method,
-      instruction: "Sign in to {quoted(account, loaded)}, and add recovery by {phone_name(phone, loaded)}.",
+      instruction: "Sign in to {quoted(account, loaded)}, and add recovery by {phone_name(phone, loaded)}.{pairing_advice(account, paired)}",
       account_id: account,
       device_id: recorded(phone),
     }
     :reclaim(account, phone) => WordedStep {
       action: :reclaim,
-      instruction: "Ask the provider to restore {quoted(account, loaded)}, and add recovery by {phone_name(phone, loaded)}.",
+      instruction: "Ask the provider to restore {quoted(account, loaded)}, and add recovery by {phone_name(phone, loaded)}.{pairing_advice(account, paired)}",
       account_id: account,
       device_id: recorded(phone),
     }
@@ -226,6 +229,12 @@ fn worded(step: Step, loaded: Inventory) -> WordedStep {
       }
     }
   }
+}
+
+// A new method needs just one phone, so whoever finds that could do without the second thing.
+fn pairing_advice(account: Int, paired: Set<Int>) -> Str {
+  if not paired.has(account) { return "" }
+  " It has a method that needs two things, so pair the phone with a second if you can."
 }
 
 // A client and the agency may use the same name, so a client's list says which are the agency's.

@@ -779,7 +779,7 @@ test "a lost phone is cut off at once where there's another way in, and the rest
     expect texts_in(list, "locked_out", "name") == ["Shop", "Mail"]
     expect texts_in(list, "steps", "instruction") == [
       "Sign in to ‘Blog’, and remove recovery by ‘Old’.",
-      "Ask the provider to restore ‘Mail’, and add recovery by ‘Spare’.",
+      "Ask the provider to restore ‘Mail’, and add recovery by ‘Spare’. It has a method that needs two things, so pair the phone with a second if you can.",
       "Sign in to ‘Mail’, and remove recovery by ‘Old’ with ‘Spare’.",
     ]
 
@@ -902,7 +902,7 @@ test "nothing stays open through an account of the agency's that the client's li
     expect texts_in(admin().get("{acme}/handover"), "at_risk", "name") == ["Shop", "Ads", "Bank"]
     expect instructions_for(acme) == [
       "Sign in to ‘Shop’, and add recovery by ‘Mobile’.",
-      "Sign in to ‘Bank’, and add recovery by ‘Mobile’.",
+      "Sign in to ‘Bank’, and add recovery by ‘Mobile’. It has a method that needs two things, so pair the phone with a second if you can.",
       "Sign in to ‘Shop’, and remove recovery by the agency's ‘Shared’.",
       "Sign in to ‘Bank’, and remove recovery by the agency's ‘Shared’ with ‘Mobile’.",
       "Sign in to ‘Blog’, and remove recovery by the agency's ‘Ann mobile’.",
