@@ -5,6 +5,7 @@ Set CLIENTS=100 to fill a whole page of the overview, which takes about two minu
 """
 import json
 import os
+import random
 import subprocess
 import time
 import urllib.error
@@ -46,8 +47,8 @@ def wait_until_ready():
 
 
 def run_sql(statements):
-    psql = ["psql", "-qX", os.environ["DATABASE_URL"]]
-    subprocess.run([*psql, "-c", statements + "; analyze asset, method"], check=True)
+    psql = ["psql", "-qX1", "-v", "ON_ERROR_STOP=1", "-f", "-", os.environ["DATABASE_URL"]]
+    subprocess.run(psql, input=f"{statements}; analyze asset, method", text=True, check=True)
 
 
 def fill(owner, leaver):
@@ -240,6 +241,28 @@ def check_largest_moves():
     move(mailbox, 0)
 
 
+def check_overviews_together():
+    """Each of a full page of clients has the agency's tangle of methods to follow."""
+    phones = ASSETS // 2
+    start_again(phones)
+    rng, methods = random.Random(1), set()
+    while len(methods) < METHODS:
+        account = rng.randint(phones + 1, ASSETS)
+        needs = sorted(rng.sample(range(1, ASSETS + 1), rng.randint(1, 2)))
+        if account not in needs:
+            methods.add((account, *needs, "null")[:3])
+    rows = ",".join("({},{},{})".format(*method) for method in sorted(methods, key=str))
+    run_sql(f"""
+        delete from asset where client_id is not null;
+        insert into client (name) select 'Empty' from generate_series(1, 100);
+        insert into method (account_id, first_id, second_id) values {rows}""")
+    alone = call("GET", "/handovers")
+    assert len(alone["clients"]) == 100
+    with ThreadPoolExecutor(12) as pool:
+        for _ in range(4):
+            assert all(pool.map(lambda _: call("GET", "/handovers") == alone, range(12)))
+
+
 server = subprocess.Popen([os.environ["PROGRAM"]], env={**os.environ, "ADMIN_TOKEN": TOKEN})
 try:
     wait_until_ready()
@@ -249,6 +272,7 @@ try:
     check_most_losses_to_try()
     check_most_weak_points()
     check_largest_moves()
+    check_overviews_together()
 finally:
     server.terminate()
     server.wait()
