@@ -37,6 +37,17 @@ def call(method, path, body=None, status=200, seconds=60):
     return json.loads(text) if text.startswith(b"{") else None
 
 
+def read_together(path):
+    """Twelve at once each have to get the answer that one gets alone, which this returns.
+
+    A lone request may run past its CPU limit, so use this for the largest input of each read.
+    """
+    alone = call("GET", path)
+    with ThreadPoolExecutor(12) as pool:
+        assert all(pool.map(lambda _: call("GET", path) == alone, range(12)))
+    return alone
+
+
 def wait_until_ready():
     for _ in range(300):
         try:
@@ -85,8 +96,8 @@ def check_longest_list():
         insert into method (client_id, account_id, first_id, second_id)
         select {client}, {base} + n, {base + half} + phone, {base + ASSETS}
         from generate_series(1, {half}) n, generate_series(1, {METHODS // half}) phone""")
-    assert len(call("GET", f"/clients/{client}/devices")["items"]) == half
-    assert len(call("GET", f"/clients/{client}/handover")["steps"]) == 1 + half + METHODS
+    assert len(read_together(f"/clients/{client}/devices")["items"]) == half
+    assert len(read_together(f"/clients/{client}/handover")["steps"]) == 1 + half + METHODS
 
 
 def check_longest_chains():
@@ -100,7 +111,7 @@ def check_longest_chains():
     assert call("POST", "/accounts/1/methods", {"needs": [ASSETS]}, 409)["code"] == "quota"
     assert call("DELETE", f"/methods/{METHODS + 1}", status=409)["code"] == "last_way_in"
     call("DELETE", f"/methods/{2 * METHODS}", status=204)
-    standings = [account["standing"] for account in call("GET", "/clients/1/accounts")["items"]]
+    standings = [account["standing"] for account in read_together("/clients/1/accounts")["items"]]
     assert standings == ["safe"] * (ASSETS - 1)
     assert {client["counts"]["steps"] for client in call("GET", "/handovers")["clients"]} == {0}
     weak = call("GET", "/clients/1/weak-points", seconds=5)
@@ -111,8 +122,8 @@ def check_longest_chains():
         ("leaving", "at_risk", ["hand_over", "add_method", "remove_method"]),
         ("left", "locked_out", ["get_phone", "reclaim", "remove_method"]),
     ]:
-        rehearsed = call("GET", f"/clients/1/handover?{status}={leaver}")
-        overview = call("GET", f"/handovers?{status}={leaver}")
+        rehearsed = read_together(f"/clients/1/handover?{status}={leaver}")
+        overview = read_together(f"/handovers?{status}={leaver}")
         assert rehearsed.pop("supposing") == overview.pop("supposing")
         call("PUT", f"/staff/{leaver}/status", {"status": status}, 204)
         handover = call("GET", "/clients/1/handover")
@@ -120,7 +131,7 @@ def check_longest_chains():
         assert len(handover[standing]) == ASSETS - 1
         assert [step["action"] for step in handover["steps"]] == actions
         assert handover["still_open"] == []
-        assert len(call("GET", "/agency/handover")["steps"]) == 3
+        assert len(read_together("/agency/handover")["steps"]) == 3
         assert call("GET", "/handovers") == overview
         assert len(overview["clients"]) == min(CLIENTS, 100)
 
@@ -166,10 +177,7 @@ def check_most_losses_to_try():
           generate_series(1, {accounts}) account, generate_series(1, {METHODS // accounts}) n""")
     none = {"people": [], "devices": []}
     assert call("GET", "/clients/1/weak-points", seconds=5) == none
-
-    # These once ran inside their transactions, and some got 500.
-    with ThreadPoolExecutor(12) as pool:
-        assert all(pool.map(lambda _: call("GET", "/clients/1/weak-points") == none, range(12)))
+    assert read_together("/clients/1/weak-points") == none
 
 
 def check_most_weak_points():
@@ -220,7 +228,7 @@ def check_largest_moves():
         insert into method (account_id, first_id, second_id)
         select {mailbox}, n, {phones // 2} + gap
         from generate_series(1, {phones // 2}) n, generate_series(1, {2 * METHODS // phones}) gap""")
-    before = call("GET", "/agency/accounts")["items"]
+    before = read_together("/agency/accounts")["items"]
     assert len(before[-1]["methods"]) == METHODS
     assert move(mailbox, 1, 409)["code"] == "quota"
     for owner in [2, 3]:
@@ -256,11 +264,11 @@ def check_overviews_together():
         delete from asset where client_id is not null;
         insert into client (name) select 'Empty' from generate_series(1, 100);
         insert into method (account_id, first_id, second_id) values {rows}""")
-    alone = call("GET", "/handovers")
-    assert len(alone["clients"]) == 100
-    with ThreadPoolExecutor(12) as pool:
-        for _ in range(4):
-            assert all(pool.map(lambda _: call("GET", "/handovers") == alone, range(12)))
+    for _ in range(4):
+        assert len(read_together("/handovers")["clients"]) == 100
+    lost = ",".join(map(str, range(1, 101)))
+    assert len(read_together(f"/handovers?lost={lost}")["clients"]) == 100
+    read_together("/agency/weak-points")
 
 
 server = subprocess.Popen([os.environ["PROGRAM"]], env={**os.environ, "ADMIN_TOKEN": TOKEN})
