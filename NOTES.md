@@ -68,6 +68,7 @@ ring of their accounts, therefore can't move until those methods have been remov
   supposed.
 - A request for weak points, by itself, is answered within five seconds, even with the client and the
   agency at their quotas.
+- An overview may take up to five minutes, where other requests have 30 seconds.
 - Writes take turns, and reads don't wait for them. So an account that's shown as safe isn't lost to a
   removal that was under way, and nothing is saved under a token once its end has been confirmed.
   Nor is a change that a leaver may not make, once their notice has been.

@@ -259,4 +259,4 @@ as left while a token that's recorded as known to them still works (src/database
   the database or the log.
 - Lists, standings, rehearsals and moves at the quotas, on the built server, and that weak points then
   take under five seconds (test/largest.py). Many such requests at once share the cores, and take
-  longer. Several overviews at once can get 500 (REVIEWS.md).
+  longer. Twelve of each large read at once get the answer that one gets alone.

@@ -10,7 +10,11 @@ import ./handover
 import ./inventory { Inventory }
 import ./rehearsals { Asked, Supposition }
 
-pub fn add_routes(edit router: http.Router<Credential>) { router.query("GET /handovers", show) }
+pub fn add_routes(edit router: http.Router<Credential>) {
+  // A page can take seconds, and many at once share the cores. With a time limit of its own, its
+  // CPU limit is for each stretch between two statements, which is one client's work.
+  router.with(http.Options { time_limit: 5m }, group => group.query("GET /handovers", show))
+}
 
 data Counts { at_risk: Int, locked_out: Int, steps: Int, still_open: Int }
 data ClientCounts { id: Int, name: Text, counts: Counts }
