@@ -1649,6 +1649,66 @@ test "a step warns that its one phone stands in for two things" {
   })
 }
 
+// ## Names that clash
+
+fn try_rename(path: Str, name: Str) -> Int {
+  admin().patch(path, json.object().put("name", name).finish()).status()
+}
+
+fn try_add_account(owner: Str, name: Str) -> Int {
+  admin().post("{owner}/accounts", json.object().put("name", name).finish()).status()
+}
+
+test "names that are the same in capitals clash, in adding, renaming and moving" {
+  (name, other) =
+    each(("Κώστας", "ΚΏΣΤΑΣ"), ("Straße", "STRASSE"), ("ışık", "IŞIK"), ("École", "éCOLE"))
+  with_server(() => {
+    Filed { mobile, blog, .. } = set_up_misfiled()
+    (account, _) = (add_account(acme_path, name), add_phone(birch_path, other))
+    expect refusal_of_move(account, birch_path).text_at("code") == "name_taken"
+    expect try_add_account(acme_path, other) == 409
+    expect try_rename("/accounts/{blog}", other) == 409
+    expect try_rename("/devices/{mobile}", other) == 409
+    expect try_rename("/accounts/{account}", other) == 204
+  })
+}
+
+test "an accent makes a name different, and names that are only the same in lower case still clash" {
+  with_server(() => {
+    Filed { blog, .. } = set_up_misfiled()
+    for name in ["Resume", "Résumé", "Straße"] { expect try_add_account(birch_path, name) == 201 }
+
+    // The capital sharp s is its own capital, where the small one's is SS.
+    expect try_add_account(birch_path, "STRAẞE") == 409
+    expect try_rename("/accounts/{blog}", "STRAẞE") == 204
+    expect refusal_of_move(blog, birch_path).text_at("code") == "name_taken"
+  })
+}
+
+test "two names that were stored before they clashed keep working" {
+  old_rows: Sql = """
+    insert into client (name) values ('Acme');
+    insert into asset (client_id, name, kind)
+    values (1, 'Mobile', 'phone'), (1, 'Straße', 'phone'), (1, 'STRASSE', 'account')
+    """
+  test_db.run(main, database.Migrations.steps[..10], inserts: [old_rows], () => {
+    expect names_in(admin().get("{acme_path}/devices"), "items") == "Mobile, Straße"
+    change_device(2, `{"is_lost":true}`)
+    _ = link(3, [1])
+    expect standings_of(acme_path) == "STRASSE safe"
+    expect try_add_account(acme_path, "strasse") == 409
+
+    // Each can be sent the name that it has, but no other that clashes.
+    change_device(2, `{"name":"Straße","is_lost":false}`)
+    expect try_rename("/accounts/3", "STRASSE") == 204
+    move(3, acme_path)
+    expect try_rename("/accounts/3", "Strasse") == 409
+
+    expect try_rename("/devices/2", "Spare") == 204
+    expect try_rename("/devices/2", "Straße") == 409
+  })
+}
+
 // ## Against a model
 
 test "standings, lists, counts and refusals agree with the model" (seed: u64) {
