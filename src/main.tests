@@ -1685,6 +1685,22 @@ test "an accent makes a name different, and names that are only the same in lowe
   })
 }
 
+test "when an add, a rename and a move each want one name at once, only one gets it" {
+  with_server(() => {
+    Filed { mobile, .. } = set_up_misfiled()
+    account = add_account(birch_path, "Maße")
+    statuses = simulate(only: [], () => {
+      tasks.all(
+        () => try_add_account(acme_path, "MASSE"),
+        () => try_rename("/devices/{mobile}", "Maſſe"),
+        () => try_move(account, acme_path).status(),
+      )
+    })
+
+    expect statuses is (201, 409, 409) | (409, 204, 409) | (409, 409, 204)
+  })
+}
+
 test "two names that were stored before they clashed keep working" {
   old_rows: Sql = """
     insert into client (name) values ('Acme');
@@ -1766,6 +1782,17 @@ test "moves agree with the model, and change no method or standing" (seed: u64) 
     expect before.accounts.all(
       account => both.world.standing(account.id) == before.standing(account.id)
     )
+  })
+}
+
+test "a name is refused exactly when its owner has another that's the same in capitals" (
+  seed: u64,
+) {
+  set_time_limit(5m)
+  with_server(() => {
+    var rng = random.new(seed), both = Mirror(admin())
+    for _ in 0..60 { both.name_at_random(edit rng) }
+    both.compare()
   })
 }
 

@@ -88,6 +88,8 @@ fn Mirror.send(self, change: Change) -> Int {
     :set_status(id, status) => @manager.put("/staff/{id}/status", "\{\"status\":\"{status.name}\"}")
     :delete_device(id) => @manager.delete("/devices/{id}")
     :delete_account(id) => @manager.delete("/accounts/{id}")
+    :rename_device(id, name) =>
+      @manager.patch("/devices/{id}", json.object().put("name", name).finish())
     :rename(id, name) => @manager.patch("/accounts/{id}", json.object().put("name", name).finish())
     :move(id, owner) => @manager.put("/accounts/{id}/owner", "\{\"owner\":{owner_json(owner)}}")
   }
@@ -300,6 +302,40 @@ pub fn Mirror.move_at_random(edit self, edit rng: random.Rng) {
   id = (rng.choice(@world.accounts) else return).id
   if rng.below(4) > 0 { expect @change(:rename(id, "Account {id}")) == 204 }
   _ = @change(:move(id, pick(edit rng, Owner.all)))
+}
+
+// Adds, renames or moves something, with one of a few names that have several spellings each.
+pub fn Mirror.name_at_random(edit self, edit rng: random.Rng) {
+  endings = "ß ss Sſ s i ı I ﬁ Fı σ ς Σ é É e ǆ ǅ Ǆ".split(' ').list()
+  name = "{pick<Str>(edit rng, ["a", "A"])}{pick(edit rng, endings)}"
+  owner = pick(edit rng, Owner.all)
+  change: Change = match rng.below(5) {
+    0 => :rename_device((rng.choice(@world.devices) else return).id, name)
+    1 => :rename((rng.choice(@world.accounts) else return).id, name)
+    2 => :move((rng.choice(@world.accounts) else return).id, owner)
+    else => return @add_named(owner, name, is_device: rng.below(2) == 0)
+  }
+
+  _ = @change(change)
+}
+
+fn Mirror.add_named(edit self, owner: Owner, name: Str, is_device: Bool) {
+  reply = if is_device {
+    body = "\{\"name\":{json.quote(name)},\"kind\":\"phone\",\"holder\":{holder_json(admin)}}"
+    @manager.post("{owner.path}/devices", body)
+  } else {
+    @manager.post("{owner.path}/accounts", json.object().put("name", name).finish())
+  }
+
+  expect (name, reply.status()) == (name, if @world.is_taken(owner, name) { 409 } else { 201 })
+  if reply.status() != 201 { return }
+  id = reply.int_at("id")
+  @world.names[id] = name
+  if is_device {
+    @world.devices.push(Device { id, owner, holder: admin })
+  } else {
+    @world.accounts.push(Account { id, owner })
+  }
 }
 
 pub fn Mirror.change_at_random(edit self, edit rng: random.Rng) {

@@ -57,6 +57,38 @@ pub fn World.named(self, owner: Owner, name: Str) -> Int? {
   none
 }
 
+// These are from Unicode's tables. Every other letter in a drawn name is ASCII, or a capital.
+table capital_of(letter: Char) -> Str? {
+  'ß'        => "SS"
+  'ſ'        => "S"
+  'ı'        => "I"
+  'ﬁ'        => "FI"
+  'σ' or 'ς' => "Σ"
+  'é'        => "É"
+  'ǆ' or 'ǅ' => "Ǆ"
+  else       => none
+}
+
+fn in_capitals(name: Str) -> Text {
+  var capitals = ""
+  for letter in name.upper_ascii().chars {
+    if capital_of(letter) is some(capital) {
+      capitals += capital
+    } else {
+      capitals.push_char(letter)
+    }
+  }
+
+  capitals
+}
+
+// Whether one of the owner's things, apart from `id`, has a name that clashes with this.
+pub fn World.is_taken(self, owner: Owner, name: Str, id: Int? = none) -> Bool {
+  @names.any((other, its_name) => {
+    some(other) != id and @owner_of(other) == owner and in_capitals(its_name) == in_capitals(name)
+  })
+}
+
 pub fn World.accounts_of(self, owner: Owner) -> List<Int> {
   @accounts.filter(account => account.owner == owner).map(account => account.id)
 }
@@ -127,6 +159,7 @@ pub type Change =
   | set_status(person: Int, status: Status)
   | delete_device(Int)
   | delete_account(Int)
+  | rename_device(device: Int, name: Text)
   | rename(account: Int, name: Text)
   | move(account: Int, owner: Owner)
 
@@ -157,13 +190,13 @@ pub fn World.apply(edit self, change: Change) -> Int {
       @ways.retain(way => way.account != id)
       _ = @names.swap_remove(id)
     }
-    :rename(id, name) => {
-      if @named(@owner_of(id), name) is some(other) and other != id { return 409 }
+    :rename_device(id, name) | :rename(id, name) => {
+      if @is_taken(@owner_of(id), name, id) { return 409 }
       @names[id] = name
     }
     :move(id, owner) => {
       if not @accounts.any(account => account.id == id) { return 404 }
-      if @named(owner, @names[id]) is some(other) and other != id { return 409 }
+      if @is_taken(owner, @names[id], id) { return 409 }
       accounts =
         @accounts.map(account => if account.id == id { Account { id, owner } } else { account })
       after = World { ..self, accounts }
