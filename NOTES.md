@@ -30,6 +30,7 @@ ring of their accounts, therefore can't move until those methods have been remov
 15. No move puts an owner over a quota.
 16. Nobody who's leaving changes or deletes a record, except to report a loss.
 17. After an assistant removes a method, its account is safe.
+18. No request gives an owner two things whose names newly clash.
 
 ## Other rules
 - A device that staying staff hold counts as the client's way in.
@@ -78,8 +79,10 @@ ring of their accounts, therefore can't move until those methods have been remov
   other. `leaving` ends none, and coming back revives none. Those who are signed out keep their status
   and devices, and can be given new tokens.
 - Staff member 1 is the admin, who signs in only with ADMIN_TOKEN, and can't leave.
-- A name has 1 to 200 characters. An owner's devices and accounts all have different names, whatever
-  their case. Names are free text, so nothing stops someone from typing a secret into one.
+- A name has 1 to 200 characters. Names are free text, so nothing stops someone from typing a secret
+  into one.
+- Each of a stored pair of names that clash may be sent its own name again, exactly. Any other name
+  that clashes gets 409, even one that only changes its case.
 - A name in a request gets 400 if it begins or ends with white space, or holds a control character, as
   Unicode defines those. A stored name that does keeps working, but can't be sent again.
 - An account can't be one of its own method's needs, and a method is recorded only once.

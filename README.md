@@ -99,7 +99,7 @@ A move that can't be made gets 409, and changes nothing. Its `code` says why, an
 | `bad_need` | One of its methods needs a device or an account of the client that it would leave |
 | `in_use` | It would go to a client, but helps to recover another client's account or the agency's |
 | `quota` | The new owner has no room for it, or for its methods |
-| `name_taken` | The new owner has a device or an account of that name, in any case |
+| `name_taken` | The new owner has a device or an account whose name clashes with it (see Routes) |
 
 To move a chain between clients, go through the agency. Here the shop could now go to another client,
 and then the mailbox could follow it.
@@ -141,9 +141,13 @@ leaving may use only the reads and the few writes that are given above.
 A refusal is `{"error": "…"}`, often with a `code`. A write that adds a record can be retried under an
 `Idempotency-Key` header.
 
-A name gets 400 if it begins or ends with white space, or holds a control character. Names that are
-already stored keep working. Other look-alikes aren't caught, such as two spellings of ‘École’ or a
-name with a zero-width space, and then only a step's ids tell them apart.
+A name gets 400 if it begins or ends with white space, or holds a control character. Adding, renaming or
+moving gets 409 if the name would clash with that of another of the owner's devices or accounts. Two
+names clash if they're the same in capitals by Unicode's default rules, as ‘Straße’ and ‘STRASSE’ are, or
+the same in lower case by the database's. Accents count, so ‘Résumé’ can stand beside ‘Resume’.
+
+Names that are already stored keep working, even two that clash. Other look-alikes aren't caught, such
+as two spellings of ‘École’ or a name with a zero-width space, and then only a step's ids tell them apart.
 
 ## What's proved, and what's tested
 ### Proved
@@ -244,7 +248,8 @@ as left while a token that's recorded as known to them still works (src/database
   move accounts in the model too. The quotas have examples, on both sides of each limit.
 - That a step's words name the things that its ids do, even where two owners use the same name.
 - That exactly the steps which should say to pair the phone do. Random histories check each step.
-- Which names are refused, and that backup codes are to be replaced.
+- Which names are refused, and that backup codes are to be replaced. Random histories add, rename and
+  move under names that clash, and three writes race for one name.
 - Races: removals on one account or in a ring, and a slow removal beside each other kind of write.
   A move is raced with a new method, with a read, and with another move into the last place.
 - Who knows each token, and that a departure ends exactly the leaver's own and those known to them.

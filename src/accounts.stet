@@ -28,6 +28,7 @@ fn add_for_agency(member: Member, edit tx: Tx, new: Details) -> Created<Added> {
 
 fn add(member: Member, edit tx: Tx, owner: Owner, new: Details) -> Created<Added> {
   assets.check_quota(member, edit tx, owner)
+  assets.check_new_name(member, edit tx, owner, new.name)
   Created(row.required(tx.execute_one<Added>("""
     insert into {access.new_assets(member)} (client_id, name, kind)
     values ({owner.client_id()}, {new.name}, 'account') returning id
@@ -35,6 +36,7 @@ fn add(member: Member, edit tx: Tx, owner: Owner, new: Details) -> Created<Added
 }
 
 fn rename(staying: Staying, edit tx: Tx, id: Int, new: Details) {
+  assets.check_rename(staying.member, edit tx, access.accounts(staying.member), id, new.name)
   tx.must_change("update {access.editable_accounts(staying)} set name = {new.name} where id = {id}")
 }
 

@@ -100,6 +100,7 @@ fn add_for_agency(member: Member, edit tx: Tx, new: Details<Name>) -> Created<Ad
 fn add(member: Member, edit tx: Tx, owner: Owner, new: Details<Name>) -> Created<Added> {
   check_details(member, edit tx, owner, new)
   assets.check_quota(member, edit tx, owner)
+  assets.check_new_name(member, edit tx, owner, new.name)
   Created(row.required(tx.execute_one<Added>("""
     insert into {access.new_assets(member)} (client_id, name, kind, holder_id, is_personal, is_lost)
     values ({owner.client_id()}, {new.name}, {new.kind}, {new.holder.staff_id()},
@@ -132,6 +133,10 @@ fn change(
   stored = error.found(tx.find<Stored>(access.devices(member), id))
   new = changes.applied_to(stored.details<Name?>(none))
   check_details(member, edit tx, Owner.of(stored.client_id), new)
+  if new.name is some(name) {
+    assets.check_rename(member, edit tx, access.devices(member), id, name)
+  }
+
   tx.must_change("""
     update {access.editable_devices(staying)}
     set name = {new.name else stored.name}, kind = {new.kind}, holder_id = {new.holder.staff_id()},

@@ -75,8 +75,7 @@ fn check_links(member: Member, edit tx: Tx, id: Int, new_owner: Owner) {
 }
 
 fn check_name(member: Member, edit tx: Tx, name: Str, new_owner: Owner) {
-  same_name = assets.owned_by(member, new_owner).where("lower(name) = lower({name})")
-  if tx.one<Int>("select id from {same_name}") is not none {
+  if assets.is_name_taken(edit tx, assets.owned_by(member, new_owner), name) {
     fail error.conflict(
       "The new owner already has a device or an account of that name.",
       code: "name_taken",

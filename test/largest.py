@@ -249,6 +249,24 @@ def check_largest_moves():
     move(mailbox, 0)
 
 
+def check_most_names():
+    """Each name is compared with all of the owner's others, and these all grow in capitals."""
+    start_again(0)
+    run_sql(f"""
+        update asset set name = rpad(id::text, 200, 'ΐ');
+        delete from asset where id = {ASSETS};
+        select setval('asset_id_seq', {2 * ASSETS})""")
+    long = "ΐ" * 198
+    account = call("POST", "/agency/accounts", {"name": long + "ß"}, 201)["id"]
+    call("PATCH", "/accounts/1", {"name": long + "SS"}, 409)
+    call("PATCH", f"/accounts/{account}", {"name": long + "SS"}, 204)
+    call("PATCH", f"/accounts/{2 * ASSETS}", {"name": long + "ß"}, 204)
+    call("DELETE", "/accounts/1", status=204)
+    assert move(2 * ASSETS, 0, 409)["code"] == "name_taken"
+    phone = {"name": long + "ß", "kind": "phone", "holder": {"staff": 1}}
+    call("POST", "/agency/devices", phone, 409)
+
+
 def check_overviews_together():
     """Each of a full page of clients has the agency's tangle of methods to follow."""
     phones = ASSETS // 2
@@ -280,6 +298,7 @@ try:
     check_most_losses_to_try()
     check_most_weak_points()
     check_largest_moves()
+    check_most_names()
     check_overviews_together()
 finally:
     server.terminate()
