@@ -1,10 +1,5 @@
 # Notes
 
-## Open question
-Should several accounts be able to move together, or take a client's device with them? Moving just one
-of them would break rule 6, so it's refused. A client's account that needs their own phone, or is in a
-ring of their accounts, therefore can't move until those methods have been removed.
-
 ## Rules that must always hold
 1. Accounts that can only recover one another never count as safe.
 2. A method that needs two things works only when both can be recovered.

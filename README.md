@@ -101,8 +101,17 @@ A move that can't be made gets 409, and changes nothing. Its `code` says why, an
 | `quota` | The new owner has no room for it, or for its methods |
 | `name_taken` | The new owner has a device or an account whose name clashes with it (see Routes) |
 
-To move a chain between clients, go through the agency. Here the shop could now go to another client,
-and then the mailbox could follow it.
+Accounts move one at a time, and devices never do. To move a chain between clients, go through the
+agency. Here the shop could now go to another client, and then the mailbox could follow it.
+
+An account that only its client's own phone recovers gets `bad_need`. To move it and keep it safe:
+1. Add and record a method by something of the agency's that's safe, such as an office phone.
+2. Remove the method that needs the client's phone.
+3. Move the account.
+4. Add a method by the new owner's phone, and remove the one from the first step.
+
+If the old method never really worked, write it off instead, and then move the account. It's locked out
+until it's given another.
 
 ### Upgrading
 Stop an older build before you start this one. One from before the service recorded issuers won't start

@@ -1374,6 +1374,25 @@ test "an account can't move away from a client's thing that it needs" {
   })
 }
 
+test "an account that only its client's phone recovers can move by way of the agency's, and stays safe" {
+  with_server(() => {
+    Filed { mobile, .. } = set_up_misfiled()
+    (forum, office) =
+      (add_account(acme_path, "Forum"), add_phone(agency, "Office", access.admin_id))
+    by_mobile = link(forum, [mobile])
+    expect refusal_of_move(forum, birch_path).text_at("code") == "bad_need"
+
+    by_office = link(forum, [office])
+    expect admin().delete("/methods/{by_mobile}").status() == 204
+    move(forum, birch_path)
+    expect standings_of(birch_path) == "Forum safe"
+
+    _ = link(forum, [6])
+    expect admin().delete("/methods/{by_office}").status() == 204
+    expect weak_points_of(birch_path) == ["Phone 1: Forum"]
+  })
+}
+
 test "an account can't move to a client while it recovers anyone else's" {
   with_server(() => {
     Filed { inbox, .. } = set_up_misfiled()
