@@ -32,8 +32,9 @@
 - All staff see all clients.
 - A departure or a loss is always recorded, even if it locks a client out. Any member of staff may
   record a loss, and any who's staying may undo it.
-- A leaver's 403 comes before any 400 or 404. If they retry a device's patch that was saved before their
-  notice, under the same `Idempotency-Key`, they get the first reply, and nothing is saved again.
+- A write that's closed to someone who's leaving gets 403, even if its body is bad or its id unknown.
+  But if they retry a device's patch that was saved before their notice, under the same
+  `Idempotency-Key`, they get the first reply, and nothing is saved again.
 - Each client has one list, and so does the agency. It covers all leavers and lost devices together,
   and also any account that never had a way in.
 - A list hands devices over first. It then secures the accounts that can be entered today and removes
