@@ -1,4 +1,5 @@
 # Notes
+README.md explains the words that these rules use.
 
 ## Rules that must always hold
 1. Accounts that can only recover one another never count as safe.
@@ -27,8 +28,6 @@
 
 ## Other rules
 ### Staff
-- Staff member 1 is the admin, who signs in only with ADMIN_TOKEN, and can't leave.
-- All staff see all clients.
 - A departure ends no tokens but those in rule 8, which may include the caller's. Coming back revives
   none. Those who are signed out keep their status and devices, and can be given new tokens.
 - A departure or a loss is always recorded, even if it locks a client out.
@@ -56,10 +55,6 @@
   - `name_taken`: its name would clash.
 
 ### Handover lists
-- Each client has one list, and so does the agency. It covers all leavers and lost devices together,
-  and also any account that never had a way in.
-- A personal device is never asked for, and a client is never given the agency's. Record an
-  assistant's private mailbox as a personal device, since it leaves with them.
 - A list hands devices over first. It then secures the accounts that can be entered today and removes
   their old methods, and only then turns to those that have to be reclaimed.
 - An account is secured before those that it recovers, which then need no step. A method that can't

@@ -1,168 +1,169 @@
 # Client Account Recovery Chains
 
-An HTTP service on Postgres that follows which accounts are used to recover which others, so that
-an assistant's departure never locks a client out.
+This is an HTTP service for an agency whose assistants open online accounts for its clients. Staff
+record which phones and mailboxes can recover each account, and never a password. When someone leaves
+or a phone is lost, the service gives a manager an ordered list of steps that keeps every client from
+being locked out.
 
-Staff record accounts, devices, who holds each device, and the methods that link them. No passwords
-are recorded. Each account is then **safe**, **at risk** (it can only be regained with the help of
-someone who's leaving) or **locked out**, and managers get an ordered list of steps that puts it right.
-They can also find the weak points, and rehearse a handover, before anyone gives notice.
+## Words
+- An **owner** is one client, or the agency itself. The agency owns whatever may serve several clients,
+  such as a shared mailbox or an assistant's phone.
+- A **device** is a thing that someone holds, such as a phone or a security key. A **personal** one is
+  its holder's own, and leaves with them. Record an assistant's private mailbox as one of those.
+- A **method** is one way to recover an account. It needs one device or other account, or two together.
+- A member of staff is an **assistant** or a **manager**, and all of them see all clients. The **admin**
+  is the manager with the id 1, who signs in only with the setting `ADMIN_TOKEN` and can't leave.
+- A person's status is `active`, `leaving` once they've given notice, or `left`. A **leaver** has either
+  of the last two, and anyone else is **staying**. A device is staying if it isn't lost and no leaver
+  holds it, even if it's an assistant's personal phone.
+- An account's **standing** is **safe** if a chain of methods leads to it from devices that are staying.
+  It's **at risk** if it can only be regained with the help of someone who's leaving, and otherwise it's
+  **locked out**.
 
 ## Running it
-Build it with `stet build`, and give it an empty database on Postgres 14 or later. It creates its
-tables, and listens on `HOST` and `PORT` (127.0.0.1:8080). `HOSTS` lists any public names that it has.
+You need an empty database on Postgres 14 or later. The server creates its tables, and listens on `HOST`
+and `PORT`, which are 127.0.0.1 and 8080 unless you set them. List any public names for it in `HOSTS`.
 
+    stet build
     export ADMIN_TOKEN=$(openssl rand -hex 16)
     DATABASE_URL=postgres://localhost/recovery tmp/main &
 
-Here Ann's own phone recovers a client's mailbox, which recovers their shop.
+## A handover, from start to finish
+Run these commands in the same shell, once the server has started. They need curl 7.82 or later. Each
+`#>` comment shows the reply, in which the spacing and the token will differ.
 
-    api() { curl -sX "$1" "127.0.0.1:8080$2" -H "Authorization: Bearer $ADMIN_TOKEN" --json "$3"; echo; }
-    api POST /staff '{"name": "Ann", "role": "assistant"}'
-    api POST /clients '{"name": "Acme"}'
-    api POST /agency/devices '{"name": "Ann mobile", "kind": "phone", "holder": {"staff": 2}, "is_personal": true}'
-    api POST /clients/1/devices '{"name": "Acme mobile", "kind": "phone", "holder": "client"}'
-    api POST /clients/1/accounts '{"name": "Mailbox"}'
-    api POST /clients/1/accounts '{"name": "Shop"}'
-    api POST /accounts/3/methods '{"needs": [1]}'
-    api POST /accounts/4/methods '{"needs": [3]}'
-
-### Finding a weak point, and rehearsing it
-Both accounts are safe, but they hang on one person and one phone.
-
-    api GET /clients/1/weak-points
-
-```json
-{"people": [{"id": 2, "name": "Ann", "count": 2, "accounts": [{"id": 3, "name": "Mailbox"}, {"id": 4, "name": "Shop"}]}],
- "devices": [{"id": 1, "name": "Ann mobile", "owner": "agency", "count": 2, "accounts": [{"id": 3, "name": "Mailbox"}, {"id": 4, "name": "Shop"}]}]}
+```sh
+api() {
+  curl -s -X "$1" "127.0.0.1:${PORT:-8080}$2" -H "Authorization: Bearer $ADMIN_TOKEN" --json "$3"
+  echo
+}
 ```
 
-`count` is how many of the owner's safe accounts that loss alone would cost, and `accounts` has the
-first 20. The highest count comes first, and then the lower id. Now ask what her notice would mean.
+**1. Record how things stand.** Ann is an assistant. Her own phone recovers the mailbox of a client
+called Acme, and that mailbox recovers their shop. Devices and accounts share one series of ids.
 
-    api GET '/clients/1/handover?leaving=2'
-
-```json
-{"at_risk": [{"id": 3, "name": "Mailbox"}, {"id": 4, "name": "Shop"}],
- "locked_out": [],
- "still_open": [],
- "steps": [
-  {"action": "add_method", "instruction": "Sign in to ‘Mailbox’, and add recovery by ‘Acme mobile’.", "account_id": 3, "device_id": 2},
-  {"action": "remove_method", "instruction": "Sign in to ‘Mailbox’, and remove recovery by the agency's ‘Ann mobile’.", "account_id": 3, "method_id": 1}],
- "supposing": {"leaving": [2], "left": [], "lost": []}}
+```sh
+api POST /staff '{"name": "Ann", "role": "assistant"}'  #> {"id": 2, "token": "…"}
+api POST /clients '{"name": "Acme"}'                    #> {"id": 1}
+api POST /agency/devices '{"name": "Ann mobile", "kind": "phone", "holder": {"staff": 2}, "is_personal": true}'
+#> {"id": 1}
+api POST /clients/1/devices '{"name": "Acme mobile", "kind": "phone", "holder": "client"}'
+#> {"id": 2}
+api POST /clients/1/accounts '{"name": "Mailbox"}'      #> {"id": 3}
+api POST /clients/1/accounts '{"name": "Shop"}'         #> {"id": 4}
+api POST /accounts/3/methods '{"needs": [1]}'           #> {"id": 1}
+api POST /accounts/4/methods '{"needs": [3]}'           #> {"id": 2}
 ```
 
-That records nothing, and its steps can be done now. A list, the overview and the weak points all take
-`leaving` and `left`, which name staff, and `lost`, which names devices. Each is 1 to 100 ids, as in
-`?left=2&lost=1,2`. A bad or unknown id, the admin, and a parameter that's repeated or that the route
-doesn't take all get 400. Send the same ones with each page of the overview.
+**2. Record Ann's notice, and see whom it affects.** Each owner has one list, which covers all leavers
+and lost devices together, and any account that never had a way in. The overview counts what's on each.
+If the agency's list has steps, do those first, since they can shorten the clients' lists.
 
-### Handing over
-Once she really gives notice, the plain list is that same one, without `supposing`.
+```sh
+api PUT /staff/2/status '{"status": "leaving"}'
+api GET /handovers
+#> {"agency": {"at_risk": 0, "locked_out": 0, "steps": 0, "still_open": 0},
+#>  "clients": [{"id": 1, "name": "Acme", "counts": {"at_risk": 2, "locked_out": 0, "steps": 2, "still_open": 0}}]}
+api GET /clients/1/handover
+#> {"at_risk": [{"id": 3, "name": "Mailbox"}, {"id": 4, "name": "Shop"}], "locked_out": [], "still_open": [],
+#>  "steps": [
+#>   {"action": "add_method", "account_id": 3, "device_id": 2,
+#>    "instruction": "Sign in to ‘Mailbox’, and add recovery by ‘Acme mobile’."},
+#>   {"action": "remove_method", "account_id": 3, "method_id": 1,
+#>    "instruction": "Sign in to ‘Mailbox’, and remove recovery by the agency's ‘Ann mobile’."}]}
+```
 
-    api PUT /staff/2/status '{"status": "leaving"}'
-    api GET /clients/1/handover
+**3. Do the steps in order, and record each one.** The shop needs no step, because it's safe once the
+mailbox is.
 
-Do the steps in order, and record each through the routes below. A list is worked out from the
-records whenever it's asked for, so fetch it again after anything else has changed. The other actions
-are `hand_over` (a device), `get_phone`, and `reclaim` (an account, from its provider). Do the
-agency's list first, since that can shorten the clients'.
+```sh
+api POST /accounts/3/methods '{"needs": [2]}'           #> {"id": 3}
+api DELETE /methods/1
+```
 
-An `add_method` or `reclaim` step names one phone. If its account has any method that needs two things,
-the step ends by saying to pair the phone with a second if you can.
+**4. Check that the list is empty, and record that Ann has left.** That also ends her token.
+
+```sh
+api GET /clients/1/handover  #> {"at_risk": [], "locked_out": [], "still_open": [], "steps": []}
+api PUT /staff/2/status '{"status": "left"}'
+```
+
+A list is worked out whenever it's asked for, so fetch it again if anything else has changed. It never
+asks for a personal device, or gives a client one of the agency's. These are all of its actions.
+
+| `action` | What to do | How to record it |
+|-|-|-|
+| `hand_over` | Get a device back from someone who's leaving. | Patch the device's `holder`. |
+| `get_phone` | Get a phone for the owner. | Add the device. |
+| `add_method` | Sign in, and add recovery by that phone or the one that's named. | Add the method. |
+| `reclaim` | Ask the provider to restore the account, and then add the phone. | Add the method. |
+| `remove_method` | Sign in, and remove an old way in. | Delete the method. |
 
 A client's steps can't change the agency's accounts. So `still_open` has the client's accounts that a
 leaver, or whoever finds a lost device, could still reach through one of those once the steps are done.
 The agency's list closes them. A client is finished when their list has no steps and nothing still open.
 
-### Someone who's leaving
-They can read as before, add devices, accounts and methods, and report a loss by a patch of just
-`{"is_lost": true}`. Every other write of theirs gets 403 and changes nothing, whatever their role, so
-someone who's staying records the steps that hand over or remove. Marking them `active` gives their
-rights back.
+## Other jobs
+**Finding weak points.** `GET /clients/1/weak-points` lists each person and device whose loss alone would
+cost that client a safe account. Before her notice, it would have listed Ann and her phone.
 
-That has two limits. What they add is taken on trust, so a method that doesn't really work can make an
-account look safe. And other people's tokens that they know, such as those that they issued, work until
-they've left.
+**Rehearsing.** A list, the overview and the weak points can each suppose that something has happened,
+as in `GET /clients/1/handover?leaving=2&lost=1,2`. The parameters `leaving` and `left` name staff, and
+`lost` names devices. Nothing is recorded, and the reply repeats them as `supposing`. You can follow a
+rehearsed list at once. Send the same parameters with each page of the overview.
 
-### Moving an account
-If the mailbox is really the agency's, a manager can move it. It keeps its id, name, methods and
-standing, and from then on is in the new owner's lists, counts and quotas.
+**Moving an account.** A manager can give an account to another owner, and it keeps its id, name, methods
+and standing. Accounts move one at a time, and devices never do. A client's things may only recover that
+client's accounts, so move a chain between clients by way of the agency. To move an account that only its
+client's own phone recovers, and keep it safe:
+1. Add a method by something of the agency's that's safe, such as an office phone.
+2. Remove the method that needs the client's phone, and move the account.
+3. Add a method by the new owner's phone, and remove the one from the first step.
 
-    api PUT /accounts/3/owner '{"owner": "agency"}'
+If the old method never really worked, write it off instead. The account is then locked out until it's
+given another.
 
-A move that can't be made gets 409, and changes nothing. Its `code` says why, and for the first two its
-`error` names a method that's in the way.
-
-| `code` | Why |
-|-|-|
-| `bad_need` | One of its methods needs a device or an account of the client that it would leave |
-| `in_use` | It would go to a client, but helps to recover another client's account or the agency's |
-| `quota` | The new owner has no room for it, or for its methods |
-| `name_taken` | The new owner has a device or an account whose name clashes with it (see Routes) |
-
-Accounts move one at a time, and devices never do. To move a chain between clients, go through the
-agency. Here the shop could now go to another client, and then the mailbox could follow it.
-
-An account that only its client's own phone recovers gets `bad_need`. To move it and keep it safe:
-1. Add and record a method by something of the agency's that's safe, such as an office phone.
-2. Remove the method that needs the client's phone.
-3. Move the account.
-4. Add a method by the new owner's phone, and remove the one from the first step.
-
-If the old method never really worked, write it off instead, and then move the account. It's locked out
-until it's given another.
-
-### Upgrading
-Stop an older build before you start this one. One from before the service recorded issuers won't start
-on that database again.
-
-A token that was stored before the service recorded issuers counts as issued by the admin, so it
-outlasts the manager who really issued it. **Replace each of those once,** using the admin's token.
+**Upgrading.** Stop an older build before you start this one. A build from before the service recorded
+who issues each token won't start on that database again. Its tokens count as issued by the admin, so
+they outlast the managers who really issued them. Replace each of those once, using the admin's token.
 
 ## Routes
-Each takes a bearer token, apart from `GET /healthz`. `OWNER` is `/clients/:id`, or `/agency` for
-things that may serve several clients, such as a shared mailbox or an assistant's phone. Someone who's
-leaving may use only the reads and the few writes that are given above.
+Every route but `GET /healthz` takes a bearer token. `OWNER` stands for `/clients/:id` or `/agency`. A
+refusal is `{"error": "…"}`, often with a `code`. A write that adds a record can be retried under an
+`Idempotency-Key` header. NOTES.md has the finer rules, such as those on names, quotas and moves.
 
 | Route | Who | What it takes or does |
 |-|-|-|
-| `GET /staff`, `GET /clients` | staff | Pages of up to 100. Pass a reply's `next` as `?after=`. Each person's `has_token` says whether they can sign in |
-| `POST /staff` | managers | `name`, and `role`: `assistant` or `manager`. Shows their token once |
-| `PUT /staff/:id/status` | managers | `status`: `active`, `leaving` or `left`. `left` ends their token, and every token known to them (NOTES.md) |
-| `POST /staff/:id/token` | managers | Replaces their token |
-| `POST /clients` | managers | `name` |
-| `GET OWNER/devices` | staff | The devices and their holders |
-| `POST OWNER/devices` | staff | `name`; `kind`: `phone`, `security_key`, `backup_codes` or `other`; `holder`: `"client"` or `{"staff": id}`; and optionally `is_personal` and `is_lost` |
-| `PATCH /devices/:id` | staff | Any of those, as in `{"is_lost": true}` |
-| `DELETE /devices/:id` | staff | Refused while a method needs it |
-| `GET OWNER/accounts` | staff | Each with its methods and its `standing` |
-| `POST OWNER/accounts`, `PATCH /accounts/:id` | staff | `name` |
-| `PUT /accounts/:id/owner` | managers | `owner`: `"agency"` or `{"client": id}`. Moves the account with its methods |
-| `DELETE /accounts/:id` | managers | Deletes its own methods too. Refused while a method needs it |
-| `POST /accounts/:id/methods` | staff | `needs`: the ids of one or two devices or accounts |
-| `DELETE /methods/:id` | staff | 409 `last_way_in` if an account would be less safe. An assistant also gets that unless the method's account is safe without it |
-| `POST /methods/:id/write-off` | managers | Deletes a method that doesn't really work, even the last |
-| `GET OWNER/handover` | managers | What's at risk or locked out, the steps, and what's still open after them |
-| `GET OWNER/weak-points` | managers | Each person and device whose loss alone would cost the owner a safe account |
-| `GET /handovers` | managers | Counts of `at_risk`, `locked_out`, `steps` and `still_open` for the agency and each client, in pages |
+| `GET /staff`, `GET /clients` | staff | Gives pages of up to 100. Pass a reply's `next` as `?after=`. A person's `has_token` says whether they can sign in. |
+| `POST /staff` | managers | Takes a `name`, and the `role` `assistant` or `manager`. Shows their token once. |
+| `PUT /staff/:id/status` | managers | Takes a `status`. `left` ends their token, and any that they issued, directly or not. |
+| `POST /staff/:id/token` | managers | Replaces their token. |
+| `POST /clients` | managers | Takes a `name`. |
+| `GET OWNER/devices` | staff | Lists the devices and their holders. |
+| `POST OWNER/devices` | staff | Takes a `name`, a `kind` (`phone`, `security_key`, `backup_codes` or `other`), a `holder` (`"client"` or `{"staff": id}`), and optionally `is_personal` and `is_lost`. |
+| `PATCH /devices/:id` | staff | Takes any of those, as in `{"is_lost": true}`. |
+| `DELETE /devices/:id` | staff | Is refused while a method needs the device. |
+| `GET OWNER/accounts` | staff | Lists the accounts, each with its methods and its `standing`. |
+| `POST OWNER/accounts`, `PATCH /accounts/:id` | staff | Takes a `name`. |
+| `PUT /accounts/:id/owner` | managers | Moves the account to an `owner`, which is `"agency"` or `{"client": id}`. |
+| `DELETE /accounts/:id` | managers | Deletes its own methods too. Is refused while a method needs the account. |
+| `POST /accounts/:id/methods` | staff | Takes `needs`, which has the ids of one or two devices or accounts. |
+| `DELETE /methods/:id` | staff | Gets 409 `last_way_in` if an account would be less safe. An assistant also gets that unless the method's account is safe without it. |
+| `POST /methods/:id/write-off` | managers | Deletes a method that doesn't really work, even the last. |
+| `GET OWNER/handover` | managers | Gives the owner's list. |
+| `GET OWNER/weak-points` | managers | Gives the weak points, as `people` and `devices`. |
+| `GET /handovers` | managers | Gives the overview, in pages. |
 
-A refusal is `{"error": "…"}`, often with a `code`. A write that adds a record can be retried under an
-`Idempotency-Key` header.
+Someone who's leaving can read as before, add devices, accounts and methods, and report a loss by a patch
+of just `{"is_lost": true}`. Any other write of theirs gets 403, whatever their role, until they're marked
+`active` again. So someone who's staying has to record the steps that hand over or remove.
 
-A name gets 400 if it begins or ends with white space, or holds a control character. Adding, renaming or
-moving gets 409 if the name would clash with that of another of the owner's devices or accounts. Two
-names clash if they're the same in capitals by Unicode's default rules, as ‘Straße’ and ‘STRASSE’ are, or
-the same in lower case by the database's. Accents count, so ‘Résumé’ can stand beside ‘Resume’.
-
-Names that are already stored keep working, even two that clash. Other look-alikes aren't caught, such
-as two spellings of ‘École’ or a name with a zero-width space, and then only a step's ids tell them apart.
+## Limits
+- What a leaver adds is taken on trust, so a method that doesn't really work can make an account look
+  safe. And other people's tokens that they know, such as those that they issued, work until they've left.
 
 ## What's proved, and what's tested
 ### Proved
-An *owner* is a client or the agency. A device is *staying* if it isn't lost, and its holder isn't
-leaving and hasn't left. So an active assistant's personal phone is enough to make an account safe.
-
 Chains and standings, for any records (src/chains.stet, src/records.stet):
 - An account is safe exactly when a chain of methods leads to it from devices that are staying, and
   locked out exactly when none does even with the help of those who are leaving.
