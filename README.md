@@ -161,6 +161,10 @@ of just `{"is_lost": true}`. Any other write of theirs gets 403, whatever their 
 ## Limits
 - What a leaver adds is taken on trust, so a method that doesn't really work can make an account look
   safe. And other people's tokens that they know, such as those that they issued, work until they've left.
+- Replacing a manager's stolen token doesn't end the tokens that were issued with it. Marking that manager
+  `left` does.
+- A role can't be changed, and two members of staff can have one name. So someone who's added again has
+  two records, and each has to be marked `left`.
 
 ## What's proved, and what's tested
 ### Proved
