@@ -9,49 +9,34 @@ import server/access_test { Customer }
 import server/db { Schema }
 import server/request_search
 import server/scenarios {
-  Reply, TestClient, anonymous, as_user, checkpoint, kill, served_routes, start, wait,
+  Reply, TestClient, anonymous, checkpoint, kill, served_routes, start, wait,
 }
 import server/test_db
 import server/two_worlds
+import ./helpers/replies {
+  all_records, counts_json, instructions_for, names_in, rehearse, standings_of, texts_in,
+  weak_points_of,
+}
+import ./helpers/requests {
+  acme_path, add_account, add_client, add_phone, admin, agency, birch_path, change_device, follow,
+  hire, hire_as, link, move, refusal_of_move, replace_token_as, set_status, try_add_account,
+  try_link, try_move, try_rename, with_token,
+}
 import ./mirror { Mirror }
 import ./model
 import ./tokens
 
 with scenarios
 
-const admin_token: Str = "the admin's token for tests"
+pub const admin_token: Str = "the admin's token for tests"
 
 // The test database accepts any client, so its password is empty.
 with Keys, KeyChecks =
   FakeKeys.with_keys([("DATABASE_URL", "".bytes), ("ADMIN_TOKEN", admin_token.bytes)])
 
-fn with_server(scene: fn()) { test_db.run(main, database.Migrations.steps, scene) }
+pub fn with_server(scene: fn()) { test_db.run(main, database.Migrations.steps, scene) }
 
 // ## Staff
-
-fn with_token(name: Str, token: Str) -> TestClient {
-  as_user(name).with_header("authorization", "Bearer {token}")
-}
-
-fn admin() -> TestClient { with_token("admin", admin_token) }
-
-// Returns a client that's signed in as the new member of staff, and their id.
-fn hire_as(manager: TestClient, name: Str, role: Str = "assistant") -> (TestClient, Int) {
-  reply = manager.post("/staff", json.object().put("name", name).put("role", role).finish())
-  (with_token(name, reply.text_at("token")), reply.int_at("id"))
-}
-
-fn hire(name: Str, role: Str = "assistant") -> (TestClient, Int) { hire_as(admin(), name, role) }
-
-// Returns a client that's signed in with the new token.
-fn replace_token_as(manager: TestClient, person: Int) -> TestClient {
-  with_token("person {person}", manager.post("/staff/{person}/token", "").text_at("token"))
-}
-
-fn set_status(person: Int, status: Str) {
-  body = json.object().put("status", status).finish()
-  expect admin().put("/staff/{person}/status", body).status() == 204
-}
 
 test "only managers add staff" {
   with_server(() => {
@@ -224,11 +209,6 @@ test "the admin can't be dismissed, or given a second token" {
 
 // ## Clients
 
-// Returns the client's path.
-fn add_client(name: Str) -> Text {
-  "/clients/{admin().post("/clients", json.object().put("name", name).finish()).int_at("id")}"
-}
-
 test "managers add clients, and all staff see them" {
   with_server(() => {
     (ann, _) = hire("ann")
@@ -248,23 +228,6 @@ test "a retry doesn't add a client twice, even if a reply is lost" {
 }
 
 // ## Devices
-
-const agency: Str = "/agency"
-
-// The phone is with the client, unless a member of staff is named.
-fn add_phone(owner: Str, name: Str, staff: Int? = none, is_personal: Bool = false) -> Int {
-  body = json.object()
-    .put("name", name)
-    .put("kind", "phone")
-    .put("holder", devices.Holder.of(staff))
-    .put("is_personal", is_personal)
-    .finish()
-  admin().post("{owner}/devices", body).int_at("id")
-}
-
-fn change_device(id: Int, patch: Str) {
-  expect admin().patch("/devices/{id}", patch).status() == 204
-}
 
 test "a device changes hands, is lost and is deleted" {
   with_server(() => {
@@ -301,16 +264,6 @@ test "a device needs a real owner, a holder who can have it, and a name of its o
 }
 
 // ## Accounts and methods
-
-fn add_account(owner: Str, name: Str) -> Int {
-  admin().post("{owner}/accounts", json.object().put("name", name).finish()).int_at("id")
-}
-
-fn try_link(account: Int, take needs: List<Int>) -> Reply {
-  admin().post("/accounts/{account}/methods", json.object().put("needs", needs).finish())
-}
-
-fn link(account: Int, take needs: List<Int>) -> Int { try_link(account, needs).int_at("id") }
 
 test "a password is refused, and isn't kept or sent back" {
   with_server(() => {
@@ -452,15 +405,6 @@ test "names that were stored before they'd be refused keep working" {
 }
 
 // ## Standings
-
-fn standings_of(owner: Str) -> Text {
-  reply = admin().get("{owner}/accounts")
-  List
-    .filled_by(reply.int_at("items.size"), at => {
-      "{reply.text_at("items.{at}.name")} {reply.text_at("items.{at}.standing")}"
-    })
-    .join(", ")
-}
 
 test "a departure reaches each client whose chain passes through the assistant's phone" {
   with_server(() => {
@@ -688,37 +632,6 @@ test "a slow delete isn't saved once its sender has been marked as left" {
 
 // ## Handover lists
 
-fn texts_in(reply: Reply, list: Str, field: Str) -> List<Text> {
-  List.filled_by(reply.int_at("{list}.size"), at => reply.text_at("{list}.{at}.{field}"))
-}
-
-fn instructions_for(owner: Str) -> List<Text> {
-  texts_in(admin().get("{owner}/handover"), "steps", "instruction")
-}
-
-// Records each step of a list that was fetched earlier, as its manager would. The admin keeps the
-// agency's devices.
-fn follow(owner: Str, list: Reply, after_each_step: fn()) {
-  keeper: Int? = if owner == agency { access.admin_id } else { none }
-  var new_phone: Int? = none
-  for at, action in texts_in(list, "steps", "action") {
-    step = "steps.{at}"
-    match action {
-      "get_phone" => new_phone = add_phone(owner, "New phone", keeper)
-      "hand_over" => {
-        patch = json.object().put("holder", devices.Holder.of(keeper)).finish()
-        change_device(list.int_at("{step}.device_id"), patch)
-      }
-      "add_method" | "reclaim" => {
-        _ = link(list.int_at("{step}.account_id"), [new_phone else list.int_at("{step}.device_id")])
-      }
-      else => expect admin().delete("/methods/{list.int_at("{step}.method_id")}").status() == 204
-    }
-
-    after_each_step()
-  }
-}
-
 test "once the lists are followed, in either order, a departure locks nobody out" {
   is_agency_first = each(true, false)
   with_server(() => {
@@ -942,9 +855,6 @@ test "the overview shows each client that a lost phone affects" {
 
 // ## Rehearsals
 
-const acme_path: Str = "/clients/1"
-const birch_path: Str = "/clients/2"
-
 // Returns a client that's signed in as Ann, who is person 2. Bo is person 3.
 fn set_up_acme_and_birch() -> TestClient {
   ((assistant, ann), (_, bo)) = (hire("Ann"), hire("Bo"))
@@ -980,14 +890,10 @@ fn set_up_acme_and_birch() -> TestClient {
   assistant
 }
 
-fn rehearse(query: Str) -> Reply { admin().get("{acme_path}/handover?{query}") }
-
 // The body of a rehearsal's reply, as it would be with no `supposing`.
 fn without_supposing(reply: Reply) -> Text {
   reply.body.replace(",\"supposing\":{reply.json_at("supposing")}", "")
 }
-
-fn names_in(reply: Reply, list: Str) -> Text { texts_in(reply, list, "name").join(", ") }
 
 test "a departure can be rehearsed, which changes nothing and gives the list that the real one does" {
   with_server(() => {
@@ -1078,10 +984,6 @@ test "a rehearsed list can be followed while nobody is leaving" {
   })
 }
 
-fn counts_json(at_risk: Int, locked_out: Int, steps: Int, still_open: Int) -> Text {
-  "\{\"at_risk\":{at_risk},\"locked_out\":{locked_out},\"steps\":{steps},\"still_open\":{still_open}}"
-}
-
 test "the overview can be rehearsed, a page at a time" {
   with_server(() => {
     _ = set_up_acme_and_birch()
@@ -1167,17 +1069,6 @@ test "a rehearsal is refused unless it's well formed, could happen and comes fro
 
 // ## Weak points
 
-// The people, and then the devices.
-fn weak_points_of(owner: Str, query: Str = "") -> List<Text> {
-  reply = admin().get("{owner}/weak-points?{query}")
-  ["people", "devices"].flat_map(list => {
-    List.filled_by(reply.int_at("{list}.size"), at => {
-      entry = "{list}.{at}"
-      "{reply.text_at("{entry}.name")} {reply.int_at("{entry}.count")}: {names_in(reply, "{entry}.accounts")}"
-    })
-  })
-}
-
 test "weak points show what hangs on one person or device, now or with something supposed" {
   with_server(() => {
     ann = set_up_acme_and_birch()
@@ -1234,21 +1125,6 @@ test "a person is a weak point when their devices only cover for each other" {
 }
 
 // ## Moving an account
-
-fn try_move(account: Int, owner: Str) -> Reply {
-  body = if owner.strip_prefix("/clients/") is some(id) { "\{\"client\":{id}}" } else { `"agency"` }
-  admin().put("/accounts/{account}/owner", "\{\"owner\":{body}}")
-}
-
-fn move(account: Int, owner: Str) { expect try_move(account, owner).status() == 204 }
-
-// The move has to get 409, and change nothing.
-fn refusal_of_move(account: Int, owner: Str) -> Reply {
-  before = all_records()
-  reply = try_move(account, owner)
-  expect reply.status() == 409 and all_records() == before
-  reply
-}
 
 // Ann is person 2, and her phone is device 1.
 type Filed { ann: TestClient, inbox: Int, mobile: Int, shop: Int, blog: Int }
@@ -1670,14 +1546,6 @@ test "a step warns that its one phone stands in for two things" {
 
 // ## Names that clash
 
-fn try_rename(path: Str, name: Str) -> Int {
-  admin().patch(path, json.object().put("name", name).finish()).status()
-}
-
-fn try_add_account(owner: Str, name: Str) -> Int {
-  admin().post("{owner}/accounts", json.object().put("name", name).finish()).status()
-}
-
 test "names that are the same in capitals clash, in adding, renaming and moving" {
   (name, other) =
     each(("Κώστας", "ΚΏΣΤΑΣ"), ("Straße", "STRASSE"), ("ışık", "IŞIK"), ("École", "éCOLE"))
@@ -2057,13 +1925,6 @@ test "no write works if its token ends while its body is arriving" {
       expect write.send_as(admin().with_slow_body(2s)) is 201 | 204
     }
   })
-}
-
-fn all_records() -> List<List<Text?>> {
-  test_db.rows("""
-    select staff::text from staff union all select client::text from client
-    union all select asset::text from asset union all select method::text from method order by 1
-    """)
 }
 
 // Makes a second change while a first is being held up, and returns the first's status. Whichever
