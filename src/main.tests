@@ -36,6 +36,18 @@ with Keys, KeyChecks =
 
 pub fn with_server(scene: fn()) { test_db.run(main, database.Migrations.steps, scene) }
 
+// Each is a database that an older build left, with the number of migrations that it had run.
+pub table OldDatabase          | migrations: Size {
+  before_issuers_were_recorded | 7
+  before_names_were_strict     | 7  // A name could have white space at an end, or a control character.
+  before_capitals_clashed      | 10
+}
+
+// The server starts on an old database that has these rows.
+pub fn with_upgraded_server(from: OldDatabase, rows: Sql, scene: fn()) {
+  test_db.run(main, database.Migrations.steps[..from.migrations], inserts: [rows], scene)
+}
+
 // ## Staff
 
 test "only managers add staff" {
@@ -192,7 +204,7 @@ test "a token from before issuers were recorded counts as the admin's" {
       ('Mia', 'manager', sha256(repeat('a', 64)::bytea)),
       ('Bo', 'assistant', sha256(repeat('b', 64)::bytea))
     """
-  test_db.run(main, database.Migrations.steps[..7], inserts: [old_staff], () => {
+  with_upgraded_server(:before_issuers_were_recorded, old_staff, () => {
     (mia, bo) = (with_token("Mia", "a".repeat(64)), with_token("Bo", "b".repeat(64)))
     (cy, _) = hire_as(mia, "Cy")
     set_status(2, "left")
@@ -386,7 +398,7 @@ test "names that were stored before they'd be refused keep working" {
     insert into asset (client_id, name, kind, holder_id)
     values (1, 'Phone ', 'phone', 2), (1, 'a' || chr(10) || 'b', 'account', null)
     """
-  test_db.run(main, database.Migrations.steps[..7], inserts: [old_rows], () => {
+  with_upgraded_server(:before_names_were_strict, old_rows, () => {
     _ = link(2, [1])
     change_device(1, `{"is_lost":true}`)
     expect admin().get("/clients/1/devices").text_at("items.0.name") == "Phone "
@@ -1594,7 +1606,7 @@ test "two names that were stored before they clashed keep working" {
     insert into asset (client_id, name, kind)
     values (1, 'Mobile', 'phone'), (1, 'Straße', 'phone'), (1, 'STRASSE', 'account')
     """
-  test_db.run(main, database.Migrations.steps[..10], inserts: [old_rows], () => {
+  with_upgraded_server(:before_capitals_clashed, old_rows, () => {
     expect names_in(admin().get("{acme_path}/devices"), "items") == "Mobile, Straße"
     change_device(2, `{"is_lost":true}`)
     _ = link(3, [1])
