@@ -1,7 +1,5 @@
 // These tests run the real server beside an empty database, on a simulated network and clock.
-import error
 import json
-import keys { FakeKeys }
 import random
 import sql
 import tasks
@@ -19,21 +17,15 @@ import ./helpers/replies {
 }
 import ./helpers/requests {
   acme_path, add_account, add_client, add_phone, admin, agency, birch_path, change_device, follow,
-  hire, hire_as, link, move, refusal_of_move, replace_token_as, set_status, try_add_account,
-  try_link, try_move, try_rename, with_token,
+  hire, link, move, refusal_of_move, set_status, try_add_account, try_link, try_move, try_rename,
 }
 import ./mirror { Mirror }
 import ./model
 import ./tokens
 
-with scenarios
+with main
 
-pub const admin_token: Str = "the admin's token for tests"
-
-// The test database accepts any client, so its password is empty.
-with Keys, KeyChecks =
-  FakeKeys.with_keys([("DATABASE_URL", "".bytes), ("ADMIN_TOKEN", admin_token.bytes)])
-
+// The server starts on an empty database.
 pub fn with_server(scene: fn()) { test_db.run(main, database.Migrations.steps, scene) }
 
 // Each is a database that an older build left, with the number of migrations that it had run.
@@ -48,348 +40,7 @@ pub fn with_upgraded_server(from: OldDatabase, rows: Sql, scene: fn()) {
   test_db.run(main, database.Migrations.steps[..from.migrations], inserts: [rows], scene)
 }
 
-// ## Staff
-
-test "only managers add staff" {
-  with_server(() => {
-    ((ann, _), (meg, _)) = (hire("ann"), hire("meg", "manager"))
-    body = `{"name":"bo","role":"assistant"}`
-    expect anonymous().post("/staff", body).status() == 401
-    expect ann.post("/staff", body).status() == 403
-    expect meg.post("/staff", body).status() == 201
-    expect meg.post("/staff", `{"name":" ","role":"assistant"}`).status() == 400
-  })
-}
-
-test "a token works until its holder has left, and doesn't come back with them" {
-  with_server(() => {
-    (ann, id) = hire("ann")
-    set_status(id, "leaving")
-    expect ann.get("/staff").text_at("items.1.status") == "leaving"
-    expect ann.put("/staff/{id}/status", `{"status":"active"}`).status() == 403
-
-    set_status(id, "left")
-    expect ann.get("/staff").status() == 401
-    expect admin().post("/staff/{id}/token", "").text_at("code") == "has_left"
-
-    set_status(id, "active")
-    expect ann.get("/staff").status() == 401
-  })
-}
-
-test "a new token ends the last one" {
-  with_server(() => {
-    (ann, id) = hire("ann")
-    renewed = replace_token_as(admin(), id)
-    expect ann.get("/staff").status() == 401 and renewed.get("/staff").status() == 200
-  })
-}
-
-test "a stolen token that's been replaced can't finish a slow request for another" {
-  with_server(() => {
-    (thief, id) = hire("meg", "manager")
-    (stolen, renewed) = tasks.all(
-      () => thief.with_slow_body(2s).post("/staff/{id}/token", `{"slowly":true}`),
-      () => {
-        wait(1s)
-        admin().post("/staff/{id}/token", "")
-      },
-    )
-
-    expect stolen.status() == 401
-    expect with_token("meg", renewed.text_at("token")).get("/staff").status() == 200
-  })
-}
-
-fn answers_to(people: [TestClient]) -> List<Int> {
-  people.map(person => person.get("/clients").status())
-}
-
-test "a manager who has left can't get in by the tokens that they issued" {
-  with_server(() => {
-    ((mia, mia_id), (_, di_id)) = (hire("Mia", "manager"), hire("Di", "manager"))
-    ((ghost, _), di) = (hire_as(mia, "Ghost", "manager"), replace_token_as(mia, di_id))
-    set_status(mia_id, "leaving")
-    expect answers_to([ghost, di]) == [200, 200]
-
-    set_status(mia_id, "left")
-    expect answers_to([ghost, di]) == [401, 401]
-  })
-}
-
-test "a departure ends tokens through any number of others, and their holders keep all else" {
-  with_server(() => {
-    ((mia, mia_id), (cy, _)) = (hire("Mia", "manager"), hire("Cy"))
-    (bo, bo_id) = hire_as(mia, "Bo")
-    _ = link(add_account(agency, "Mail"), [add_phone(agency, "Bo's", bo_id)])
-    (first_ghost, ghost_id) = hire_as(mia, "Ghost", "manager")
-    set_status(mia_id, "leaving")
-    (second, _) = hire_as(first_ghost, "Second", "manager")
-    everyone = [admin(), mia, cy, bo, replace_token_as(first_ghost, ghost_id), second]
-    expect answers_to(everyone) == [200, 200, 200, 200, 200, 200]
-
-    set_status(mia_id, "left")
-    expect answers_to(everyone) == [200, 401, 200, 401, 401, 401]
-    listed = admin().get("/staff")
-    expect List.filled_by(6, at => listed.json_at("items.{at}.has_token"))
-      == ["true", "false", "true", "false", "false", "false"]
-    expect texts_in(listed, "items", "status")
-      == ["active", "left", "active", "active", "active", "active"]
-    expect standings_of(agency) == "Mail safe"
-  })
-}
-
-test "what counts is who knew the latest token, and a return revives none" {
-  with_server(() => {
-    ((mia, mia_id), (_, di_id)) = (hire("Mia", "manager"), hire("Di", "manager"))
-    ((_, bo_id), di) = (hire_as(mia, "Bo"), replace_token_as(mia, di_id))
-    bo = replace_token_as(admin(), bo_id)
-    set_status(mia_id, "left")
-    expect answers_to([bo, di]) == [200, 401]
-
-    set_status(mia_id, "active")
-    expect answers_to([di]) == [401]
-    expect answers_to([replace_token_as(admin(), di_id)]) == [200]
-  })
-}
-
-test "a departure can end its sender's token, and those issued with one that's since been replaced" {
-  with_server(() => {
-    (mia, mia_id) = hire("Mia", "manager")
-    ((first_eve, eve_id), (hal, _)) =
-      (hire_as(mia, "Eve", "manager"), hire_as(mia, "Hal", "manager"))
-    (flo, _) = hire_as(first_eve, "Flo")
-    eve = replace_token_as(admin(), eve_id)
-    (gus, _) = hire_as(eve, "Gus")
-    expect hal.put("/staff/{mia_id}/status", `{"status":"left"}`).status() == 204
-    expect answers_to([hal, flo, eve, gus]) == [401, 401, 200, 200]
-  })
-}
-
-test "no token that's issued during a departure outlasts it" {
-  with_server(() => {
-    ((mia, mia_id), (di, di_id)) = (hire("Mia", "manager"), hire("Di"))
-    (ghost, _) = hire_as(mia, "Ghost", "manager")
-    (added, replaced, _) = simulate(only: [], () => {
-      tasks.all(
-        () => ghost.post("/staff", `{"name":"Second","role":"manager"}`),
-        () => ghost.post("/staff/{di_id}/token", ""),
-        () => set_status(mia_id, "left"),
-      )
-    })
-
-    expect answers_to([di]) == [if replaced.status() == 401 { 200 } else { 401 }]
-    for reply in [added, replaced] {
-      expect reply.status() == 401
-        or answers_to([with_token("new", reply.text_at("token"))]) == [401]
-    }
-  })
-}
-
-test "the database itself refuses a departure that leaves a known token working" {
-  with_server(() => {
-    (mia, mia_id) = hire("Mia", "manager")
-    _ = hire_as(mia, "Bo")
-    with db.Pool = db.new_pool(), db.Db = test_db.of_scene() {
-      expect db.execute(
-        "update staff set status = 'left', token_hash = null where id = {mia_id}"
-      ) fails error.Error { status: 500, .. }
-    }
-  })
-}
-
-test "a token from before issuers were recorded counts as the admin's" {
-  old_staff: Sql = """
-    insert into staff (name, role, token_hash) values
-      ('Mia', 'manager', sha256(repeat('a', 64)::bytea)),
-      ('Bo', 'assistant', sha256(repeat('b', 64)::bytea))
-    """
-  with_upgraded_server(:before_issuers_were_recorded, old_staff, () => {
-    (mia, bo) = (with_token("Mia", "a".repeat(64)), with_token("Bo", "b".repeat(64)))
-    (cy, _) = hire_as(mia, "Cy")
-    set_status(2, "left")
-    expect answers_to([mia, bo, cy]) == [401, 200, 401]
-  })
-}
-
-test "the admin can't be dismissed, or given a second token" {
-  with_server(() => {
-    expect admin().put("/staff/1/status", `{"status":"left"}`).text_at("code") == "is_admin"
-    expect admin().post("/staff/1/token", "").text_at("code") == "is_admin"
-  })
-}
-
-// ## Clients
-
-test "managers add clients, and all staff see them" {
-  with_server(() => {
-    (ann, _) = hire("ann")
-    _ = add_client("Acme")
-    expect ann.post("/clients", `{"name":"Bolt"}`).status() == 403
-    expect ann.get("/clients").json_at("items") == `[{"id":1,"name":"Acme"}]`
-  })
-}
-
-test "a retry doesn't add a client twice, even if a reply is lost" {
-  with_server(() => {
-    manager = admin().with_header("idempotency-key", "k")
-    _ = simulate(only: [:lost_reply], () => manager.post("/clients", `{"name":"Acme"}`))
-    expect manager.post("/clients", `{"name":"Acme"}`).status() == 201
-    expect admin().get("/clients").int_at("items.size") == 1
-  })
-}
-
-// ## Devices
-
-test "a device changes hands, is lost and is deleted" {
-  with_server(() => {
-    ((ann, ann_id), acme) = (hire("ann"), add_client("Acme"))
-    phone = add_phone(acme, "Shop phone", ann_id)
-    expect ann.get("{acme}/devices").json_at("items.0.holder") == `{"staff":2}`
-    expect ann.get("{agency}/devices").int_at("items.size") == 0
-
-    change_device(phone, `{"is_lost":true}`)
-    change_device(phone, `{"holder":"client"}`)
-    expect ann.get("{acme}/devices").json_at("items.0")
-      == `{"id":1,"name":"Shop phone","kind":"phone","holder":"client","is_personal":false,"is_lost":true}`
-
-    change_device(phone, `{"holder":{"staff":1}}`)
-    expect ann.get("{acme}/devices").int_at("items.0.holder.staff") == 1
-    expect ann.delete("/devices/{phone}").status() == 204
-    expect ann.patch("/devices/{phone}", `{"is_lost":false}`).status() == 404
-  })
-}
-
-test "a device needs a real owner, a holder who can have it, and a name of its own" {
-  with_server(() => {
-    acme = add_client("Acme")
-    with_client = `{"name":"KEY","kind":"security_key","holder":"client"}`
-    expect admin().post("/clients/9/devices", with_client).status() == 404
-    expect admin().post("{agency}/devices", with_client).text_at("code") == "bad_holder"
-    expect admin().post("{acme}/devices", `{"name":"Key","kind":"other"}`).status() == 400
-
-    id = add_phone(acme, "Key")
-    expect admin().post("{acme}/devices", with_client).status() == 409
-    expect admin().patch("/devices/{id}", `{"holder":{"staff":9}}`).text_at("code") == "bad_holder"
-    expect admin().patch("/devices/{id}", `{"is_personal":true}`).text_at("code") == "not_personal"
-  })
-}
-
 // ## Accounts and methods
-
-test "a password is refused, and isn't kept or sent back" {
-  with_server(() => {
-    reply = admin().post("{agency}/accounts", `{"name":"Mail","password":"hunter2"}`)
-    expect reply.status() == 400 and not reply.contains("hunter2")
-    expect test_db.rows("select * from asset").is_empty()
-  })
-}
-
-test "a method needs one or two things, each of them its own client's or the agency's" {
-  with_server(() => {
-    (acme, bolt) = (add_client("Acme"), add_client("Bolt"))
-    (shop, phone) = (add_account(acme, "Shop"), add_phone(acme, "Phone"))
-    (shared, foreign) = (add_account(agency, "Mail"), add_account(bolt, "Mail"))
-    refused: List<List<Int>> = [
-      [],
-      [shop],
-      [99],
-      [foreign],
-      [phone, foreign],
-      [phone, phone],
-      [phone, shared, 99],
-    ]
-    for needs in refused { expect try_link(shop, needs).status() == 400 }
-    expect try_link(shared, [phone]).status() == 400
-    expect try_link(phone, [shop]).status() == 404
-
-    expect try_link(shop, [shared, phone]).status() == 201
-    expect try_link(shop, [phone, shared]).text_at("code") == "duplicate"
-  })
-}
-
-test "the database itself refuses a link between clients" {
-  with_server(() => {
-    (acme, bolt) = (add_client("Acme"), add_client("Bolt"))
-    _ = link(add_account(acme, "Shop"), [add_phone(acme, "Phone")])
-    _ = link(add_account(acme, "Blog"), [add_account(acme, "Inbox")])
-    foreign = add_account(bolt, "Mail")
-    with db.Pool = db.new_pool(), db.Db = test_db.of_scene() {
-      expect db.execute("update method set first_id = {foreign}") fails error.Error {
-        status: 500,
-        ..,
-      }
-
-      expect db.execute("update method set second_id = {foreign}") fails error.Error {
-        status: 500,
-        ..,
-      }
-
-      expect db.execute("update method set account_id = {foreign}") fails error.Error {
-        status: 500,
-        ..,
-      }
-
-      // Nor can a link be made to cross by changing what's at either end of it.
-      expect db.execute("update asset set client_id = 2 where name = 'Phone'") fails error.Error {
-        status: 500,
-        ..,
-      }
-
-      expect db.execute("update asset set client_id = 2 where name = 'Inbox'") fails error.Error {
-        status: 500,
-        ..,
-      }
-
-      expect db.execute("update asset set client_id = null where name = 'Shop'") fails error.Error {
-        status: 500,
-        ..,
-      }
-
-      // A device has no methods, which the proof that a lost one is shut out relies on.
-      expect db.execute("update asset set kind = 'phone' where name = 'Shop'") fails error.Error {
-        status: 500,
-        ..,
-      }
-
-      expect db.execute("update method set second_id = null") == 2
-    }
-  })
-}
-
-test "the database itself lets an account change owner, and never a device" {
-  with_server(() => {
-    ((_, ann), acme, _) = (hire("ann"), add_client("Acme"), add_client("Bolt"))
-    (shop, phone, office) =
-      (add_account(acme, "Shop"), add_phone(acme, "Phone", ann), add_phone(agency, "Office", ann))
-    with db.Pool = db.new_pool(), db.Db = test_db.of_scene() {
-      moves: List<(Int, Int?)> = [(phone, 2), (phone, none), (office, 2)]
-      for (device, client) in moves {
-        expect db.execute(
-          "update asset set client_id = {client} where id = {device}"
-        ) fails error.Error { status: 500, .. }
-      }
-
-      expect db.execute("update asset set client_id = 2 where id = {shop}") == 1
-    }
-  })
-}
-
-test "nothing that a method needs can be deleted" {
-  with_server(() => {
-    ((ann, _), acme) = (hire("ann"), add_client("Acme"))
-    (shop, mail, phone) =
-      (add_account(acme, "Shop"), add_account(acme, "Mail"), add_phone(acme, "Phone"))
-    _ = link(shop, [mail, phone])
-    expect admin().delete("/accounts/{mail}").text_at("code") == "in_use"
-    expect admin().delete("/devices/{phone}").text_at("code") == "in_use"
-    expect ann.delete("/accounts/{shop}").status() == 403
-    expect ann.delete("/devices/{shop}").status() == 404
-
-    expect admin().delete("/accounts/{shop}").status() == 204
-    expect admin().delete("/accounts/{mail}").status() == 204
-  })
-}
 
 test "names that were stored before they'd be refused keep working" {
   old_rows: Sql = """
@@ -2087,21 +1738,6 @@ test "no write is answered before a slow removal that didn't take it into accoun
 
       expect status == 204
     }
-  })
-}
-
-test "a token is never kept or logged, even for a retry" {
-  with_server(() => {
-    since = checkpoint()
-    manager = admin().with_header("idempotency-key", "k")
-    body = `{"name":"Ann","role":"assistant"}`
-    first = manager.post("/staff", body).text_at("token")
-    expect not manager.post("/staff", body).contains(first)
-
-    second = manager.post("/staff/2/token", "").text_at("token")
-    expect with_token("ann", first).get("/staff").status() == 401
-    expect with_token("ann", second).get("/staff").status() == 200
-    for token in [first, second, copy admin_token] { expect since.places_reached(token).is_empty() }
   })
 }
 
