@@ -11,13 +11,15 @@ import server/scenarios {
 }
 import server/test_db
 import server/two_worlds
+import ./helpers/agencies { SmallAgency, set_up_small_agency, set_up_tangled_agency }
 import ./helpers/replies {
   all_records, counts_json, instructions_for, names_in, rehearse, standings_of, texts_in,
   weak_points_of,
 }
 import ./helpers/requests {
   acme_path, add_account, add_client, add_phone, admin, agency, birch_path, change_device, follow,
-  hire, link, move, refusal_of_move, set_status, try_add_account, try_link, try_move, try_rename,
+  hire, link, move, refusal_of_move, set_status, try_add_account, try_link, try_link_as, try_move,
+  try_rename,
 }
 import ./mirror { Mirror }
 import ./model
@@ -518,41 +520,6 @@ test "the overview shows each client that a lost phone affects" {
 
 // ## Rehearsals
 
-// Returns a client that's signed in as Ann, who is person 2. Bo is person 3.
-fn set_up_acme_and_birch() -> TestClient {
-  ((assistant, ann), (_, bo)) = (hire("Ann"), hire("Bo"))
-  (acme, birch) = (add_client("Acme"), add_client("Birch"))
-  anns = add_phone(agency, "Ann mobile", ann, is_personal: true)
-  (office, shared) = (add_phone(agency, "Office", bo), add_account(agency, "Shared"))
-  mobile = add_phone(acme, "Mobile")
-  key = admin()
-    .post("{acme}/devices", `{"name":"Key","kind":"security_key","holder":{"staff":2}}`)
-    .int_at("id")
-  (mail, shop, bank) =
-    (add_account(acme, "Mail"), add_account(acme, "Shop"), add_account(acme, "Bank"))
-  (domain, ads) = (add_account(acme, "Domain"), add_account(acme, "Ads"))
-  (phone, blog) = (add_phone(birch, "Phone"), add_account(birch, "Blog"))
-  expect [anns, office, shared, mobile, key, mail, shop, bank, domain, ads, phone, blog]
-    == [1, 2, 3, 4, 5, 6, 7, 8, 9, 10, 11, 12]
-
-  for (account, need) in [
-    (shared, anns),
-    (shared, office),
-    (mail, anns),
-    (mail, shop),
-    (shop, mail),
-  ] {
-    _ = link(account, [need])
-  }
-
-  _ = link(bank, [mail, mobile])
-  for (account, need) in [(domain, key), (domain, anns), (ads, shared), (blog, phone)] {
-    _ = link(account, [need])
-  }
-
-  assistant
-}
-
 // The body of a rehearsal's reply, as it would be with no `supposing`.
 fn without_supposing(reply: Reply) -> Text {
   reply.body.replace(",\"supposing\":{reply.json_at("supposing")}", "")
@@ -560,7 +527,7 @@ fn without_supposing(reply: Reply) -> Text {
 
 test "a departure can be rehearsed, which changes nothing and gives the list that the real one does" {
   with_server(() => {
-    ann = set_up_acme_and_birch()
+    ann = set_up_tangled_agency()
     before = all_records()
     leaving = rehearse("leaving=2")
     expect names_in(leaving, "at_risk") == "Mail, Shop, Bank, Domain"
@@ -591,7 +558,7 @@ test "a departure can be rehearsed, which changes nothing and gives the list tha
 
 test "a loss can be supposed along with a departure, and another client's makes no difference" {
   with_server(() => {
-    _ = set_up_acme_and_birch()
+    _ = set_up_tangled_agency()
     list = rehearse("leaving=2,2&lost=11,4")
     expect list.json_at("supposing") == `{"leaving":[2],"left":[],"lost":[4,11]}`
     expect names_in(list, "at_risk") == "Mail, Shop, Domain"
@@ -606,7 +573,7 @@ test "a loss can be supposed along with a departure, and another client's makes 
 
 test "supposing that someone is leaving doesn't undo their having left" {
   with_server(() => {
-    _ = set_up_acme_and_birch()
+    _ = set_up_tangled_agency()
     (left, both) = (without_supposing(rehearse("left=2")), rehearse("leaving=2&left=2"))
     expect both.json_at("supposing") == `{"leaving":[2],"left":[2],"lost":[]}`
     expect without_supposing(both) == left
@@ -628,7 +595,7 @@ test "a manager may suppose their own departure, and keeps their token" {
 
 test "rehearsals and plain requests at the same time don't affect one another" {
   with_server(() => {
-    _ = set_up_acme_and_birch()
+    _ = set_up_tangled_agency()
     queries: List<Text> = ["leaving=2", "", "left=3&lost=4"]
     alone = queries.map(query => rehearse(query).body)
     expect simulate(only: [], () => tasks.map_index(3, at => rehearse(queries[at]).body)) == alone
@@ -637,7 +604,7 @@ test "rehearsals and plain requests at the same time don't affect one another" {
 
 test "a rehearsed list can be followed while nobody is leaving" {
   with_server(() => {
-    _ = set_up_acme_and_birch()
+    _ = set_up_tangled_agency()
     follow(acme_path, rehearse("leaving=2"), () => {
       expect standings_of(acme_path) == "Mail safe, Shop safe, Bank safe, Domain safe, Ads safe"
     })
@@ -649,7 +616,7 @@ test "a rehearsed list can be followed while nobody is leaving" {
 
 test "the overview can be rehearsed, a page at a time" {
   with_server(() => {
-    _ = set_up_acme_and_birch()
+    _ = set_up_tangled_agency()
     whole = admin().get("/handovers?leaving=2")
     expect whole.json_at("supposing") == `{"leaving":[2],"left":[],"lost":[]}`
     expect whole.json_at("agency") == counts_json(0, 0, 1, 0)
@@ -680,7 +647,7 @@ test "a rehearsal is refused unless it's well formed, could happen and comes fro
     "/agency/weak-points",
   )
   with_server(() => {
-    ann = set_up_acme_and_birch()
+    ann = set_up_tangled_agency()
     hundred = "2" + ",3".repeat(99)
     refused: List<Text> = [
       "leaving=",
@@ -734,7 +701,7 @@ test "a rehearsal is refused unless it's well formed, could happen and comes fro
 
 test "weak points show what hangs on one person or device, now or with something supposed" {
   with_server(() => {
-    ann = set_up_acme_and_birch()
+    ann = set_up_tangled_agency()
     expect weak_points_of(acme_path)
       == ["Ann 4: Mail, Shop, Bank, Domain", "Ann mobile 3: Mail, Shop, Bank", "Mobile 1: Bank"]
     expect texts_in(admin().get("{acme_path}/weak-points"), "devices", "owner")
@@ -789,28 +756,18 @@ test "a person is a weak point when their devices only cover for each other" {
 
 // ## Moving an account
 
-// Ann is person 2, and her phone is device 1.
-type Filed { ann: TestClient, inbox: Int, mobile: Int, shop: Int, blog: Int }
-
-fn set_up_misfiled() -> Filed {
-  ((ann, ann_id), acme, birch) = (hire("Ann"), add_client("Acme"), add_client("Birch"))
-  anns = add_phone(agency, "Ann mobile", ann_id, is_personal: true)
-  (inbox, mobile) = (add_account(agency, "Inbox"), add_phone(acme, "Mobile"))
-  (shop, blog) = (add_account(acme, "Shop"), add_account(acme, "Blog"))
-  expect [anns, inbox, mobile, shop, blog, add_phone(birch, "Phone")] == [1, 2, 3, 4, 5, 6]
-  expect [link(inbox, [anns]), link(shop, [inbox]), link(blog, [anns])] == [1, 2, 3]
-  Filed { ann, inbox, mobile, shop, blog }
-}
+// An account's `methods`, as they're listed when it has just this one.
+fn one_method(id: Int, need: Int) -> Text { "[\{\"id\":{id},\"needs\":[{need}]}]" }
 
 test "an account moves to another client with its methods, and moving it again changes nothing" {
   with_server(() => {
-    Filed { blog, .. } = set_up_misfiled()
+    SmallAgency { anns_phone, blog, blog_by_ann, .. } = set_up_small_agency()
     expect weak_points_of(acme_path) == ["Ann 2: Shop, Blog", "Ann mobile 2: Shop, Blog"]
     expect weak_points_of(birch_path).is_empty()
 
     move(blog, birch_path)
     expect admin().get("{birch_path}/accounts").json_at("items")
-      == `[{"id":5,"name":"Blog","standing":"safe","methods":[{"id":3,"needs":[1]}]}]`
+      == "[\{\"id\":{blog},\"name\":\"Blog\",\"standing\":\"safe\",\"methods\":{one_method(blog_by_ann, anns_phone)}}]"
     expect standings_of(acme_path) == "Shop safe"
     expect weak_points_of(acme_path) == ["Ann 1: Shop", "Ann mobile 1: Shop"]
     expect weak_points_of(birch_path) == ["Ann 1: Blog", "Ann mobile 1: Blog"]
@@ -823,16 +780,17 @@ test "an account moves to another client with its methods, and moving it again c
 
 test "a moved account is on its new owner's list, and keeps its last way in" {
   with_server(() => {
-    move(set_up_misfiled().blog, birch_path)
-    list = admin().get("{birch_path}/handover?leaving=2")
+    SmallAgency { ann_id, blog, blog_by_ann, .. } = set_up_small_agency()
+    move(blog, birch_path)
+    list = admin().get("{birch_path}/handover?leaving={ann_id}")
     expect names_in(list, "at_risk") == "Blog"
     expect texts_in(list, "steps", "instruction") == [
       "Sign in to ‘Blog’, and add recovery by ‘Phone’.",
       "Sign in to ‘Blog’, and remove recovery by the agency's ‘Ann mobile’.",
     ]
-    expect list.int_at("steps.1.method_id") == 3
+    expect list.int_at("steps.1.method_id") == blog_by_ann
 
-    refused = admin().delete("/methods/3")
+    refused = admin().delete("/methods/{blog_by_ann}")
     expect refused.status() == 409 and refused.text_at("code") == "last_way_in"
     follow(birch_path, list, () => { expect standings_of(birch_path) == "Blog safe" })
   })
@@ -846,8 +804,8 @@ fn accounts_and_lists() -> List<Text> {
 
 test "the agency's mailbox moves to the one client that it recovers, and back again" {
   with_server(() => {
-    Filed { inbox, .. } = set_up_misfiled()
-    set_status(2, "leaving")
+    SmallAgency { ann_id, inbox, inbox_by_ann, blog_by_ann, .. } = set_up_small_agency()
+    set_status(ann_id, "leaving")
     overview = admin().get("/handovers")
     expect overview.json_at("agency") == counts_json(1, 0, 3, 0)
     expect overview.json_at("clients.0.counts") == counts_json(2, 0, 4, 0)
@@ -863,7 +821,8 @@ test "the agency's mailbox moves to the one client that it recovers, and back ag
       "Sign in to ‘Inbox’, and remove recovery by the agency's ‘Ann mobile’.",
       "Sign in to ‘Blog’, and remove recovery by the agency's ‘Ann mobile’.",
     ]
-    expect (list.int_at("steps.2.method_id"), list.int_at("steps.3.method_id")) == (1, 3)
+    expect (list.int_at("steps.2.method_id"), list.int_at("steps.3.method_id"))
+      == (inbox_by_ann, blog_by_ann)
 
     move(inbox, agency)
     expect accounts_and_lists() == before
@@ -872,7 +831,8 @@ test "the agency's mailbox moves to the one client that it recovers, and back ag
 
 test "an account that moves to the agency frees its name" {
   with_server(() => {
-    move(set_up_misfiled().blog, agency)
+    SmallAgency { blog, .. } = set_up_small_agency()
+    move(blog, agency)
     expect standings_of(agency) == "Inbox safe, Blog safe"
     expect weak_points_of(agency) == ["Ann 2: Inbox, Blog", "Ann mobile 2: Inbox, Blog"]
     expect admin().post("{acme_path}/accounts", `{"name":"Blog"}`).status() == 201
@@ -882,11 +842,11 @@ test "an account that moves to the agency frees its name" {
 test "an account can't move to an owner who uses its name, in any case" {
   owner = each(birch_path, agency)
   with_server(() => {
-    Filed { blog, .. } = set_up_misfiled()
-    device = add_phone(owner, "BLOG", 2)
+    SmallAgency { ann_id, anns_phone, blog, blog_by_ann, .. } = set_up_small_agency()
+    device = add_phone(owner, "BLOG", ann_id)
     expect refusal_of_move(blog, owner).text_at("code") == "name_taken"
     expect admin().get("{acme_path}/accounts").json_at("items.1.methods")
-      == `[{"id":3,"needs":[1]}]`
+      == one_method(blog_by_ann, anns_phone)
 
     change_device(device, `{"name":"Tablet"}`)
     move(blog, owner)
@@ -896,8 +856,8 @@ test "an account can't move to an owner who uses its name, in any case" {
 test "an account can't move away from a client's thing that it needs" {
   owner = each(birch_path, agency)
   with_server(() => {
-    Filed { mobile, shop, blog, .. } = set_up_misfiled()
-    (office, lost) = (add_phone(agency, "Office", 2), add_phone(acme_path, "Lost"))
+    SmallAgency { ann_id, mobile, shop, blog, .. } = set_up_small_agency()
+    (office, lost) = (add_phone(agency, "Office", ann_id), add_phone(acme_path, "Lost"))
     change_device(lost, `{"is_lost":true}`)
     clients_things: List<List<Int>> = [[mobile], [shop], [mobile, office], [office, lost]]
     for needs in clients_things {
@@ -915,7 +875,7 @@ test "an account can't move away from a client's thing that it needs" {
 
 test "an account that only its client's phone recovers can move by way of the agency's, and stays safe" {
   with_server(() => {
-    Filed { mobile, .. } = set_up_misfiled()
+    SmallAgency { mobile, birchs_phone, .. } = set_up_small_agency()
     (forum, office) =
       (add_account(acme_path, "Forum"), add_phone(agency, "Office", access.admin_id))
     by_mobile = link(forum, [mobile])
@@ -926,7 +886,7 @@ test "an account that only its client's phone recovers can move by way of the ag
     move(forum, birch_path)
     expect standings_of(birch_path) == "Forum safe"
 
-    _ = link(forum, [6])
+    _ = link(forum, [birchs_phone])
     expect admin().delete("/methods/{by_office}").status() == 204
     expect weak_points_of(birch_path) == ["Phone 1: Forum"]
   })
@@ -934,12 +894,12 @@ test "an account that only its client's phone recovers can move by way of the ag
 
 test "an account can't move to a client while it recovers anyone else's" {
   with_server(() => {
-    Filed { inbox, .. } = set_up_misfiled()
+    SmallAgency { anns_phone, inbox, shop, shop_by_inbox, .. } = set_up_small_agency()
     expect refusal_of_move(inbox, birch_path).text_at("error")
-      == "Method 2 needs this to recover account 4, which isn't that client's."
+      == "Method {shop_by_inbox} needs this to recover account {shop}, which isn't that client's."
 
     // The agency counts too, since any client's chain may pass through its accounts.
-    ways: List<List<Int>> = [[inbox], [1, inbox]]
+    ways: List<List<Int>> = [[inbox], [anns_phone, inbox]]
     for owner in [birch_path, agency] {
       for needs in ways {
         other = add_account(owner, "Other")
@@ -956,7 +916,7 @@ test "an account can't move to a client while it recovers anyone else's" {
 
 test "a move is refused unless it's well formed, names an account and comes from a manager" {
   with_server(() => {
-    Filed { ann, mobile, blog, .. } = set_up_misfiled()
+    SmallAgency { ann, mobile, blog, .. } = set_up_small_agency()
     (before, path) = (all_records(), "/accounts/{blog}/owner")
     expect ann.put(path, `{"owner":"agency"}`).status() == 403
     expect anonymous().put(path, `{"owner":"agency"}`).status() == 401
@@ -995,7 +955,7 @@ test "a move is refused unless it's well formed, names an account and comes from
 test "of a move and a new method that would mix two clients' things, only one is accepted" {
   is_needed = each(true, false)
   with_server(() => {
-    Filed { mobile, shop, blog, .. } = set_up_misfiled()
+    SmallAgency { mobile, shop, blog, .. } = set_up_small_agency()
     (account, need) = if is_needed { (shop, blog) } else { (blog, mobile) }
     statuses = simulate(only: [], () => {
       tasks.all(() => try_move(blog, birch_path).status(), () => try_link(account, [need]).status())
@@ -1007,10 +967,11 @@ test "of a move and a new method that would mix two clients' things, only one is
 }
 
 test "a read during a move sees it either done or not begun" {
-  path = each("/clients/1/accounts", "/clients/1/weak-points", "/handovers?leaving=2")
+  route = each("/clients/1/accounts", "/clients/1/weak-points", "/handovers?leaving=ANN")
   (source, target) = each((agency, acme_path), (acme_path, agency))
   with_server(() => {
-    Filed { inbox, .. } = set_up_misfiled()
+    SmallAgency { ann_id, inbox, .. } = set_up_small_agency()
+    path = route.replace("ANN", "{ann_id}")
     move(inbox, source)
     before = admin().get(path).body
     (during, _) = simulate(only: [], () => {
@@ -1044,11 +1005,12 @@ test "an account can't move to an owner with 2,000 devices and accounts, but can
   // Birch starts with one of those, and the agency with two.
   (owner, room) = each((birch_path, 1_999), (agency, 1_998))
   with_server(() => {
-    Filed { blog, .. } = set_up_misfiled()
+    SmallAgency { blog, birchs_phone, .. } = set_up_small_agency()
     fill(owner, accounts: room, methods: 0)
+    first_filler = birchs_phone + 1
     expect refusal_of_move(blog, owner).text_at("code") == "quota"
 
-    expect admin().delete("/accounts/7").status() == 204
+    expect admin().delete("/accounts/{first_filler}").status() == 204
     move(blog, owner)
     move(blog, owner)
     expect admin().post("{owner}/accounts", `{"name":"More"}`).text_at("code") == "quota"
@@ -1062,14 +1024,15 @@ test "an account moves only if all of its methods fit in the new owner's 10,000"
   set_time_limit(2m)
   (owner, room) = each((birch_path, 10_000), (agency, 9_999))
   with_server(() => {
-    Filed { inbox, blog, .. } = set_up_misfiled()
+    SmallAgency { inbox, blog, blog_by_ann, .. } = set_up_small_agency()
     fill(owner, accounts: 200, methods: room)
     expect refusal_of_move(blog, owner).text_at("code") == "quota"
     empty = add_account(acme_path, "No methods")
     move(empty, owner)
 
     // There's now room for one method, and not for two.
-    expect admin().post("/methods/4/write-off", "").status() == 204
+    first_filler = blog_by_ann + 1
+    expect admin().post("/methods/{first_filler}/write-off", "").status() == 204
     second = link(blog, [inbox])
     expect refusal_of_move(blog, owner).text_at("code") == "quota"
     expect admin().delete("/methods/{second}").status() == 204
@@ -1085,7 +1048,7 @@ test "an account moves only if all of its methods fit in the new owner's 10,000"
 test "when two accounts are moved into the last place at once, one is refused" {
   set_time_limit(2m)
   with_server(() => {
-    Filed { shop, blog, .. } = set_up_misfiled()
+    SmallAgency { shop, blog, .. } = set_up_small_agency()
     fill(birch_path, accounts: 1_998, methods: 0)
     statuses = simulate(only: [], () => {
       tasks.map([shop, blog], account => try_move(account, birch_path).status())
@@ -1100,41 +1063,41 @@ test "when two accounts are moved into the last place at once, one is refused" {
 
 test "someone who's leaving can report a loss, but can't clear the warnings about herself" {
   with_server(() => {
-    Filed { ann, blog, .. } = set_up_misfiled()
-    set_status(2, "leaving")
+    SmallAgency { ann, ann_id, anns_phone, blog, birchs_phone, .. } = set_up_small_agency()
+    set_status(ann_id, "leaving")
     for patch in [
       `{"holder":{"staff":1}}`,
       `{"is_personal":false}`,
       `{"is_lost":true,"holder":{"staff":1}}`,
     ] {
-      expect (patch, ann.patch("/devices/1", patch).status()) == (patch, 403)
+      expect (patch, ann.patch("/devices/{anns_phone}", patch).status()) == (patch, 403)
     }
 
     expect ann.patch("/accounts/{blog}", `{"name":"Diary"}`).status() == 403
-    expect ann.delete("/devices/6").status() == 403
+    expect ann.delete("/devices/{birchs_phone}").status() == 403
     list = admin().get("{acme_path}/handover")
     expect names_in(list, "at_risk") == "Shop, Blog" and list.int_at("steps.size") == 4
 
-    expect ann.patch("/devices/1", `{"is_lost":true}`).status() == 204
-    expect ann.patch("/devices/1", `{"is_lost":false}`).status() == 403
+    expect ann.patch("/devices/{anns_phone}", `{"is_lost":true}`).status() == 204
+    expect ann.patch("/devices/{anns_phone}", `{"is_lost":false}`).status() == 403
     expect standings_of(acme_path) == "Shop locked_out, Blog locked_out"
 
-    set_status(2, "active")
-    expect ann.patch("/devices/1", `{"is_lost":false}`).status() == 204
+    set_status(ann_id, "active")
+    expect ann.patch("/devices/{anns_phone}", `{"is_lost":false}`).status() == 204
   })
 }
 
 test "someone who's leaving can read and add, but can't remove the method that needs her phone" {
   with_server(() => {
-    Filed { ann, blog, .. } = set_up_misfiled()
-    set_status(2, "leaving")
+    SmallAgency { ann, ann_id, anns_phone, mobile, blog, blog_by_ann, .. } = set_up_small_agency()
+    set_status(ann_id, "leaving")
     expect ann.get("{acme_path}/accounts").status() == 200
     forum = ann.post("{acme_path}/accounts", `{"name":"Forum"}`)
     expect forum.status() == 201
-    expect ann.post("/accounts/{forum.int_at("id")}/methods", `{"needs":[1]}`).status() == 201
-    expect ann.post("/accounts/{blog}/methods", `{"needs":[3]}`).status() == 201
+    expect try_link_as(ann, forum.int_at("id"), [anns_phone]).status() == 201
+    expect try_link_as(ann, blog, [mobile]).status() == 201
 
-    expect ann.delete("/methods/3").status() == 403
+    expect ann.delete("/methods/{blog_by_ann}").status() == 403
     expect instructions_for(acme_path)
       .has("Sign in to ‘Blog’, and remove recovery by the agency's ‘Ann mobile’.")
   })
@@ -1142,21 +1105,21 @@ test "someone who's leaving can read and add, but can't remove the method that n
 
 test "a manager who's leaving can read the lists, but can't manage" {
   with_server(() => {
-    Filed { ann, blog, .. } = set_up_misfiled()
+    SmallAgency { ann, ann_id, blog, blog_by_ann, .. } = set_up_small_agency()
     (meg, id) = hire("Meg", "manager")
     set_status(id, "leaving")
     for path in ["/handovers", "/clients/1/handover", "/clients/1/weak-points"] {
       expect meg.get(path).status() == 200
     }
 
-    for person in [id, 2] {
+    for person in [id, ann_id] {
       expect meg.put("/staff/{person}/status", `{"status":"active"}`).status() == 403
     }
 
     expect meg.post("/staff", `{"name":"Bo","role":"assistant"}`).status() == 403
     expect meg.post("/clients", `{"name":"Core"}`).status() == 403
-    expect meg.post("/staff/2/token", "").status() == 403
-    expect meg.post("/methods/3/write-off", "").status() == 403
+    expect meg.post("/staff/{ann_id}/token", "").status() == 403
+    expect meg.post("/methods/{blog_by_ann}/write-off", "").status() == 403
     expect meg.put("/accounts/{blog}/owner", `{"owner":"agency"}`).status() == 403
     expect meg.delete("/accounts/{blog}").status() == 403
     expect ann.get("/staff").text_at("items.2.status") == "leaving"
@@ -1167,17 +1130,18 @@ test "a manager who's leaving can read the lists, but can't manage" {
 
 test "an assistant can't drop a last way in while its phone is marked as lost" {
   with_server(() => {
-    Filed { ann, mobile, blog, .. } = set_up_misfiled()
-    expect ann.patch("/devices/1", `{"is_lost":true}`).status() == 204
-    for method in [3, 2] {
+    SmallAgency { ann, anns_phone, mobile, blog, shop_by_inbox, blog_by_ann, .. } =
+      set_up_small_agency()
+    expect ann.patch("/devices/{anns_phone}", `{"is_lost":true}`).status() == 204
+    for method in [blog_by_ann, shop_by_inbox] {
       refusal = ann.delete("/methods/{method}")
       expect refusal.status() == 409 and refusal.text_at("code") == "last_way_in"
       expect refusal.text_at("error").ends_with("Add another method, or ask a manager.")
     }
 
-    expect ann.post("/accounts/{blog}/methods", "\{\"needs\":[{mobile}]}").status() == 201
-    expect ann.delete("/methods/3").status() == 204
-    expect admin().delete("/methods/2").status() == 204
+    expect try_link_as(ann, blog, [mobile]).status() == 201
+    expect ann.delete("/methods/{blog_by_ann}").status() == 204
+    expect admin().delete("/methods/{shop_by_inbox}").status() == 204
     expect standings_of(acme_path) == "Shop locked_out, Blog safe"
   })
 }
@@ -1185,16 +1149,17 @@ test "an assistant can't drop a last way in while its phone is marked as lost" {
 // ## Methods that need two things
 
 test "a step warns that its one phone stands in for two things" {
-  (query, opening) =
-    each(("leaving=2", "Sign in to ‘Bank’"), ("lost=1", "Ask the provider to restore ‘Bank’"))
+  (is_lost, opening) =
+    each((false, "Sign in to ‘Bank’"), (true, "Ask the provider to restore ‘Bank’"))
   with_server(() => {
-    Filed { mobile, .. } = set_up_misfiled()
+    SmallAgency { ann_id, anns_phone, mobile, .. } = set_up_small_agency()
+    query = if is_lost { "lost={anns_phone}" } else { "leaving={ann_id}" }
     key = admin()
       .post("{acme_path}/devices", `{"name":"Key","kind":"security_key","holder":"client"}`)
       .int_at("id")
     before = texts_in(rehearse(query), "steps", "instruction")
     bank = add_account(acme_path, "Bank")
-    _ = link(bank, [1, key])
+    _ = link(bank, [anns_phone, key])
     removal = "Sign in to ‘Bank’, and remove recovery by the agency's ‘Ann mobile’ with ‘Key’."
     warned = "{opening}, and add recovery by ‘Mobile’. It has a method that needs two things, so pair the phone with a second if you can."
     expect texts_in(rehearse(query), "steps", "instruction")
@@ -1213,36 +1178,38 @@ test "names that are the same in capitals clash, in adding, renaming and moving"
   (name, other) =
     each(("Κώστας", "ΚΏΣΤΑΣ"), ("Straße", "STRASSE"), ("ışık", "IŞIK"), ("École", "éCOLE"))
   with_server(() => {
-    Filed { mobile, blog, .. } = set_up_misfiled()
+    SmallAgency { mobile, blog, .. } = set_up_small_agency()
     (account, _) = (add_account(acme_path, name), add_phone(birch_path, other))
     expect refusal_of_move(account, birch_path).text_at("code") == "name_taken"
-    expect try_add_account(acme_path, other) == 409
-    expect try_rename("/accounts/{blog}", other) == 409
-    expect try_rename("/devices/{mobile}", other) == 409
-    expect try_rename("/accounts/{account}", other) == 204
+    expect try_add_account(acme_path, other).status() == 409
+    expect try_rename("/accounts/{blog}", other).status() == 409
+    expect try_rename("/devices/{mobile}", other).status() == 409
+    expect try_rename("/accounts/{account}", other).status() == 204
   })
 }
 
 test "an accent makes a name different, and names that are only the same in lower case still clash" {
   with_server(() => {
-    Filed { blog, .. } = set_up_misfiled()
-    for name in ["Resume", "Résumé", "Straße"] { expect try_add_account(birch_path, name) == 201 }
+    SmallAgency { blog, .. } = set_up_small_agency()
+    for name in ["Resume", "Résumé", "Straße"] {
+      expect try_add_account(birch_path, name).status() == 201
+    }
 
     // The capital sharp s is its own capital, where the small one's is SS.
-    expect try_add_account(birch_path, "STRAẞE") == 409
-    expect try_rename("/accounts/{blog}", "STRAẞE") == 204
+    expect try_add_account(birch_path, "STRAẞE").status() == 409
+    expect try_rename("/accounts/{blog}", "STRAẞE").status() == 204
     expect refusal_of_move(blog, birch_path).text_at("code") == "name_taken"
   })
 }
 
 test "when an add, a rename and a move each want one name at once, only one gets it" {
   with_server(() => {
-    Filed { mobile, .. } = set_up_misfiled()
+    SmallAgency { mobile, .. } = set_up_small_agency()
     account = add_account(birch_path, "Maße")
     statuses = simulate(only: [], () => {
       tasks.all(
-        () => try_add_account(acme_path, "MASSE"),
-        () => try_rename("/devices/{mobile}", "Maſſe"),
+        () => try_add_account(acme_path, "MASSE").status(),
+        () => try_rename("/devices/{mobile}", "Maſſe").status(),
         () => try_move(account, acme_path).status(),
       )
     })
@@ -1262,16 +1229,16 @@ test "two names that were stored before they clashed keep working" {
     change_device(2, `{"is_lost":true}`)
     _ = link(3, [1])
     expect standings_of(acme_path) == "STRASSE safe"
-    expect try_add_account(acme_path, "strasse") == 409
+    expect try_add_account(acme_path, "strasse").status() == 409
 
     // Each can be sent the name that it has, but no other that clashes.
     change_device(2, `{"name":"Straße","is_lost":false}`)
-    expect try_rename("/accounts/3", "STRASSE") == 204
+    expect try_rename("/accounts/3", "STRASSE").status() == 204
     move(3, acme_path)
-    expect try_rename("/accounts/3", "Strasse") == 409
+    expect try_rename("/accounts/3", "Strasse").status() == 409
 
-    expect try_rename("/devices/2", "Spare") == 204
-    expect try_rename("/devices/2", "Straße") == 409
+    expect try_rename("/devices/2", "Spare").status() == 204
+    expect try_rename("/devices/2", "Straße").status() == 409
   })
 }
 

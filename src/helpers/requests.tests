@@ -66,16 +66,14 @@ pub fn change_device(id: Int, patch: Str) {
   expect admin().patch("/devices/{id}", patch).status() == 204
 }
 
-pub fn try_add_account(owner: Str, name: Str) -> Int {
-  admin().post("{owner}/accounts", json.object().put("name", name).finish()).status()
+pub fn try_add_account(owner: Str, name: Str) -> Reply {
+  admin().post("{owner}/accounts", json.object().put("name", name).finish())
 }
 
-pub fn add_account(owner: Str, name: Str) -> Int {
-  admin().post("{owner}/accounts", json.object().put("name", name).finish()).int_at("id")
-}
+pub fn add_account(owner: Str, name: Str) -> Int { try_add_account(owner, name).int_at("id") }
 
-pub fn try_rename(path: Str, name: Str) -> Int {
-  admin().patch(path, json.object().put("name", name).finish()).status()
+pub fn try_rename(path: Str, name: Str) -> Reply {
+  admin().patch(path, json.object().put("name", name).finish())
 }
 
 pub fn try_move(account: Int, owner: Str) -> Reply {
@@ -87,8 +85,12 @@ pub fn move(account: Int, owner: Str) { expect try_move(account, owner).status()
 
 // ## Methods
 
+pub fn try_link_as(sender: TestClient, account: Int, take needs: List<Int>) -> Reply {
+  sender.post("/accounts/{account}/methods", json.object().put("needs", needs).finish())
+}
+
 pub fn try_link(account: Int, take needs: List<Int>) -> Reply {
-  admin().post("/accounts/{account}/methods", json.object().put("needs", needs).finish())
+  try_link_as(admin(), account, needs)
 }
 
 pub fn link(account: Int, take needs: List<Int>) -> Int { try_link(account, needs).int_at("id") }
