@@ -6,21 +6,20 @@ import tasks
 import server/access_test { Customer }
 import server/db { Schema }
 import server/request_search
-import server/scenarios {
-  Reply, TestClient, anonymous, checkpoint, kill, served_routes, start, wait,
-}
+import server/scenarios { Reply, anonymous, checkpoint, kill, start, wait }
 import server/test_db
 import server/two_worlds
 import ./helpers/agencies { SmallAgency, set_up_small_agency, set_up_tangled_agency }
+import ./helpers/races { held_up, overtake, remove_slowly }
 import ./helpers/replies {
-  all_records, counts_json, instructions_for, names_in, rehearse, standings_of, texts_in,
-  weak_points_of,
+  all_records, counts_json, instructions_for, names_in, one_method, rehearse, standings_of,
+  texts_in, weak_points_of,
 }
 import ./helpers/requests {
   acme_path, add_account, add_client, add_phone, admin, agency, birch_path, change_device, follow,
-  hire, link, move, refusal_of_move, set_status, try_add_account, try_link, try_link_as, try_move,
-  try_rename,
+  hire, link, move, refusal_of_move, set_status, try_link, try_link_as, try_move,
 }
+import ./helpers/writes { every_write }
 import ./mirror { Mirror }
 import ./model
 import ./tokens
@@ -40,33 +39,6 @@ pub table OldDatabase          | migrations: Size {
 // The server starts on an old database that has these rows.
 pub fn with_upgraded_server(from: OldDatabase, rows: Sql, scene: fn()) {
   test_db.run(main, database.Migrations.steps[..from.migrations], inserts: [rows], scene)
-}
-
-// ## Accounts and methods
-
-test "names that were stored before they'd be refused keep working" {
-  old_rows: Sql = """
-    insert into staff (name, role) values (' Ann', 'assistant');
-    insert into client (name) values ('Acme ');
-    insert into asset (client_id, name, kind, holder_id)
-    values (1, 'Phone ', 'phone', 2), (1, 'a' || chr(10) || 'b', 'account', null)
-    """
-  with_upgraded_server(:before_names_were_strict, old_rows, () => {
-    _ = link(2, [1])
-    change_device(1, `{"is_lost":true}`)
-    expect admin().get("/clients/1/devices").text_at("items.0.name") == "Phone "
-    expect admin().get("/staff").text_at("items.1.name") == " Ann"
-    expect admin().get("/handovers").text_at("clients.0.name") == "Acme "
-    expect standings_of("/clients/1") == "a\nb locked_out"
-    expect instructions_for("/clients/1").has("Sign in to ‘a\nb’, and remove recovery by ‘Phone ’.")
-
-    for patch in [`{"name":"Phone "}`, `{"name":null}`] {
-      expect admin().patch("/devices/1", patch).status() == 400
-    }
-
-    change_device(1, `{"name":"Acme mail"}`)
-    expect admin().get("/clients/1/devices").text_at("items.0.name") == "Acme mail"
-  })
 }
 
 // ## Standings
@@ -187,38 +159,6 @@ test "two accounts that recover each other keep one phone, when both are removed
     expect statuses == (204, 409) or statuses == (409, 204)
     expect standings_of(owner) == "Work safe, Home safe"
   })
-}
-
-// `what_every_write_needs` holds up each of `every_write`, if it's sent with an idempotency key.
-type Locked = method(Int) | asset(Int) | what_every_write_needs
-
-// Sends a request after 100 ms, while another transaction keeps something locked for 500 ms.
-fn held_up(locked: Locked, send: concurrent fn() -> Int) -> Int {
-  tasks.all(
-    () => {
-      wait(100ms)
-      send()
-    },
-    () => with db.Pool = db.new_pool(), db.Db = test_db.of_scene() {
-      db.transaction_no_retry(tx => {
-        match locked {
-          :method(id) => _ = tx.one<Int>("select id from method where id = {id} for update")
-          :asset(id) => _ = tx.one<Int>("select id from asset where id = {id} for update")
-          :what_every_write_needs => {
-            tx.execute("lock table client, asset, method, acted_once in share mode")
-            _ = tx.one<Int>("select id from staff where id = 2 for update")
-          }
-        }
-
-        wait(500ms)
-      })
-    },
-  ).0
-}
-
-// Holds up a removal between its check and its delete, by locking the method's row for a while.
-fn remove_slowly(method: Int) -> Int {
-  held_up(:method(method), () => admin().delete("/methods/{method}").status())
 }
 
 type Mishap = lost | given_to_leaver | leaving | left | written_off
@@ -756,9 +696,6 @@ test "a person is a weak point when their devices only cover for each other" {
 
 // ## Moving an account
 
-// An account's `methods`, as they're listed when it has just this one.
-fn one_method(id: Int, need: Int) -> Text { "[\{\"id\":{id},\"needs\":[{need}]}]" }
-
 test "an account moves to another client with its methods, and moving it again changes nothing" {
   with_server(() => {
     SmallAgency { anns_phone, blog, blog_by_ann, .. } = set_up_small_agency()
@@ -826,30 +763,6 @@ test "the agency's mailbox moves to the one client that it recovers, and back ag
 
     move(inbox, agency)
     expect accounts_and_lists() == before
-  })
-}
-
-test "an account that moves to the agency frees its name" {
-  with_server(() => {
-    SmallAgency { blog, .. } = set_up_small_agency()
-    move(blog, agency)
-    expect standings_of(agency) == "Inbox safe, Blog safe"
-    expect weak_points_of(agency) == ["Ann 2: Inbox, Blog", "Ann mobile 2: Inbox, Blog"]
-    expect admin().post("{acme_path}/accounts", `{"name":"Blog"}`).status() == 201
-  })
-}
-
-test "an account can't move to an owner who uses its name, in any case" {
-  owner = each(birch_path, agency)
-  with_server(() => {
-    SmallAgency { ann_id, anns_phone, blog, blog_by_ann, .. } = set_up_small_agency()
-    device = add_phone(owner, "BLOG", ann_id)
-    expect refusal_of_move(blog, owner).text_at("code") == "name_taken"
-    expect admin().get("{acme_path}/accounts").json_at("items.1.methods")
-      == one_method(blog_by_ann, anns_phone)
-
-    change_device(device, `{"name":"Tablet"}`)
-    move(blog, owner)
   })
 }
 
@@ -1059,73 +972,6 @@ test "when two accounts are moved into the last place at once, one is refused" {
   })
 }
 
-// ## People who are leaving
-
-test "someone who's leaving can report a loss, but can't clear the warnings about herself" {
-  with_server(() => {
-    SmallAgency { ann, ann_id, anns_phone, blog, birchs_phone, .. } = set_up_small_agency()
-    set_status(ann_id, "leaving")
-    for patch in [
-      `{"holder":{"staff":1}}`,
-      `{"is_personal":false}`,
-      `{"is_lost":true,"holder":{"staff":1}}`,
-    ] {
-      expect (patch, ann.patch("/devices/{anns_phone}", patch).status()) == (patch, 403)
-    }
-
-    expect ann.patch("/accounts/{blog}", `{"name":"Diary"}`).status() == 403
-    expect ann.delete("/devices/{birchs_phone}").status() == 403
-    list = admin().get("{acme_path}/handover")
-    expect names_in(list, "at_risk") == "Shop, Blog" and list.int_at("steps.size") == 4
-
-    expect ann.patch("/devices/{anns_phone}", `{"is_lost":true}`).status() == 204
-    expect ann.patch("/devices/{anns_phone}", `{"is_lost":false}`).status() == 403
-    expect standings_of(acme_path) == "Shop locked_out, Blog locked_out"
-
-    set_status(ann_id, "active")
-    expect ann.patch("/devices/{anns_phone}", `{"is_lost":false}`).status() == 204
-  })
-}
-
-test "someone who's leaving can read and add, but can't remove the method that needs her phone" {
-  with_server(() => {
-    SmallAgency { ann, ann_id, anns_phone, mobile, blog, blog_by_ann, .. } = set_up_small_agency()
-    set_status(ann_id, "leaving")
-    expect ann.get("{acme_path}/accounts").status() == 200
-    forum = ann.post("{acme_path}/accounts", `{"name":"Forum"}`)
-    expect forum.status() == 201
-    expect try_link_as(ann, forum.int_at("id"), [anns_phone]).status() == 201
-    expect try_link_as(ann, blog, [mobile]).status() == 201
-
-    expect ann.delete("/methods/{blog_by_ann}").status() == 403
-    expect instructions_for(acme_path)
-      .has("Sign in to ‘Blog’, and remove recovery by the agency's ‘Ann mobile’.")
-  })
-}
-
-test "a manager who's leaving can read the lists, but can't manage" {
-  with_server(() => {
-    SmallAgency { ann, ann_id, blog, blog_by_ann, .. } = set_up_small_agency()
-    (meg, id) = hire("Meg", "manager")
-    set_status(id, "leaving")
-    for path in ["/handovers", "/clients/1/handover", "/clients/1/weak-points"] {
-      expect meg.get(path).status() == 200
-    }
-
-    for person in [id, ann_id] {
-      expect meg.put("/staff/{person}/status", `{"status":"active"}`).status() == 403
-    }
-
-    expect meg.post("/staff", `{"name":"Bo","role":"assistant"}`).status() == 403
-    expect meg.post("/clients", `{"name":"Core"}`).status() == 403
-    expect meg.post("/staff/{ann_id}/token", "").status() == 403
-    expect meg.post("/methods/{blog_by_ann}/write-off", "").status() == 403
-    expect meg.put("/accounts/{blog}/owner", `{"owner":"agency"}`).status() == 403
-    expect meg.delete("/accounts/{blog}").status() == 403
-    expect ann.get("/staff").text_at("items.2.status") == "leaving"
-  })
-}
-
 // ## An assistant's removals
 
 test "an assistant can't drop a last way in while its phone is marked as lost" {
@@ -1169,76 +1015,6 @@ test "a step warns that its one phone stands in for two things" {
     _ = link(bank, [mobile, key])
     steps = texts_in(rehearse(query), "steps", "instruction")
     expect steps.sorted() == (before + [removal]).sorted()
-  })
-}
-
-// ## Names that clash
-
-test "names that are the same in capitals clash, in adding, renaming and moving" {
-  (name, other) =
-    each(("Κώστας", "ΚΏΣΤΑΣ"), ("Straße", "STRASSE"), ("ışık", "IŞIK"), ("École", "éCOLE"))
-  with_server(() => {
-    SmallAgency { mobile, blog, .. } = set_up_small_agency()
-    (account, _) = (add_account(acme_path, name), add_phone(birch_path, other))
-    expect refusal_of_move(account, birch_path).text_at("code") == "name_taken"
-    expect try_add_account(acme_path, other).status() == 409
-    expect try_rename("/accounts/{blog}", other).status() == 409
-    expect try_rename("/devices/{mobile}", other).status() == 409
-    expect try_rename("/accounts/{account}", other).status() == 204
-  })
-}
-
-test "an accent makes a name different, and names that are only the same in lower case still clash" {
-  with_server(() => {
-    SmallAgency { blog, .. } = set_up_small_agency()
-    for name in ["Resume", "Résumé", "Straße"] {
-      expect try_add_account(birch_path, name).status() == 201
-    }
-
-    // The capital sharp s is its own capital, where the small one's is SS.
-    expect try_add_account(birch_path, "STRAẞE").status() == 409
-    expect try_rename("/accounts/{blog}", "STRAẞE").status() == 204
-    expect refusal_of_move(blog, birch_path).text_at("code") == "name_taken"
-  })
-}
-
-test "when an add, a rename and a move each want one name at once, only one gets it" {
-  with_server(() => {
-    SmallAgency { mobile, .. } = set_up_small_agency()
-    account = add_account(birch_path, "Maße")
-    statuses = simulate(only: [], () => {
-      tasks.all(
-        () => try_add_account(acme_path, "MASSE").status(),
-        () => try_rename("/devices/{mobile}", "Maſſe").status(),
-        () => try_move(account, acme_path).status(),
-      )
-    })
-
-    expect statuses is (201, 409, 409) | (409, 204, 409) | (409, 409, 204)
-  })
-}
-
-test "two names that were stored before they clashed keep working" {
-  old_rows: Sql = """
-    insert into client (name) values ('Acme');
-    insert into asset (client_id, name, kind)
-    values (1, 'Mobile', 'phone'), (1, 'Straße', 'phone'), (1, 'STRASSE', 'account')
-    """
-  with_upgraded_server(:before_capitals_clashed, old_rows, () => {
-    expect names_in(admin().get("{acme_path}/devices"), "items") == "Mobile, Straße"
-    change_device(2, `{"is_lost":true}`)
-    _ = link(3, [1])
-    expect standings_of(acme_path) == "STRASSE safe"
-    expect try_add_account(acme_path, "strasse").status() == 409
-
-    // Each can be sent the name that it has, but no other that clashes.
-    change_device(2, `{"name":"Straße","is_lost":false}`)
-    expect try_rename("/accounts/3", "STRASSE").status() == 204
-    move(3, acme_path)
-    expect try_rename("/accounts/3", "Strasse").status() == 409
-
-    expect try_rename("/devices/2", "Spare").status() == 204
-    expect try_rename("/devices/2", "Straße").status() == 409
   })
 }
 
@@ -1429,46 +1205,6 @@ test "three changes at once act as if they took turns" {
 
 // ## Every route
 
-// `fields` has the members of its JSON body, and is none if the route reads no body.
-type Write { method: Text, path: Text, fields: Text? = none }
-
-fn Write.route(self) -> Text {
-  parts = @path.split('/').map(part => if part.to_int() is none { part } else { ":id" })
-  "{@method} {parts.join("/")}"
-}
-
-// Sets up a new server, and returns a request to each route that writes. They all work if a manager
-// sends them in order.
-fn every_write() -> List<Write> {
-  (_, acme) = (hire("ann"), add_client("Acme"))
-  (shop, phone) = (add_account(acme, "Shop"), add_phone(acme, "Phone"))
-  (spare, old) = (link(shop, [add_phone(acme, "Spare")]), link(shop, [add_phone(acme, "Old")]))
-  requests: List<(Text, Text, Text?)> = [
-    ("POST", "/staff", `"name":"Bo","role":"assistant"`),
-    ("PUT", "/staff/2/status", `"status":"leaving"`),
-    ("POST", "/clients", `"name":"Bolt"`),
-    ("POST", "{acme}/devices", `"name":"Key","kind":"other","holder":"client"`),
-    ("POST", "{agency}/devices", `"name":"Key","kind":"other","holder":{"staff":2}`),
-    ("PATCH", "/devices/{phone}", `"name":"Missing","is_lost":true`),
-    ("POST", "{acme}/accounts", `"name":"Mail"`),
-    ("POST", "{agency}/accounts", `"name":"Mail"`),
-    ("PATCH", "/accounts/{shop}", `"name":"Store"`),
-    ("POST", "/accounts/{shop}/methods", "\"needs\":[{phone}]"),
-    ("PUT", "/accounts/{add_account(acme, "Misfiled")}/owner", `"owner":"agency"`),
-    ("POST", "/staff/2/token", none),
-    ("DELETE", "/methods/{spare}", none),
-    ("POST", "/methods/{old}/write-off", none),
-    ("DELETE", "/devices/{add_phone(acme, "Unused")}", none),
-    ("DELETE", "/accounts/{shop}", none),
-  ]
-  writes = requests.map(((method, path, fields)) => Write { method, path, fields })
-  for (method, path) in served_routes() {
-    expect method == "GET" or writes.any(write => write.route() == "{method} {path}")
-  }
-
-  writes
-}
-
 test "no write takes a password, and none that's sent is kept, logged or sent back" {
   with_server(() => {
     since = checkpoint()
@@ -1496,34 +1232,6 @@ test "no write takes a password, and none that's sent is kept, logged or sent ba
   })
 }
 
-test "no write takes a name with white space at an end, or with a control character" {
-  with_server(() => {
-    for write in every_write() {
-      // Each name is its body's first field.
-      rest = (write.fields else continue).strip_prefix(`"name":"`) else continue
-      others = rest.cut('"').1 else panic("a name ends")
-      for name in [
-        "Mail ",
-        " Mail",
-        "a\nb",
-        "a\tb",
-        "a\0b",
-        "a\u{7f}b",
-        "a\u{9f}b",
-        "Mail\u{a0}",
-        "\u{3000}Mail",
-        "",
-      ] {
-        named = Write { ..write, fields: "\"name\":{json.quote(name)}{others}" }
-        expect (write.route(), name, named.send_as(admin())) == (write.route(), name, 400)
-      }
-
-      accepted = Write { ..write, fields: "\"name\":\"Acme mail {rest}" }
-      expect accepted.send_as(admin()) is 201 | 204
-    }
-  })
-}
-
 type Revocation = replaced | left | left_and_came_back
 
 fn revoke(person: Int, how: Revocation) {
@@ -1532,10 +1240,6 @@ fn revoke(person: Int, how: Revocation) {
     :left => set_status(person, "left")
     :left_and_came_back => for status in ["left", "active"] { set_status(person, status) }
   }
-}
-
-fn Write.send_as(self, sender: TestClient) -> Int {
-  sender.call(@method, @path, "\{{@fields else ""}}").status()
 }
 
 test "no write works if its token ends while its body is arriving" {
@@ -1557,19 +1261,6 @@ test "no write works if its token ends while its body is arriving" {
   })
 }
 
-// Makes a second change while a first is being held up, and returns the first's status. Whichever
-// is saved first, nothing may change once the second has been answered.
-fn overtake(slow: concurrent fn() -> Int, quick: concurrent fn()) -> Int {
-  (status, when_answered) = tasks.all(slow, () => {
-    wait(200ms)
-    quick()
-    all_records()
-  })
-
-  expect all_records() == when_answered
-  status
-}
-
 test "no slow write is saved after the end of its token has been confirmed" {
   how = each(Revocation.all)
   with_server(() => {
@@ -1583,111 +1274,6 @@ test "no slow write is saved after the end of its token has been confirmed" {
 
       // Either it came first, or it was refused and is still there to be done.
       expect (if status == 401 { write.send_as(admin()) } else { status }) is 201 | 204
-    }
-  })
-}
-
-// Any other write is refused to someone who's leaving, including one that's added later.
-const routes_that_add: List<Text> = [
-  "POST /clients/:id/devices",
-  "POST /agency/devices",
-  "POST /clients/:id/accounts",
-  "POST /agency/accounts",
-  "POST /accounts/:id/methods",
-]
-
-test "someone who's leaving can only add, on any route, until they're active again" {
-  role = each("assistant", "manager")
-  with_server(() => {
-    writes = every_write()
-    (leaver, id) = hire("Lee", role)
-    for write in writes {
-      set_status(id, "leaving")
-      before = Set.of(all_records())
-      answer = (write.route(), write.send_as(leaver))
-      after = Set.of(all_records())
-      expect after.has_all(before)
-      if routes_that_add.has(write.route()) {
-        expect answer == (write.route(), 201) and after.size == before.size + 1
-      } else {
-        expect answer == (write.route(), 403) and after.size == before.size
-        set_status(id, "active")
-        expect write.send_as(if role == "manager" { leaver } else { admin() }) is 201 | 204
-      }
-    }
-  })
-}
-
-test "the only patch that someone who's leaving can send is a loss, and it changes nothing else" {
-  role = each("assistant", "manager")
-  with_server(() => {
-    ((leaver, id), acme) = (hire("Lee", role), add_client("Acme"))
-    (phone, _) = (add_phone(acme, "Phone", id), add_phone(acme, "Spare"))
-    repeater = leaver.with_header("idempotency-key", "k")
-    expect repeater.patch("/devices/{phone}", `{"kind":"other"}`).status() == 204
-    change_device(phone, `{"kind":"phone"}`)
-    set_status(id, "leaving")
-    (records, listed) = (all_records(), admin().get("{acme}/devices").body)
-
-    // It makes no difference whether a value is new, is the stored one, or is invalid.
-    var refused: List<Text> = ["", "null", "[]", `{}`, `{"is_lost":null}`, `{"is_lost":"true"}`]
-    for field in [
-      `"name":"Mine"`,
-      `"name":"Phone"`,
-      `"name":" "`,
-      `"kind":"other"`,
-      `"holder":"client"`,
-      `"holder":{"staff":2}`,
-      `"holder":{"staff":9}`,
-      `"is_personal":false`,
-      `"is_lost":false`,
-      `"unknown":null`,
-    ] {
-      refused += ["\{{field}}", "\{{field},\"is_lost\":true}", "\{\"is_lost\":true,{field}}"]
-    }
-
-    for patch in refused {
-      for device in [phone, 99] {
-        expect (patch, leaver.patch("/devices/{device}", patch).status()) == (patch, 403)
-      }
-    }
-
-    // A retry is told that the patch was saved before the notice, and it isn't saved again.
-    expect repeater.patch("/devices/{phone}", `{"kind":"other"}`).status() == 204
-    for missing in [99, add_account(agency, "Mail")] {
-      expect leaver.patch("/devices/{missing}", `{"is_lost":true}`).status() == 404
-    }
-
-    expect Set.of(all_records()).has_all(Set.of(records))
-    for _ in 0..2 {
-      expect leaver.patch("/devices/{phone}", `{ "is_lost": true }`).status() == 204
-      expect admin().get("{acme}/devices").body
-        == listed.replace(`"is_lost":false},`, `"is_lost":true},`)
-    }
-  })
-}
-
-test "no slow change is saved after its sender's notice has been confirmed" {
-  is_body_slow = each(true, false)
-  with_server(() => {
-    for write in every_write() {
-      (meg, id) = hire("meg", "manager")
-      if routes_that_add.has(write.route()) {
-        expect write.send_as(meg) == 201
-        continue
-      }
-
-      sender = meg.with_header("idempotency-key", "k")
-      status = overtake(
-        () => if is_body_slow {
-          write.send_as(sender.with_slow_body(2s))
-        } else {
-          held_up(:what_every_write_needs, () => write.send_as(sender))
-        },
-        () => set_status(id, "leaving"),
-      )
-
-      expect (if status == 403 { write.send_as(admin()) } else { status }) is 201 | 204
     }
   })
 }

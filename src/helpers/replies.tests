@@ -13,6 +13,9 @@ pub fn counts_json(at_risk: Int, locked_out: Int, steps: Int, still_open: Int) -
   "\{\"at_risk\":{at_risk},\"locked_out\":{locked_out},\"steps\":{steps},\"still_open\":{still_open}}"
 }
 
+// An account's `methods`, as they're listed when it has just this one.
+pub fn one_method(id: Int, need: Int) -> Text { "[\{\"id\":{id},\"needs\":[{need}]}]" }
+
 pub fn standings_of(owner: Str) -> Text {
   reply = admin().get("{owner}/accounts")
   List
