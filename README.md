@@ -244,7 +244,7 @@ as left while a token that's recorded as known to them still works (src/database
 
 ### Only tested
 - The path from the routes through SQL. Random histories have to get the same refusals, standings,
-  `still_open` and counts as a plain model of the whole agency (src/model.tests, src/mirror.tests).
+  `still_open` and counts as a plain model of the whole agency (src/models).
 - That an assistant's removal is accepted whenever its account is safe without the method. Random
   histories have one try each method.
 - That the server accepts each step, with everyone's lists interleaved, that no step is repeated, and
@@ -267,7 +267,7 @@ as left while a token that's recorded as known to them still works (src/database
 - Races: removals on one account or in a ring, and a slow removal beside each other kind of write.
   A move is raced with a new method, with a read, and with another move into the last place.
 - Who knows each token, and that a departure ends exactly the leaver's own and those known to them.
-  Random histories try every token against a plain model (src/tokens.tests), and a departure is raced
+  Random histories try every token against a plain model (src/models/tokens.tests), and a departure is raced
   with the issue of new ones.
 - Who may call each route, and that someone who has left learns nothing from any of them.
 - That someone who's leaving can only add and report a loss. Every route that writes is tried in both
