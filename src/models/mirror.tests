@@ -2,7 +2,8 @@
 import json { Json }
 import random
 import tasks
-import server/scenarios { TestClient, as_user }
+import server/scenarios { TestClient }
+import ../helpers/requests { with_token }
 import ./model { Account, Change, Device, Kind, Owner, Standing, Status, Supposed, Way, World }
 
 const admin = 1
@@ -26,7 +27,7 @@ pub fn Mirror.new(take manager: TestClient) -> Mirror {
   }
 
   token = manager.post("/staff", `{"name":"Staying","role":"assistant"}`).text_at("token")
-  Mirror { manager, assistant: as_user("assistant").with_header("authorization", "Bearer {token}") }
+  Mirror { manager, assistant: with_token("assistant", token) }
 }
 
 // ## Changes
@@ -47,26 +48,41 @@ fn Mirror.new_name(edit self, owner: Owner) -> Text {
   "Name {@names_used[owner]}"
 }
 
-pub fn Mirror.add_device(edit self, device: Device) -> Int {
-  name = @new_name(device.owner)
+// Sends a request to add a device or an account. Returns its id, or none if it was rightly refused.
+fn Mirror.send_new(edit self, owner: Owner, route: Str, name: Str, body: Str) -> Int? {
+  reply = @manager.post("{owner.path}/{route}", body)
+  expect (name, reply.status()) == (name, if @world.is_taken(owner, name) { 409 } else { 201 })
+  if reply.status() != 201 { return none }
+  @world.names[reply.int_at("id")] = name
+  reply.int_at("id")
+}
+
+fn Mirror.try_add_device(edit self, device: Device, name: Str) -> Int? {
   body = json.object()
     .put("name", name)
     .put("kind", device.kind.name)
     .put("holder", json.decode<json.RawJson>(holder_json(device.holder)))
     .put("is_personal", device.is_personal)
     .put("is_lost", device.is_lost)
-  id = @manager.post("{device.owner.path}/devices", body.finish()).int_at("id")
-  @world.names[id] = name
+  id = try @send_new(device.owner, "devices", name, body.finish())
   @world.devices.push(Device { ..device, id })
   id
 }
 
-pub fn Mirror.add_account(edit self, owner: Owner) -> Int {
-  name = @new_name(owner)
-  id = @manager.post("{owner.path}/accounts", json.object().put("name", name).finish()).int_at("id")
-  @world.names[id] = name
+fn Mirror.try_add_account(edit self, owner: Owner, name: Str) -> Int? {
+  id = try @send_new(owner, "accounts", name, json.object().put("name", name).finish())
   @world.accounts.push(Account { id, owner })
   id
+}
+
+pub fn Mirror.add_device(edit self, device: Device) -> Int {
+  name = @new_name(device.owner)
+  @try_add_device(device, name) else panic("a new name is free")
+}
+
+pub fn Mirror.add_account(edit self, owner: Owner) -> Int {
+  name = @new_name(owner)
+  @try_add_account(owner, name) else panic("a new name is free")
 }
 
 // Returns the method's id, or none if it was rightly refused.
@@ -313,29 +329,18 @@ pub fn Mirror.name_at_random(edit self, edit rng: random.Rng) {
     0 => :rename_device((rng.choice(@world.devices) else return).id, name)
     1 => :rename((rng.choice(@world.accounts) else return).id, name)
     2 => :move((rng.choice(@world.accounts) else return).id, owner)
-    else => return @add_named(owner, name, is_device: rng.below(2) == 0)
+    else => {
+      _ = if rng.below(2) == 0 {
+        @try_add_device(Device { owner, holder: admin }, name)
+      } else {
+        @try_add_account(owner, name)
+      }
+
+      return
+    }
   }
 
   _ = @change(change)
-}
-
-fn Mirror.add_named(edit self, owner: Owner, name: Str, is_device: Bool) {
-  reply = if is_device {
-    body = "\{\"name\":{json.quote(name)},\"kind\":\"phone\",\"holder\":{holder_json(admin)}}"
-    @manager.post("{owner.path}/devices", body)
-  } else {
-    @manager.post("{owner.path}/accounts", json.object().put("name", name).finish())
-  }
-
-  expect (name, reply.status()) == (name, if @world.is_taken(owner, name) { 409 } else { 201 })
-  if reply.status() != 201 { return }
-  id = reply.int_at("id")
-  @world.names[id] = name
-  if is_device {
-    @world.devices.push(Device { id, owner, holder: admin })
-  } else {
-    @world.accounts.push(Account { id, owner })
-  }
 }
 
 pub fn Mirror.change_at_random(edit self, edit rng: random.Rng) {

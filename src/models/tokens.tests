@@ -3,7 +3,8 @@
 // each person's latest.
 import json { Json }
 import random
-import server/scenarios { TestClient, as_user }
+import server/scenarios { TestClient }
+import ../helpers/requests { with_token }
 import ./model { Status }
 
 const admin = 1
@@ -31,7 +32,7 @@ fn History.is_known_to(self, token: Int, person: Int) -> Bool {
 // Each is sent with the token at `sender`, which has to work, and be a staying manager's.
 
 fn History.keep(edit self, sender: Size, holder: Int, token: Str) {
-  client = as_user("token {@tokens.size}").with_header("authorization", "Bearer {token}")
+  client = with_token("token {@tokens.size}", token)
   @tokens.push(Token { client, holder, issued_with: sender })
 }
 

@@ -9,13 +9,26 @@ import ../models/tokens
 
 with main
 
+// The history gets both a new server and the model, with no devices or accounts in either.
+fn with_mirror(seed: u64, history: fn(edit Mirror, edit random.Rng)) {
+  with_server(() => {
+    var both = Mirror(admin()), rng = random.new(seed)
+    history(edit both, edit rng)
+  })
+}
+
+fn with_random_records(seed: u64, history: fn(edit Mirror, edit random.Rng)) {
+  with_mirror(seed, (both, rng) => {
+    both.fill(edit rng)
+    history(edit both, edit rng)
+  })
+}
+
 // ## Standings and lists
 
 test "standings, lists, counts and refusals agree with the model" (seed: u64) {
   set_time_limit(5m)
-  with_server(() => {
-    var rng = random.new(seed), both = Mirror(admin())
-    both.fill(edit rng)
+  with_random_records(seed, (both, rng) => {
     for _ in 0..6 {
       for _ in 0..3 { both.change_at_random(edit rng) }
       both.compare()
@@ -25,9 +38,7 @@ test "standings, lists, counts and refusals agree with the model" (seed: u64) {
 
 test "what stays open through the agency's safe accounts agrees with the model" (seed: u64) {
   set_time_limit(5m)
-  with_server(() => {
-    var rng = random.new(seed), both = Mirror(admin())
-    both.fill(edit rng)
+  with_random_records(seed, (both, rng) => {
     office = both.add_device(model.Device { owner: :agency, holder: access.admin_id })
     for account in both.world.accounts_of(:agency) { _ = both.link(account, [office]) }
 
@@ -45,9 +56,7 @@ test "what stays open through the agency's safe accounts agrees with the model" 
 
 test "everyone's lists can be followed at once, and shut out only the leavers" (seed: u64) {
   set_time_limit(5m)
-  with_server(() => {
-    var rng = random.new(seed), both = Mirror(admin())
-    both.fill(edit rng)
+  with_random_records(seed, (both, rng) => {
     _ = both.change(:set_status(mirror.assistants[0], :leaving))
     for _ in 0..rng.below(6) { both.change_at_random(edit rng) }
     both.follow_lists(edit rng)
@@ -67,9 +76,7 @@ test "everyone's lists can be followed at once, and shut out only the leavers" (
 
 test "a rehearsal changes nothing, and gives the replies that the real events then do" (seed: u64) {
   set_time_limit(5m)
-  with_server(() => {
-    var rng = random.new(seed), both = Mirror(admin())
-    both.fill(edit rng)
+  with_random_records(seed, (both, rng) => {
     for _ in 0..3 {
       both.rehearse_and_record(both.suppose_at_random(edit rng))
       for _ in 0..3 { both.change_at_random(edit rng) }
@@ -79,9 +86,7 @@ test "a rehearsal changes nothing, and gives the replies that the real events th
 
 test "rehearsed lists can be followed early, whether or not the events happen" (seed: u64) {
   set_time_limit(5m)
-  with_server(() => {
-    var rng = random.new(seed), both = Mirror(admin())
-    both.fill(edit rng)
+  with_random_records(seed, (both, rng) => {
     for _ in 0..rng.below(6) { both.change_at_random(edit rng) }
     supposed = both.suppose_at_random(edit rng)
     both.follow_lists(edit rng, supposed)
@@ -95,9 +100,7 @@ test "rehearsed lists can be followed early, whether or not the events happen" (
 
 test "weak points agree with losing each person and device in the model" (seed: u64) {
   set_time_limit(5m)
-  with_server(() => {
-    var rng = random.new(seed), both = Mirror(admin())
-    both.fill(edit rng)
+  with_random_records(seed, (both, rng) => {
     for _ in 0..6 {
       both.compare_weak_points()
       for _ in 0..3 { both.change_at_random(edit rng) }
@@ -109,9 +112,7 @@ test "weak points agree with losing each person and device in the model" (seed: 
 
 test "moves agree with the model, and change no method or standing" (seed: u64) {
   set_time_limit(5m)
-  with_server(() => {
-    var rng = random.new(seed), both = Mirror(admin())
-    both.fill(edit rng)
+  with_random_records(seed, (both, rng) => {
     _ = both.change(:set_status(mirror.assistants[0], :leaving))
 
     // With fewer methods, more of the accounts are free to move.
@@ -137,8 +138,7 @@ test "a name is refused exactly when its owner has another that's the same in ca
   seed: u64,
 ) {
   set_time_limit(5m)
-  with_server(() => {
-    var rng = random.new(seed), both = Mirror(admin())
+  with_mirror(seed, (both, rng) => {
     for _ in 0..60 { both.name_at_random(edit rng) }
     both.compare()
   })
@@ -146,9 +146,7 @@ test "a name is refused exactly when its owner has another that's the same in ca
 
 test "an assistant removes a method exactly when its account is safe without it" (seed: u64) {
   set_time_limit(5m)
-  with_server(() => {
-    var rng = random.new(seed), both = Mirror(admin())
-    both.fill(edit rng)
+  with_random_records(seed, (both, rng) => {
     var ways = copy both.world.ways
     rng.shuffle(edit ways)
     for way in ways {
