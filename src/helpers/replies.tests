@@ -9,6 +9,8 @@ pub fn texts_in(reply: Reply, list: Str, field: Str) -> List<Text> {
 
 pub fn names_in(reply: Reply, list: Str) -> Text { texts_in(reply, list, "name").join(", ") }
 
+pub fn refusal_in(reply: Reply) -> (Int, Text) { (reply.status(), reply.text_at("code")) }
+
 pub fn counts_json(at_risk: Int, locked_out: Int, steps: Int, still_open: Int) -> Text {
   "\{\"at_risk\":{at_risk},\"locked_out\":{locked_out},\"steps\":{steps},\"still_open\":{still_open}}"
 }

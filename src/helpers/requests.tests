@@ -3,7 +3,7 @@
 import json
 import server/scenarios { Reply, TestClient, as_user }
 import ../access
-import ../devices
+import ../devices { Holder }
 import ../main { admin_token }
 import ./replies { all_records, texts_in }
 
@@ -18,6 +18,7 @@ pub fn admin() -> TestClient { with_token("admin", admin_token) }
 // Returns a client that's signed in as the new member of staff, and their id.
 pub fn hire_as(manager: TestClient, name: Str, role: Str = "assistant") -> (TestClient, Int) {
   reply = manager.post("/staff", json.object().put("name", name).put("role", role).finish())
+  expect reply.status() == 201
   (with_token(name, reply.text_at("token")), reply.int_at("id"))
 }
 
@@ -56,7 +57,7 @@ pub fn add_phone(owner: Str, name: Str, staff: Int? = none, is_personal: Bool = 
   body = json.object()
     .put("name", name)
     .put("kind", "phone")
-    .put("holder", devices.Holder.of(staff))
+    .put("holder", Holder.of(staff))
     .put("is_personal", is_personal)
     .finish()
   admin().post("{owner}/devices", body).int_at("id")
@@ -115,7 +116,7 @@ pub fn follow(owner: Str, list: Reply, after_each_step: fn()) {
     match action {
       "get_phone" => new_phone = add_phone(owner, "New phone", keeper)
       "hand_over" => {
-        patch = json.object().put("holder", devices.Holder.of(keeper)).finish()
+        patch = json.object().put("holder", Holder.of(keeper)).finish()
         change_device(list.int_at("{step}.device_id"), patch)
       }
       "add_method" | "reclaim" => {

@@ -6,7 +6,7 @@ import server/request_search
 import server/scenarios { anonymous, checkpoint, wait }
 import server/test_db
 import server/two_worlds
-import ../devices
+import ../devices { Holder }
 import ../helpers/races { held_up, overtake }
 import ../helpers/replies { standings_of }
 import ../helpers/requests {
@@ -135,7 +135,7 @@ fn set_up_callers(name: Str) -> Customer {
     plain = json.object()
       .put("name", "{name} plain phone")
       .put("kind", "phone")
-      .put("holder", devices.Holder.of(spare_id))
+      .put("holder", Holder.of(spare_id))
     expect manager.post("{owner}/devices", plain.finish()).status() == 201
 
     account = add_account(owner, "{name} shop")
@@ -147,7 +147,7 @@ fn set_up_callers(name: Str) -> Customer {
       device = json.object()
         .put("name", "{name} {kind}")
         .put("kind", kind)
-        .put("holder", devices.Holder.of(spare_id))
+        .put("holder", Holder.of(spare_id))
         .put("is_lost", kind != "other")
       expect admin().post("{owner}/devices", device.finish()).status() == 201
     }

@@ -1,7 +1,7 @@
 // The handover lists, and the overview of them.
 import json
 import ../access
-import ../devices
+import ../devices { Holder }
 import ../helpers/agencies { SmallAgency, set_up_small_agency }
 import ../helpers/replies { instructions_for, rehearse, standings_of, texts_in }
 import ../helpers/requests {
@@ -105,6 +105,27 @@ test "two people who leave together don't count as each other's spare" {
   })
 }
 
+test "new methods use the first phone that the client has, or else one that's handed over" {
+  with_server(() => {
+    SmallAgency { ann_id, mobile, .. } = set_up_small_agency()
+    (_, landline) = (add_phone(acme_path, "Held", ann_id), add_phone(acme_path, "Landline"))
+    choices: List<(Text, Text)> = [
+      ("", "Mobile"),
+      ("&lost={mobile}", "Landline"),
+      ("&lost={mobile},{landline}", "Held"),
+    ]
+    for (lost, phone) in choices {
+      steps = texts_in(rehearse("leaving={ann_id}{lost}"), "steps", "instruction")
+      expect steps.size == 5
+        and steps[..3] == [
+          "Have Ann hand ‘Held’ to the client.",
+          "Sign in to ‘Shop’, and add recovery by ‘{phone}’.",
+          "Sign in to ‘Blog’, and add recovery by ‘{phone}’.",
+        ]
+    }
+  })
+}
+
 // ## Instructions
 
 test "a client's list tells the client's phone from the agency's of the same name" {
@@ -125,8 +146,7 @@ test "backup codes are replaced once they're handed over, and no other device is
   with_server(() => {
     ((_, ann), _) = (hire("Ann"), add_client("Acme"))
     for (name, kind) in [("Codes", "backup_codes"), ("Key", other_kind)] {
-      device =
-        json.object().put("name", name).put("kind", kind).put("holder", devices.Holder.of(ann))
+      device = json.object().put("name", name).put("kind", kind).put("holder", Holder.of(ann))
       expect admin().post("{owner}/devices", device.finish()).status() == 201
     }
 
@@ -159,6 +179,22 @@ test "a step warns that its one phone stands in for two things" {
     _ = link(bank, [mobile, key])
     steps = texts_in(rehearse(query), "steps", "instruction")
     expect steps.sorted() == (before + [removal]).sorted()
+  })
+}
+
+test "a step that adds a new phone has that warning too, and no device's id" {
+  with_server(() => {
+    SmallAgency { ann_id, anns_phone, inbox, .. } = set_up_small_agency()
+    key = admin()
+      .post("{agency}/devices", `{"name":"Key","kind":"security_key","holder":{"staff":1}}`)
+      .int_at("id")
+    _ = link(inbox, [anns_phone, key])
+    list = admin().get("{agency}/handover?leaving={ann_id}")
+    expect texts_in(list, "steps", "action")
+      == ["get_phone", "add_method", "remove_method", "remove_method"]
+    expect list.text_at("steps.1.instruction")
+      == "Sign in to ‘Inbox’, and add recovery by the new phone. It has a method that needs two things, so pair the phone with a second if you can."
+    expect not list.json_at("steps.1").contains("device_id")
   })
 }
 

@@ -125,6 +125,20 @@ test "the only patch that someone who's leaving can send is a loss, and it chang
   })
 }
 
+test "a bad patch gets 400 until its sender is leaving, and a loss may be sent as a merge patch" {
+  with_server(() => {
+    SmallAgency { ann, ann_id, anns_phone, .. } = set_up_small_agency()
+    (path, repeated) = ("/devices/{anns_phone}", `{"is_lost": true, "is_lost": true}`)
+    expect ann.patch(path, repeated).status() == 400
+
+    set_status(ann_id, "leaving")
+    expect ann.patch(path, repeated).status() == 403
+    merging = ann.with_header("content-type", "application/merge-patch+json")
+    expect merging.call_with_bytes("PATCH", path, `{"is_lost": true}`).status() == 204
+    expect standings_of(acme_path) == "Shop locked_out, Blog locked_out"
+  })
+}
+
 // ## On every route
 
 // Any other write is refused to someone who's leaving, including one that's added later.

@@ -3,10 +3,12 @@ import json
 import sql
 import tasks
 import ../helpers/agencies { SmallAgency, set_up_small_agency }
-import ../helpers/replies { instructions_for, names_in, one_method, standings_of, weak_points_of }
+import ../helpers/replies {
+  instructions_for, names_in, one_method, refusal_in, standings_of, weak_points_of,
+}
 import ../helpers/requests {
-  acme_path, add_account, add_phone, admin, agency, birch_path, change_device, link, move,
-  refusal_of_move, try_add_account, try_move, try_rename,
+  acme_path, add_account, add_client, add_phone, admin, agency, birch_path, change_device, link,
+  move, refusal_of_move, try_add_account, try_move, try_rename,
 }
 import ../helpers/writes { Write, every_write }
 import ../main { with_server, with_upgraded_server }
@@ -40,6 +42,14 @@ test "no write takes a name with white space at an end, or with a control charac
       accepted = Write { ..write, fields: "\"name\":\"Acme mail {rest}" }
       expect accepted.send_as(admin()) is 201 | 204
     }
+  })
+}
+
+test "a name may have 200 characters, however many bytes those take" {
+  with_server(() => {
+    acme = add_client("Acme")
+    expect try_add_account(acme, "🔑".repeat(200)).status() == 201
+    expect try_add_account(acme, "x".repeat(201)).status() == 400
   })
 }
 
@@ -81,6 +91,35 @@ test "names that are the same in capitals clash, in adding, renaming and moving"
     expect try_rename("/accounts/{blog}", other).status() == 409
     expect try_rename("/devices/{mobile}", other).status() == 409
     expect try_rename("/accounts/{account}", other).status() == 204
+  })
+}
+
+test "an add or a rename that clashes has no code, and any other refusal comes first" {
+  with_server(() => {
+    SmallAgency { mobile, blog, .. } = set_up_small_agency()
+    for reply in [
+      try_add_account(acme_path, "shop"),
+      try_rename("/accounts/{blog}", "SHOP"),
+      try_rename("/devices/{mobile}", "shop"),
+    ] {
+      expect reply.status() == 409 and reply.body == `{"error":"it already exists"}`
+    }
+
+    personal = admin().patch("/devices/{mobile}", `{"name":"shop","is_personal":true}`)
+    expect refusal_in(personal) == (400, "not_personal")
+    expect try_rename("/accounts/{mobile}", "Mobile").status() == 404
+  })
+}
+
+test "a move is refused for a method before it's refused for a name" {
+  with_server(() => {
+    SmallAgency { mobile, blog, .. } = set_up_small_agency()
+    _ = add_phone(birch_path, "BLOG")
+    expect refusal_of_move(blog, birch_path).text_at("code") == "name_taken"
+
+    method = link(blog, [mobile])
+    refusal = refusal_of_move(blog, birch_path)
+    expect refusal.text_at("code") == "bad_need" and refusal.contains("method {method} needs")
   })
 }
 

@@ -1,9 +1,10 @@
 // Asking what a departure or a loss would mean, without recording it.
 import tasks
 import server/scenarios { Reply, anonymous }
-import ../helpers/agencies { set_up_tangled_agency }
+import ../access
+import ../helpers/agencies { SmallAgency, set_up_small_agency, set_up_tangled_agency }
 import ../helpers/replies {
-  all_records, counts_json, names_in, rehearse, standings_of, texts_in, weak_points_of,
+  all_records, counts_json, names_in, refusal_in, rehearse, standings_of, texts_in, weak_points_of,
 }
 import ../helpers/requests {
   acme_path, add_account, add_phone, admin, agency, follow, hire, link, set_status,
@@ -186,5 +187,23 @@ test "a rehearsal is refused unless it's well formed, could happen and comes fro
       expect ann.get("{path}?{query}").status() == 403
       expect anonymous().get("{path}?{query}").status() == 401
     }
+  })
+}
+
+test "a rehearsal's caller is checked first, then its owner, and then each part of its query" {
+  with_server(() => {
+    SmallAgency { ann, ann_id, shop, .. } = set_up_small_agency()
+    for path in [
+      "/clients/99/handover?leavng={ann_id}",
+      "/clients/99/weak-points?left={access.admin_id}",
+    ] {
+      expect admin().get(path).status() == 404 and ann.get(path).status() == 403
+    }
+
+    expect refusal_in(rehearse("leavng={ann_id}")) == (400, "unknown_parameter")
+    expect refusal_in(rehearse("left={access.admin_id}&lost=99")) == (400, "is_admin")
+    expect refusal_in(rehearse("left=99&lost=99")) == (400, "no_such_person")
+    expect refusal_in(rehearse("lost={shop}")) == (400, "no_such_device")
+    expect admin().get("{acme_path}/accounts?leavng={ann_id}").status() == 200
   })
 }

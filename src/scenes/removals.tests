@@ -4,7 +4,7 @@ import server/scenarios { wait }
 import ../access
 import ../helpers/agencies { SmallAgency, set_up_small_agency }
 import ../helpers/races { overtake, remove_slowly }
-import ../helpers/replies { standings_of }
+import ../helpers/replies { refusal_in, standings_of }
 import ../helpers/requests {
   acme_path, add_account, add_client, add_phone, admin, agency, change_device, hire, link,
   set_status, try_link_as,
@@ -51,6 +51,18 @@ test "an agency method that's a client's last way in can't be removed" {
     expect bo.delete("/methods/{by_bo}").text_at("code") == "last_way_in"
     expect bo.delete("/methods/{by_ann}").status() == 204
     expect standings_of(acme) == "Shop safe"
+  })
+}
+
+test "an assistant and a manager are refused a last way in with one code, in different words" {
+  with_server(() => {
+    SmallAgency { ann, blog_by_ann, .. } = set_up_small_agency()
+    replies = [ann, admin()].map(sender => sender.delete("/methods/{blog_by_ann}"))
+    for reply in replies { expect refusal_in(reply) == (409, "last_way_in") }
+    expect replies.map(reply => reply.text_at("error")) == [
+      "The account wouldn't be safe without that method. Add another method, or ask a manager.",
+      "The account would be less safe without that method. Add another first.",
+    ]
   })
 }
 

@@ -5,6 +5,7 @@ import tasks
 import server/db
 import server/scenarios { TestClient, anonymous, checkpoint, wait }
 import server/test_db
+import ../helpers/agencies { SmallAgency, set_up_small_agency }
 import ../helpers/replies { standings_of, texts_in }
 import ../helpers/requests {
   add_account, add_phone, admin, agency, hire, hire_as, link, replace_token_as, set_status,
@@ -106,6 +107,21 @@ test "a manager who has left can't get in by the tokens that they issued" {
 
     set_status(mia_id, "left")
     expect answers_to([ghost, di]) == [401, 401]
+  })
+}
+
+test "replacing a manager's token doesn't end those that it issued, but her departure does" {
+  with_server(() => {
+    SmallAgency { ann, .. } = set_up_small_agency()
+    (meg, meg_id) = hire("Meg", "manager")
+
+    // Two members of staff may have one name.
+    (other_ann, _) = hire_as(meg, "Ann", "manager")
+    _ = replace_token_as(admin(), meg_id)
+    expect answers_to([meg, other_ann]) == [401, 200]
+
+    set_status(meg_id, "left")
+    expect answers_to([other_ann, ann]) == [401, 200]
   })
 }
 
