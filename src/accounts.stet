@@ -6,7 +6,8 @@ import server/row
 import server/verbs { Verbs }
 import ./access { Credential, Member, Staying, StayingManager }
 import ./api { Added, Name }
-import ./assets { Owner }
+import ./assets
+import ./owners { Owner }
 
 pub fn add_routes(edit router: http.Router<Credential>) {
   router.change("POST /clients/:id/accounts", add_for_client)
@@ -18,8 +19,7 @@ pub fn add_routes(edit router: http.Router<Credential>) {
 data Details is Json { name: Name }
 
 fn add_for_client(member: Member, edit tx: Tx, id: Int, new: Details) -> Created<Added> {
-  owner = assets.client(member, edit tx, id)
-  add(member, edit tx, owner, new)
+  add(member, edit tx, :client(id), new)
 }
 
 fn add_for_agency(member: Member, edit tx: Tx, new: Details) -> Created<Added> {
@@ -27,6 +27,7 @@ fn add_for_agency(member: Member, edit tx: Tx, new: Details) -> Created<Added> {
 }
 
 fn add(member: Member, edit tx: Tx, owner: Owner, new: Details) -> Created<Added> {
+  owner.check_exists(member, edit tx)
   assets.check_quota(member, edit tx, owner)
   assets.check_new_name(member, edit tx, owner, new.name)
   Created(row.required(tx.execute_one<Added>("""

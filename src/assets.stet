@@ -1,42 +1,16 @@
 // What devices and accounts have in common: an owner, and a name that the owner uses only once.
 import error
-import json { Json }
 import sql { Row }
 import unicode
 import server/db { Tx }
 import server/row
 import ./access { Assets, Member, Methods }
-import ./clients { Client }
+import ./owners { Owner }
 
 const max_assets_per_owner = 2_000
 
-// The agency's assets are those that aren't any one client's, such as a shared mailbox or an
-// assistant's phone.
-pub type Owner = agency | client(Int)
-pub Owner is Json
-
-pub fn Owner.of(client_id: Int?) -> Owner {
-  if client_id is some(id) { :client(id) } else { :agency }
-}
-
-pub fn Owner.client_id(self) -> Int? {
-  if self is :client(id) { id } else { none }
-}
-
-// Fails with 404 if there's no such client.
-pub fn client(member: Member, edit tx: Tx, id: Int) -> Owner {
-  :client(error.found(tx.find<Client>(access.clients(member), id)).id)
-}
-
-pub fn owned_by(member: Member, owner: Owner) -> sql.Rows<Assets> {
-  access.assets(member).where(match owner {
-    :agency => "client_id is null"
-    :client(id) => "client_id = {id}"
-  })
-}
-
 pub fn check_quota(member: Member, edit tx: Tx, owner: Owner) {
-  count = row.required(tx.one<Int>("select count(*) from {owned_by(member, owner)}"))
+  count = row.required(tx.one<Int>("select count(*) from {owner.assets(member)}"))
   if count >= max_assets_per_owner {
     fail error.conflict("This owner has too many devices and accounts.", code: "quota")
   }
@@ -72,7 +46,7 @@ pub fn is_name_taken(edit tx: Tx, rows: sql.Rows<Assets>, name: Str) -> Bool {
 }
 
 pub fn check_new_name(member: Member, edit tx: Tx, owner: Owner, name: Str) {
-  check_name(edit tx, owned_by(member, owner), name)
+  check_name(edit tx, owner.assets(member), name)
 }
 
 data Named is Row { client_id: Int?, name: Text }
@@ -82,7 +56,7 @@ data Named is Row { client_id: Int?, name: Text }
 pub fn check_rename(member: Member, edit tx: Tx, rows: sql.Rows<Assets>, id: Int, name: Str) {
   asset = error.found(tx.one<Named>("select client_id, name from {rows} where id = {id}"))
   if name == asset.name { return }
-  check_name(edit tx, owned_by(member, Owner.of(asset.client_id)).where("id <> {id}"), name)
+  check_name(edit tx, Owner.of(asset.client_id).assets(member).where("id <> {id}"), name)
 }
 
 // These are the words that the library has for a clash in a unique index.

@@ -9,7 +9,8 @@ import server/row
 import server/verbs { Verbs }
 import ./access { Credential, Member, Staying }
 import ./api { Added, Items, Name }
-import ./assets { Owner }
+import ./assets
+import ./owners { Owner }
 
 pub fn add_routes(edit router: http.Router<Credential>) {
   router.query("GET /clients/:id/devices", list_for_client)
@@ -70,16 +71,15 @@ fn Stored.details<N>(self, take name: N) -> Details<N> {
 data Listed is Json { id: Int, details: format.Flat<Details<Text>> }
 
 fn list_for_client(member: Member, edit tx: Tx, id: Int) -> Items<Listed> {
-  owner = assets.client(member, edit tx, id)
-  list(member, edit tx, owner)
+  list(member, edit tx, :client(id))
 }
 
 fn list_for_agency(member: Member, edit tx: Tx) -> Items<Listed> { list(member, edit tx, :agency) }
 
 fn list(member: Member, edit tx: Tx, owner: Owner) -> Items<Listed> {
-  stored = tx.all<Stored>(
-    "select * from {assets.owned_by(member, owner)} where kind <> 'account' order by id"
-  )
+  owner.check_exists(member, edit tx)
+  stored =
+    tx.all<Stored>("select * from {owner.assets(member)} where kind <> 'account' order by id")
   Items {
     items: stored.map(device => Listed {
       id: device.id,
@@ -89,8 +89,7 @@ fn list(member: Member, edit tx: Tx, owner: Owner) -> Items<Listed> {
 }
 
 fn add_for_client(member: Member, edit tx: Tx, id: Int, new: Details<Name>) -> Created<Added> {
-  owner = assets.client(member, edit tx, id)
-  add(member, edit tx, owner, new)
+  add(member, edit tx, :client(id), new)
 }
 
 fn add_for_agency(member: Member, edit tx: Tx, new: Details<Name>) -> Created<Added> {
@@ -98,6 +97,7 @@ fn add_for_agency(member: Member, edit tx: Tx, new: Details<Name>) -> Created<Ad
 }
 
 fn add(member: Member, edit tx: Tx, owner: Owner, new: Details<Name>) -> Created<Added> {
+  owner.check_exists(member, edit tx)
   check_details(member, edit tx, owner, new)
   assets.check_quota(member, edit tx, owner)
   assets.check_new_name(member, edit tx, owner, new.name)

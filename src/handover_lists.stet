@@ -4,9 +4,9 @@ import server/db { Tx }
 import server/http
 import server/verbs { Verbs }
 import ./access { Credential, Manager }
-import ./assets { Owner }
 import ./handover { Step }
 import ./inventory { Inventory }
+import ./owners { Owner }
 import ./records { Records, Standing }
 import ./rehearsals { Asked, Supposition }
 
@@ -42,8 +42,7 @@ fn show_for_client(
   asked: Asked,
   request: http.Request,
 ) -> HandoverList {
-  owner = assets.client(manager.member, edit tx, id)
-  show(manager, edit tx, owner, asked, request)
+  show(manager, edit tx, :client(id), asked, request)
 }
 
 fn show_for_agency(
@@ -62,6 +61,7 @@ fn show(
   asked: Asked,
   request: http.Request,
 ) -> HandoverList {
+  owner.check_exists(manager.member, edit tx)
   supposed = asked.checked(manager.member, edit tx, request)
   loaded = inventory.load(manager.member, edit tx, owner).supposing(supposed)
   HandoverList { ..list_for(loaded), supposing: supposed.shown() }

@@ -4,10 +4,9 @@ part losses
 import sql { Row }
 import server/db { Tx }
 import ./access { Member, Status }
-import ./assets { Owner }
 import ./chains { Method, follows, has_each, is_closed }
-import ./methods
 import ./numbered_chains { NumberedChains }
+import ./owners { Owner }
 import ./records { Custody, Device, Horizon, Records, Standing }
 import ./rehearsals { Supposition }
 
@@ -100,13 +99,13 @@ fn Inventory.extended_to(take self, member: Member, edit tx: Tx, owner: Owner) -
       asset.kind = 'account' as is_account, asset.kind = 'phone' as is_phone,
       asset.kind = 'backup_codes' as is_backup_codes,
       asset.holder_id, staff.name as holder_name, staff.status as holder_status
-    from {assets.owned_by(member, owner)}
+    from {owner.assets(member)}
     left join {access.staff(member)} on staff.id = asset.holder_id
     order by asset.id
     """)
   for asset in take found { @assets[asset.id] = asset }
 
-  for row in tx.all<StoredMethod>("select * from {methods.owned_by(member, owner)} order by id") {
+  for row in tx.all<StoredMethod>("select * from {owner.methods(member)} order by id") {
     @methods.push(Method {
       id: row.id,
       account: row.account_id,

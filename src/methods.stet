@@ -6,10 +6,10 @@ import server/db { Tx }
 import server/http { Created }
 import server/row
 import server/verbs { Verbs }
-import ./access { Credential, Member, Methods, Staying, StayingManager }
+import ./access { Credential, Member, Staying, StayingManager }
 import ./api { Added }
-import ./assets { Owner }
 import ./inventory
+import ./owners { Owner }
 import ./records
 
 const max_methods_per_owner = 10_000
@@ -20,16 +20,8 @@ pub fn add_routes(edit router: http.Router<Credential>) {
   router.change("POST /methods/:id/write-off", write_off)
 }
 
-// The methods that recover this owner's accounts.
-pub fn owned_by(member: Member, owner: Owner) -> sql.Rows<Methods> {
-  access.methods(member).where(match owner {
-    :agency => "client_id is null"
-    :client(id) => "client_id = {id}"
-  })
-}
-
 pub fn check_quota(member: Member, edit tx: Tx, owner: Owner, adding: Int) {
-  count = row.required(tx.one<Int>("select count(*) from {owned_by(member, owner)}"))
+  count = row.required(tx.one<Int>("select count(*) from {owner.methods(member)}"))
   if count + adding > max_methods_per_owner {
     fail error.conflict("This owner has too many methods.", code: "quota")
   }

@@ -7,9 +7,9 @@ import server/http
 import server/row
 import server/verbs { Verbs }
 import ./access { Credential, Member, StayingManager }
-import ./assets { Owner }
-import ./clients { Client }
+import ./assets
 import ./methods
+import ./owners { Owner }
 
 pub fn add_routes(edit router: http.Router<Credential>) {
   router.change("PUT /accounts/:id/owner", move_account)
@@ -22,7 +22,7 @@ data Account is Row { id: Int, client_id: Int?, name: Text }
 fn move_account(manager: StayingManager, edit tx: Tx, id: Int, move: Move) {
   (staying, member) = (manager.staying, manager.staying.member)
   account = error.found(tx.find<Account>(access.accounts(member), id))
-  if move.owner is :client(client) and tx.find<Client>(access.clients(member), client) is none {
+  if not move.owner.exists(member, edit tx) {
     fail error.bad_request("There's no such client.", code: "no_such_client")
   }
 
@@ -75,7 +75,7 @@ fn check_links(member: Member, edit tx: Tx, id: Int, new_owner: Owner) {
 }
 
 fn check_name(member: Member, edit tx: Tx, name: Str, new_owner: Owner) {
-  if assets.is_name_taken(edit tx, assets.owned_by(member, new_owner), name) {
+  if assets.is_name_taken(edit tx, new_owner.assets(member), name) {
     fail error.conflict(
       "The new owner already has a device or an account of that name.",
       code: "name_taken",

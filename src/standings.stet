@@ -5,8 +5,8 @@ import server/http
 import server/verbs { Verbs }
 import ./access { Credential, Member }
 import ./api { Items }
-import ./assets
 import ./inventory { Inventory }
+import ./owners { Owner }
 import ./records { Standing }
 
 pub fn add_routes(edit router: http.Router<Credential>) {
@@ -18,7 +18,8 @@ data ListedMethod { id: Int, needs: List<Int> }
 data ListedAccount is Json { id: Int, name: Text, standing: Standing, methods: List<ListedMethod> }
 
 fn list_for_client(member: Member, edit tx: Tx, id: Int) -> Items<ListedAccount> {
-  owner = assets.client(member, edit tx, id)
+  owner = Owner.client(id)
+  owner.check_exists(member, edit tx)
   list(inventory.load(member, edit tx, owner))
 }
 

@@ -4,9 +4,9 @@ import server/db
 import server/http
 import server/verbs { Verbs }
 import ./access { Credential, Manager }
-import ./assets { Owner }
 import ./handover_lists { Account, named }
 import ./inventory { Footing, Inventory, Loss }
+import ./owners { Owner }
 import ./rehearsals { Asked, Supposition }
 
 const max_accounts_shown = 20
@@ -36,26 +36,21 @@ fn show_for_client(
   asked: Asked,
   request: http.Request,
 ) -> http.Response {
-  show(manager, id, asked, request)
+  show(manager, :client(id), asked, request)
 }
 
 fn show_for_agency(manager: Manager, asked: Asked, request: http.Request) -> http.Response {
-  show(manager, none, asked, request)
+  show(manager, :agency, asked, request)
 }
 
 // At the quotas the search can take over a second, and the reply can be 70 MB. So both wait until
 // the transaction has ended, since Postgres would cancel one that's left idle.
-fn show(manager: Manager, client_id: Int?, asked: Asked, request: http.Request) -> http.Response {
+fn show(manager: Manager, owner: Owner, asked: Asked, request: http.Request) -> http.Response {
   claim before inventory.load { Manager.check_again returned _ }
 
   (loaded, supposed) = db.snapshot(tx => {
     manager.check_again(edit tx)
-    owner: Owner = if client_id is some(id) {
-      assets.client(manager.member, edit tx, id)
-    } else {
-      :agency
-    }
-
+    owner.check_exists(manager.member, edit tx)
     supposed = asked.checked(manager.member, edit tx, request)
     (inventory.load(manager.member, edit tx, owner).supposing(supposed), supposed)
   })
