@@ -1,12 +1,14 @@
 // Online accounts, including mailboxes. There's nowhere to put a password.
+import error
 import json { Json }
 import server/db { Tx }
 import server/http { Created }
 import server/row
 import server/verbs { Verbs }
 import ./access { Credential, Member, Staying, StayingManager }
-import ./api { Added, Name }
-import ./assets
+import ./api { Added }
+import ./assets { Entry }
+import ./names { Name }
 import ./owners { Owner }
 
 pub fn add_routes(edit router: http.Router<Credential>) {
@@ -29,7 +31,7 @@ fn add_for_agency(member: Member, edit tx: Tx, new: Details) -> Created<Added> {
 fn add(member: Member, edit tx: Tx, owner: Owner, new: Details) -> Created<Added> {
   owner.check_exists(member, edit tx)
   assets.check_quota(member, edit tx, owner)
-  assets.check_new_name(member, edit tx, owner, new.name)
+  names.check_free(member, edit tx, owner, new.name)
   Created(row.required(tx.execute_one<Added>("""
     insert into {access.new_assets(member)} (client_id, name, kind)
     values ({owner.client_id()}, {new.name}, 'account') returning id
@@ -37,7 +39,8 @@ fn add(member: Member, edit tx: Tx, owner: Owner, new: Details) -> Created<Added
 }
 
 fn rename(staying: Staying, edit tx: Tx, id: Int, new: Details) {
-  assets.check_rename(staying.member, edit tx, access.accounts(staying.member), id, new.name)
+  account = error.found(tx.find<Entry>(access.accounts(staying.member), id))
+  names.check_free(staying.member, edit tx, account.owner(), new.name, stored: account)
   tx.must_change("update {access.editable_accounts(staying)} set name = {new.name} where id = {id}")
 }
 

@@ -6,7 +6,8 @@ import server/http { Created }
 import server/row
 import server/verbs { Verbs }
 import ./access { Credential, Member, StayingManager }
-import ./api { Added, Name, Paging }
+import ./api { Added, Paging }
+import ./names { Name }
 
 pub fn add_routes(edit router: http.Router<Credential>) {
   router.query("GET /clients", list_clients)

@@ -8,8 +8,9 @@ import server/http { Created }
 import server/row
 import server/verbs { Verbs }
 import ./access { Credential, Member, Staying }
-import ./api { Added, Items, Name }
-import ./assets
+import ./api { Added, Items }
+import ./assets { Entry }
+import ./names { Name }
 import ./owners { Owner }
 
 pub fn add_routes(edit router: http.Router<Credential>) {
@@ -48,15 +49,7 @@ data Details<N> {
 
 Details<N: Json> is Json { null_is_none = false }
 
-data Stored is Row {
-  id: Int,
-  client_id: Int?,
-  name: Text,
-  kind: Kind,
-  holder_id: Int?,
-  is_personal: Bool,
-  is_lost: Bool,
-}
+data Stored is Row { entry: Entry, kind: Kind, holder_id: Int?, is_personal: Bool, is_lost: Bool }
 
 fn Stored.details<N>(self, take name: N) -> Details<N> {
   Details {
@@ -82,8 +75,8 @@ fn list(member: Member, edit tx: Tx, owner: Owner) -> Items<Listed> {
     tx.all<Stored>("select * from {owner.assets(member)} where kind <> 'account' order by id")
   Items {
     items: stored.map(device => Listed {
-      id: device.id,
-      details: format.Flat(device.details(device.name)),
+      id: device.entry.id,
+      details: format.Flat(device.details(device.entry.name)),
     }),
   }
 }
@@ -100,7 +93,7 @@ fn add(member: Member, edit tx: Tx, owner: Owner, new: Details<Name>) -> Created
   owner.check_exists(member, edit tx)
   check_details(member, edit tx, owner, new)
   assets.check_quota(member, edit tx, owner)
-  assets.check_new_name(member, edit tx, owner, new.name)
+  names.check_free(member, edit tx, owner, new.name)
   Created(row.required(tx.execute_one<Added>("""
     insert into {access.new_assets(member)} (client_id, name, kind, holder_id, is_personal, is_lost)
     values ({owner.client_id()}, {new.name}, {new.kind}, {new.holder.staff_id()},
@@ -132,15 +125,16 @@ fn change(
   changes = patch.read()
   stored = error.found(tx.find<Stored>(access.devices(member), id))
   new = changes.applied_to(stored.details<Name?>(none))
-  check_details(member, edit tx, Owner.of(stored.client_id), new)
+  owner = stored.entry.owner()
+  check_details(member, edit tx, owner, new)
   if new.name is some(name) {
-    assets.check_rename(member, edit tx, access.devices(member), id, name)
+    names.check_free(member, edit tx, owner, name, stored: stored.entry)
   }
 
   tx.must_change("""
     update {access.editable_devices(staying)}
-    set name = {new.name else stored.name}, kind = {new.kind}, holder_id = {new.holder.staff_id()},
-      is_personal = {new.is_personal}, is_lost = {new.is_lost}
+    set name = {new.name else stored.entry.name}, kind = {new.kind},
+      holder_id = {new.holder.staff_id()}, is_personal = {new.is_personal}, is_lost = {new.is_lost}
     where id = {id}
     """)
 }

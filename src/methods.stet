@@ -1,13 +1,13 @@
 // Recovery methods, which are the links of the chains.
 import error
 import json { Json }
-import sql { Row }
 import server/db { Tx }
 import server/http { Created }
 import server/row
 import server/verbs { Verbs }
 import ./access { Credential, Member, Staying, StayingManager }
 import ./api { Added }
+import ./assets { Entry }
 import ./inventory
 import ./owners { Owner }
 import ./records
@@ -27,18 +27,15 @@ pub fn check_quota(member: Member, edit tx: Tx, owner: Owner, adding: Int) {
   }
 }
 
-// Whose an asset or a method is.
-data Ownership is Row { id: Int, client_id: Int? }
-
 type Needs = List<Int>
   where it.size == 1 or it.size == 2 and it[0] != it[1], "must be one id, or two different ones"
 
 data NewMethod is Json { needs: Needs }
 
 fn add(member: Member, edit tx: Tx, id: Int, new: NewMethod) -> Created<Added> {
-  account = error.found(tx.find<Ownership>(access.accounts(member), id))
+  account = error.found(tx.find<Entry>(access.accounts(member), id))
   for need in new.needs { check_need(member, edit tx, account, need) }
-  check_quota(member, edit tx, Owner.of(account.client_id), adding: 1)
+  check_quota(member, edit tx, account.owner(), adding: 1)
 
   needs = new.needs.sorted()
   second: Int? = needs.get(1)
@@ -50,14 +47,14 @@ fn add(member: Member, edit tx: Tx, id: Int, new: NewMethod) -> Created<Added> {
   Created(added else fail error.conflict("That method is already recorded.", code: "duplicate"))
 }
 
-fn check_need(member: Member, edit tx: Tx, account: Ownership, id: Int) {
+fn check_need(member: Member, edit tx: Tx, account: Entry, id: Int) {
   if id == account.id {
     fail error.bad_request("An account can't recover itself.", code: "bad_need")
   }
 
-  need = tx.find<Ownership>(access.assets(member), id)
+  need = tx.find<Entry>(access.assets(member), id)
     else fail error.bad_request("There's no such device or account.", code: "bad_need")
-  if need.client_id is not none and need.client_id != account.client_id {
+  if need.owner() is not :agency and need.owner() != account.owner() {
     fail error.bad_request(
       "A client's things can only recover that client's accounts.",
       code: "bad_need",
@@ -74,8 +71,9 @@ fn remove(staying: Staying, edit tx: Tx, id: Int) {
   }
 
   member = staying.member
-  method = error.found(tx.find<Ownership>(access.methods(member), id))
-  known = inventory.load(member, edit tx, Owner.of(method.client_id)).records()
+  client_id =
+    error.found(tx.one<Int?>("select client_id from {access.methods(member)} where id = {id}"))
+  known = inventory.load(member, edit tx, Owner.of(client_id)).records()
 
   // A method that can't work now may be a last way in again, as when its phone is found.
   if member.role() is :assistant and not known.is_safe_without(id) {

@@ -7,8 +7,9 @@ import server/http
 import server/row
 import server/verbs { Verbs }
 import ./access { Credential, Member, StayingManager }
-import ./assets
+import ./assets { Entry }
 import ./methods
+import ./names
 import ./owners { Owner }
 
 pub fn add_routes(edit router: http.Router<Credential>) {
@@ -17,23 +18,21 @@ pub fn add_routes(edit router: http.Router<Credential>) {
 
 data Move is Json { owner: Owner }
 
-data Account is Row { id: Int, client_id: Int?, name: Text }
-
 fn move_account(manager: StayingManager, edit tx: Tx, id: Int, move: Move) {
   (staying, member) = (manager.staying, manager.staying.member)
-  account = error.found(tx.find<Account>(access.accounts(member), id))
+  account = error.found(tx.find<Entry>(access.accounts(member), id))
   if not move.owner.exists(member, edit tx) {
     fail error.bad_request("There's no such client.", code: "no_such_client")
   }
 
-  if move.owner == Owner.of(account.client_id) { return }
+  if move.owner == account.owner() { return }
 
   check_links(member, edit tx, id, move.owner)
   assets.check_quota(member, edit tx, move.owner)
   own_methods = access.editable_methods(staying).where("account_id = {id}")
   moving = row.required(tx.one<Int>("select count(*) from {own_methods}"))
   methods.check_quota(member, edit tx, move.owner, adding: moving)
-  check_name(member, edit tx, account.name, move.owner)
+  names.check_free(member, edit tx, move.owner, account.name, stored: account)
 
   client_id = move.owner.client_id()
   tx.must_change(
@@ -70,15 +69,6 @@ fn check_links(member: Member, edit tx: Tx, id: Int, new_owner: Owner) {
     fail error.conflict(
       "Method {method.id} needs this to recover account {method.account_id}, which isn't that client's.",
       code: "in_use",
-    )
-  }
-}
-
-fn check_name(member: Member, edit tx: Tx, name: Str, new_owner: Owner) {
-  if assets.is_name_taken(edit tx, new_owner.assets(member), name) {
-    fail error.conflict(
-      "The new owner already has a device or an account of that name.",
-      code: "name_taken",
     )
   }
 }

@@ -8,7 +8,8 @@ import server/http
 import server/row
 import server/verbs { Verbs }
 import ./access { Credential, Member, Role, Status, StayingManager }
-import ./api { Name, Paging }
+import ./api { Paging }
+import ./names { Name }
 
 pub fn add_routes(edit router: http.Router<Credential>) {
   router.query("GET /staff", list_people)
