@@ -206,7 +206,7 @@ Working out an answer from the rows that were loaded (src/inventory.stet and the
   leavers' devices and lost ones alone.
 - `DELETE /methods/:id` deletes only after the check for a last way in has said no and, unless the
   caller is a manager, the check that the account is safe without the method has said yes.
-- A lock is asked for before any caller is let in (src/access.stet). That writes then take turns is
+- A lock is asked for before any caller is let in (src/callers.stet). That writes then take turns is
   only tested.
 
 Rehearsals (src/inventory.stet, src/rehearsed_lists.stet):

@@ -46,5 +46,5 @@ fn rename(staying: Staying, edit tx: Tx, id: Int, new: Details) {
 
 // This is for managers, since it takes the account off every handover list.
 fn delete(manager: StayingManager, edit tx: Tx, id: Int) {
-  assets.delete(manager.staying.member, edit tx, access.editable_accounts(manager.staying), id)
+  assets.delete(manager.member, edit tx, access.editable_accounts(manager.staying), id)
 }

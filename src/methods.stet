@@ -67,7 +67,7 @@ fn check_need(member: Member, edit tx: Tx, account: Entry, id: Int) {
 fn remove(staying: Staying, edit tx: Tx, id: Int) {
   claim before Tx.must_change { last records.Records.is_last_way(_, id) returned false }
   claim before Tx.must_change {
-    staying.member.role() is :manager or last records.Records.is_safe_without(_, id) returned true
+    staying.member.role is :manager or last records.Records.is_safe_without(_, id) returned true
   }
 
   member = staying.member
@@ -76,7 +76,7 @@ fn remove(staying: Staying, edit tx: Tx, id: Int) {
   known = inventory.load(member, edit tx, Owner.of(client_id)).records()
 
   // A method that can't work now may be a last way in again, as when its phone is found.
-  if member.role() is :assistant and not known.is_safe_without(id) {
+  if member.role is :assistant and not known.is_safe_without(id) {
     fail error.conflict(
       "The account wouldn't be safe without that method. Add another method, or ask a manager.",
       code: "last_way_in",

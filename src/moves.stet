@@ -19,7 +19,7 @@ pub fn add_routes(edit router: http.Router<Credential>) {
 data Move is Json { owner: Owner }
 
 fn move_account(manager: StayingManager, edit tx: Tx, id: Int, move: Move) {
-  (staying, member) = (manager.staying, manager.staying.member)
+  member = manager.member
   account = error.found(tx.find<Entry>(access.accounts(member), id))
   if not move.owner.exists(member, edit tx) {
     fail error.bad_request("There's no such client.", code: "no_such_client")
@@ -29,14 +29,14 @@ fn move_account(manager: StayingManager, edit tx: Tx, id: Int, move: Move) {
 
   check_links(member, edit tx, id, move.owner)
   assets.check_quota(member, edit tx, move.owner)
-  own_methods = access.editable_methods(staying).where("account_id = {id}")
+  own_methods = access.editable_methods(manager.staying).where("account_id = {id}")
   moving = row.required(tx.one<Int>("select count(*) from {own_methods}"))
   methods.check_quota(member, edit tx, move.owner, adding: moving)
   names.check_free(member, edit tx, move.owner, account.name, stored: account)
 
   client_id = move.owner.client_id()
   tx.must_change(
-    "update {access.editable_accounts(staying)} set client_id = {client_id} where id = {id}"
+    "update {access.editable_accounts(manager.staying)} set client_id = {client_id} where id = {id}"
   )
   tx.execute("update {own_methods} set client_id = {client_id}")
 }

@@ -36,7 +36,7 @@ data NewPerson is Json { name: Name, role: Role }
 // The token is shown once, and only its hash is kept.
 fn add_person(manager: StayingManager, edit tx: Tx, new: NewPerson) -> http.Response {
   token = auth.new_token()
-  known_to = who_sees_a_new_token(manager, edit tx)
+  known_to = who_sees_a_new_token(manager.member, edit tx)
   id = row.required(tx.execute_one<Int>("""
     insert into {access.editable_staff(manager)} (name, role, token_hash, token_known_to)
     values ({new.name}, {new.role}, {token.hash}, {known_to}::bigint[]) returning id
@@ -69,7 +69,7 @@ fn replace_token(manager: StayingManager, edit tx: Tx, id: Int) -> http.Response
   }
 
   token = auth.new_token()
-  known_to = who_sees_a_new_token(manager, edit tx)
+  known_to = who_sees_a_new_token(manager.member, edit tx)
   tx.must_change("""
     update {people} set token_hash = {token.hash}, token_known_to = {known_to}::bigint[]
     where id = {id}
@@ -77,12 +77,11 @@ fn replace_token(manager: StayingManager, edit tx: Tx, id: Int) -> http.Response
   http.json_with_token(201, "token", token)
 }
 
-// Anyone who knows the manager's token could be the one who sent this request.
-fn who_sees_a_new_token(manager: StayingManager, edit tx: Tx) -> List<Int> {
-  var known_to = tx.all<Int>(
-    "select unnest(token_known_to) from {access.staff(manager.staying.member)} where id = {manager.id}"
-  )
-  known_to.push_unique(manager.id)
+// Anyone who knows the issuer's token could be the one who sent this request.
+fn who_sees_a_new_token(issuer: Member, edit tx: Tx) -> List<Int> {
+  var known_to =
+    tx.all<Int>("select unnest(token_known_to) from {access.staff(issuer)} where id = {issuer.id}")
+  known_to.push_unique(issuer.id)
   known_to
 }
 
