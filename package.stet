@@ -8,3 +8,6 @@ limits src/main.stet
   // One file says which rows a statement can reach. Plain SQL can reach any.
   only src/access may use server/tables
   nobody may use db.unchecked
+
+  // Someone who's leaving changes no record, except to report a loss.
+  only src/loss_reports may use src/access.devices_to_mark_lost

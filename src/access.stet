@@ -43,10 +43,8 @@ pub fn editable_devices(_: Staying) -> sql.Writable<Assets, sql.Everyone> { all_
 
 pub fn editable_accounts(_: Staying) -> sql.Writable<Assets, sql.Everyone> { all_accounts() }
 
-// This is the one change that someone who's leaving can make.
-pub fn report_loss(_: Member, edit tx: Tx, device: Int) {
-  tx.must_change("update {all_devices()} set is_lost = true where id = {device}")
-}
+// Someone who's leaving can get these, so package.stet lets only loss_reports.stet ask for them.
+pub fn devices_to_mark_lost(_: Member) -> sql.Writable<Assets, sql.Everyone> { all_devices() }
 
 fn all_devices() -> sql.Writable<Assets, sql.Everyone> { Assets.rows().where("kind <> 'account'") }
 

@@ -10,6 +10,7 @@ import server/verbs { Verbs }
 import ./access { Credential, Member, Staying }
 import ./api { Added, Items }
 import ./assets { Entry }
+import ./loss_reports { LossReport }
 import ./names { Name }
 import ./owners { Owner }
 
@@ -102,29 +103,30 @@ fn add(member: Member, edit tx: Tx, owner: Owner, new: Details<Name>) -> Created
     """)))
 }
 
-data LossReport is Json { is_lost: Bool }
+type Patch = http.Patch<Details<Name?>>
 
-// A body that has any other field can't be read as one.
-fn is_just_a_loss(report: http.Later<LossReport>) -> Bool {
-  report.read().is_lost catch _ { false }
-}
-
-// A loss or a change of hands is a fact, so it's recorded even if it locks a client out.
+// Who is calling decides what the body may be: any patch if they're staying, and only a loss if
+// they're leaving. So it's taken as both, and read as just one. A patch wouldn't do for a leaver,
+// since it can't say which fields it has.
 fn change(
   member: Member,
   edit tx: Tx,
   id: Int,
   report: http.Later<LossReport>,
-  patch: http.Later<http.Patch<Details<Name?>>>,
+  patch: http.Later<Patch>,
 ) {
-  staying = member.staying() else {
-    if not is_just_a_loss(report) { fail error.forbidden() }
-    return access.report_loss(member, edit tx, id)
+  if member.staying() is some(staying) {
+    apply_patch(staying, edit tx, id, patch.read())
+  } else {
+    loss_reports.record(member, edit tx, id, report)
   }
+}
 
-  changes = patch.read()
+// A loss or a change of hands is a fact, so it's recorded even if it locks a client out.
+fn apply_patch(staying: Staying, edit tx: Tx, id: Int, patch: Patch) {
+  member = staying.member
   stored = error.found(tx.find<Stored>(access.devices(member), id))
-  new = changes.applied_to(stored.details<Name?>(none))
+  new = patch.applied_to(stored.details<Name?>(none))
   owner = stored.entry.owner()
   check_details(member, edit tx, owner, new)
   if new.name is some(name) {
