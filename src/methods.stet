@@ -5,12 +5,12 @@ import server/db { Tx }
 import server/http { Created }
 import server/row
 import server/verbs { Verbs }
-import ./access { Credential, Member, Staying, StayingManager }
+import ./access { Credential, Member, Role, Staying, StayingManager }
 import ./api { Added }
 import ./assets { Entry }
 import ./inventory
 import ./owners { Owner }
-import ./records
+import ./records { Records }
 
 const max_methods_per_owner = 10_000
 
@@ -65,32 +65,40 @@ fn check_need(member: Member, edit tx: Tx, account: Entry, id: Int) {
 // Only the method's own owner is checked. If the agency loses nothing, then nor does a client whose
 // chains pass through its accounts, as records.stet proves.
 fn remove(staying: Staying, edit tx: Tx, id: Int) {
-  claim before Tx.must_change { last records.Records.is_last_way(_, id) returned false }
-  claim before Tx.must_change {
-    staying.member.role is :manager or last records.Records.is_safe_without(_, id) returned true
-  }
+  claim before Tx.must_change { last may_remove(staying.member.role, _, id) returned true }
 
   member = staying.member
   client_id =
     error.found(tx.one<Int?>("select client_id from {access.methods(member)} where id = {id}"))
   known = inventory.load(member, edit tx, Owner.of(client_id)).records()
-
-  // A method that can't work now may be a last way in again, as when its phone is found.
-  if member.role is :assistant and not known.is_safe_without(id) {
-    fail error.conflict(
-      "The account wouldn't be safe without that method. Add another method, or ask a manager.",
-      code: "last_way_in",
-    )
-  }
-
-  if known.is_last_way(id) {
-    fail error.conflict(
-      "The account would be less safe without that method. Add another first.",
-      code: "last_way_in",
-    )
+  if not may_remove(member.role, known, id) {
+    fail error.conflict(why_refused(member.role), code: "last_way_in")
   }
 
   tx.must_change("delete from {access.editable_methods(staying)} where id = {id}")
+}
+
+// Nobody removes a last way in. An assistant's check is stricter, and so covers that too. It keeps
+// a method that can't work now but may be a last way in again, as when its phone is found.
+fn may_remove(role: Role, known: Records, id: Int) -> Bool {
+  claim if known.is_last_way(id) returns is_last {
+    if role is :manager { result == not is_last } else { not (result and is_last) }
+  }
+
+  claim if role is :assistant { result == known.is_safe_without(id) }
+
+  match role {
+    :manager => not known.is_last_way(id)
+    :assistant => {
+      proof known.safe_without_is_no_last_way(id)
+      known.is_safe_without(id)
+    }
+  }
+}
+
+table why_refused(role: Role) -> error.Sentence {
+  :manager   => "The account would be less safe without that method. Add another first."
+  :assistant => "The account wouldn't be safe without that method. Add another method, or ask a manager."
 }
 
 // Deletes a method that doesn't really work. Keeping it would make its account look safe.

@@ -142,6 +142,32 @@ pub fn Records.is_safe_without(self, method_id: Int) -> Bool {
   @methods.all(method => method.id != method_id or after.standing(method.account) is :safe)
 }
 
+// If a method's own account doesn't need it, then nor does anything further down the chain.
+pub proof fn Records.safe_without_is_no_last_way(self, method_id: Int) {
+  claim if @is_safe_without(method_id) {
+    if @is_last_way(method_id) returns is_last { not is_last }
+  }
+
+  if @is_safe_without(method_id) {
+    spec rest = @methods.filter(method => method.id != method_id)
+    spec after = @without(method_id).reach()
+    prove every asset: Int {
+      after.after_departures.has(asset) == follows(rest, @held(:after_departures), asset)
+    }
+
+    prove every asset: Int {
+      after.today.has(asset) == follows(rest, @held(:today), asset)
+    }
+
+    prove chains.is_closed(rest, after.after_departures)
+      and chains.has_each(after.after_departures, @held(:after_departures))
+    prove chains.is_closed(rest, after.today) and chains.has_each(after.today, @held(:today))
+    prove after.today.has_all(after.after_departures)
+    prove chains.is_closed(@methods, after.after_departures)
+      and chains.is_closed(@methods, after.today)
+  }
+}
+
 fn Records.without(self, method_id: Int) -> Records {
   Records { ..self, methods: @methods.filter(method => method.id != method_id) }
 }
