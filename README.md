@@ -209,7 +209,7 @@ Working out an answer from the rows that were loaded (src/inventory.stet and the
 - A lock is asked for before any caller is let in (src/callers.stet). That writes then take turns is
   only tested.
 
-Rehearsals (src/inventory.stet, src/rehearsed_lists.stet):
+Rehearsals (src/supposing.stet, src/rehearsed_lists.stet):
 - A rehearsal treats the named devices as lost and the named people as leaving or left, and supposes
   nothing else. It never counts on a device that wouldn't count without it.
 - No step of a rehearsed list loses anything that the owner could really regain, whether all, some or
