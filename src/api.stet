@@ -10,6 +10,8 @@ pub data Added { id: Int }
 pub Added is Json
 pub Added is Row
 
+pub data NamedAccount { id: Int, name: Text }
+
 // A list that a quota keeps short enough to send whole.
 pub data Items<T> { items: List<T> }
 pub Items<T: Json> is Json

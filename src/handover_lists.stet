@@ -1,73 +1,27 @@
-// Gives managers the handover lists, in words.
+// Works out what an owner's handover list says, and proves that it follows from their rows.
 import json { Json }
-import server/db { Tx }
-import server/http
-import server/verbs { Verbs }
-import ./access { Credential, Manager }
+import ./api { NamedAccount }
 import ./handover { Step }
+import ./instructions { WordedStep, worded }
 import ./inventory { Inventory }
-import ./owners { Owner }
 import ./records { Records, Standing }
-import ./rehearsals { Asked, Supposition }
+import ./rehearsals { Supposition }
 
-pub fn add_routes(edit router: http.Router<Credential>) {
-  router.query("GET /clients/:id/handover", show_for_client)
-  router.query("GET /agency/handover", show_for_agency)
-}
-
-pub data Account { id: Int, name: Text }
-
-type Action = hand_over | get_phone | add_method | reclaim | remove_method
-
-data WordedStep {
-  action: Action,
-  instruction: Text,
-  account_id: Int? = none,
-  device_id: Int? = none,
-  method_id: Int? = none,
-}
-
-data HandoverList is Json {
-  at_risk: List<Account>,
-  locked_out: List<Account>,
-  still_open: List<Account>,
+pub data HandoverList {
+  at_risk: List<NamedAccount>,
+  locked_out: List<NamedAccount>,
+  still_open: List<NamedAccount>,
   steps: List<WordedStep>,
   supposing: Supposition? = none,
 }
 
-fn show_for_client(
-  manager: Manager,
-  edit tx: Tx,
-  id: Int,
-  asked: Asked,
-  request: http.Request,
-) -> HandoverList {
-  show(manager, edit tx, :client(id), asked, request)
-}
+pub HandoverList is Json
 
-fn show_for_agency(
-  manager: Manager,
-  edit tx: Tx,
-  asked: Asked,
-  request: http.Request,
-) -> HandoverList {
-  show(manager, edit tx, :agency, asked, request)
-}
-
-fn show(
-  manager: Manager,
-  edit tx: Tx,
-  owner: Owner,
-  asked: Asked,
-  request: http.Request,
-) -> HandoverList {
-  owner.check_exists(manager.member, edit tx)
-  supposed = asked.checked(manager.member, edit tx, request)
-  loaded = inventory.load(manager.member, edit tx, owner).supposing(supposed)
-  HandoverList { ..list_for(loaded), supposing: supposed.shown() }
-}
-
-spec fn lists_those_that_are(standing: Standing, listed: [Account], loaded: Inventory) -> Bool {
+spec fn lists_those_that_are(
+  standing: Standing,
+  listed: [NamedAccount],
+  loaded: Inventory,
+) -> Bool {
   opaque
   every id: Int {
     (any account in listed { account.id == id })
@@ -75,7 +29,7 @@ spec fn lists_those_that_are(standing: Standing, listed: [Account], loaded: Inve
   }
 }
 
-fn list_for(loaded: Inventory) -> HandoverList {
+pub fn list_for(loaded: Inventory) -> HandoverList {
   claim lists_those_that_are(:at_risk, result.at_risk, loaded)
   claim lists_those_that_are(:locked_out, result.locked_out, loaded)
 
@@ -99,22 +53,23 @@ fn list_for(loaded: Inventory) -> HandoverList {
   }
 }
 
-pub fn named(id: Int, loaded: Inventory) -> Account { Account { id, name: loaded.asset(id).name } }
-
-fn at_risk_and_locked_out(loaded: Inventory, known: Records) -> (List<Account>, List<Account>) {
+fn at_risk_and_locked_out(
+  loaded: Inventory,
+  known: Records,
+) -> (List<NamedAccount>, List<NamedAccount>) {
   proved require known == loaded.records()
   claim lists_those_that_are(:at_risk, result.0, loaded)
   claim lists_those_that_are(:locked_out, result.1, loaded)
 
   reach = known.reach()
-  accounts = known.accounts.map(id => named(id, loaded))
+  accounts = known.accounts.map(id => loaded.named(id))
   (
     accounts.filter(account => reach.standing(account.id) is :at_risk),
     accounts.filter(account => reach.standing(account.id) is :locked_out),
   )
 }
 
-fn still_open_after(loaded: Inventory, known: Records, steps: [Step]) -> List<Account> {
+fn still_open_after(loaded: Inventory, known: Records, steps: [Step]) -> List<NamedAccount> {
   proved require known == loaded.records()
   proved require handover.hands_over_and_removes(known, steps)
   claim every id: Int {
@@ -131,7 +86,7 @@ fn still_open_after(loaded: Inventory, known: Records, steps: [Step]) -> List<Ac
 
   ids = known.accounts.filter(id => open.has(id))
   prove every id: Int { ids.has(id) == (loaded.has_account(id) and open.has(id)) }
-  ids.map(id => named(id, loaded))
+  ids.map(id => loaded.named(id))
 }
 
 // A phone that isn't lost, and that the owner either has or will be handed.
@@ -173,83 +128,4 @@ fn steps_for(loaded: Inventory, known: Records, steps: [Step]) -> List<WordedSte
   paired =
     Set.of(known.methods.filter(method => method.second is not none).map(method => method.account))
   steps.map(step => worded(step, loaded, paired))
-}
-
-// Whether the action and the ids say what the step does. A new phone has no id.
-spec fn WordedStep.means(self, step: Step) -> Bool {
-  said = (@action, @account_id, @device_id, @method_id)
-  match step {
-    :hand_over(device) => said == (:hand_over, none, some(device), none)
-    :get_phone => said == (:get_phone, none, none, none)
-    :add_method(account, phone) => said == (:add_method, some(account), recorded(phone), none)
-    :reclaim(account, phone) => said == (:reclaim, some(account), recorded(phone), none)
-    :remove_method(method) => said == (:remove_method, some(method.account), none, some(method.id))
-  }
-}
-
-// `paired` has the accounts that have a method which needs two things.
-fn worded(step: Step, loaded: Inventory, paired: Set<Int>) -> WordedStep {
-  claim result.means(step)
-
-  keeper = if loaded.owner is :agency { "a colleague who is staying" } else { "the client" }
-  match step {
-    :hand_over(device) => {
-      asset = loaded.asset(device)
-      holder = asset.holder_name else panic("only staff hand devices over")
-      var instruction = "Have {holder} hand {quoted(device, loaded)} to {keeper}."
-      if asset.is_backup_codes {
-        instruction += " Then have them replaced with new codes, since {holder} may have kept a copy."
-      }
-
-      WordedStep { action: :hand_over, instruction, device_id: device }
-    }
-    :get_phone => WordedStep {
-      action: :get_phone,
-      instruction: "Record a new phone that {keeper} holds.",
-    }
-    :add_method(account, phone) => WordedStep {
-      action: :add_method,
-      instruction: "Sign in to {quoted(account, loaded)}, and add recovery by {phone_name(phone, loaded)}.{pairing_advice(account, paired)}",
-      account_id: account,
-      device_id: recorded(phone),
-    }
-    :reclaim(account, phone) => WordedStep {
-      action: :reclaim,
-      instruction: "Ask the provider to restore {quoted(account, loaded)}, and add recovery by {phone_name(phone, loaded)}.{pairing_advice(account, paired)}",
-      account_id: account,
-      device_id: recorded(phone),
-    }
-    :remove_method(method) => {
-      needs = method.needs().map(need => quoted(need, loaded)).join(" with ")
-      WordedStep {
-        action: :remove_method,
-        instruction: "Sign in to {quoted(method.account, loaded)}, and remove recovery by {needs}.",
-        account_id: method.account,
-        method_id: method.id,
-      }
-    }
-  }
-}
-
-// A new method needs just one phone, so whoever finds that could do without the second thing.
-fn pairing_advice(account: Int, paired: Set<Int>) -> Str {
-  if not paired.has(account) { return "" }
-  " It has a method that needs two things, so pair the phone with a second if you can."
-}
-
-// A client and the agency may use the same name, so a client's list says which are the agency's.
-fn quoted(id: Int, loaded: Inventory) -> Text {
-  asset = loaded.asset(id)
-  whose = if asset.client_id == loaded.owner.client_id() { "" } else { "the agency's " }
-  "{whose}‘{asset.name}’"
-}
-
-fn recorded(phone: Int) -> Int? {
-  claim (result is none) == (phone == handover.new_phone) and (result else phone) == phone
-
-  if phone == handover.new_phone { none } else { phone }
-}
-
-fn phone_name(phone: Int, loaded: Inventory) -> Text {
-  if recorded(phone) is some(id) { quoted(id, loaded) } else { "the new phone" }
 }

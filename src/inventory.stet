@@ -4,6 +4,7 @@ part inventory_terms, loading, losses, supposing
 import sql { Row }
 import server/db { Tx }
 import ./access { Member, Status }
+import ./api { NamedAccount }
 import ./chains { Method, follows, has_each, is_closed }
 import ./numbered_chains { NumberedChains }
 import ./owners { Owner }
@@ -119,4 +120,8 @@ proof fn Inventory.every_device_is_recorded(self, known: Records) {
 
 pub fn Inventory.asset(self, id: Int) -> read Asset {
   @assets.get(id) else panic("a method only names its owner's assets and the agency's")
+}
+
+pub fn Inventory.named(self, account: Int) -> NamedAccount {
+  NamedAccount { id: account, name: @asset(account).name }
 }

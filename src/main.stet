@@ -12,7 +12,7 @@ import ./accounts
 import ./clients
 import ./database
 import ./devices
-import ./handover_lists
+import ./handover_routes
 import ./methods
 import ./moves
 import ./overview
@@ -28,7 +28,7 @@ fn add_routes(edit router: http.Router<Credential>) {
   methods.add_routes(edit router)
   moves.add_routes(edit router)
   standings.add_routes(edit router)
-  handover_lists.add_routes(edit router)
+  handover_routes.add_routes(edit router)
   overview.add_routes(edit router)
   weak_points.add_routes(edit router)
   router.health("/healthz", () => true)

@@ -4,7 +4,7 @@ import server/db
 import server/http
 import server/verbs { Verbs }
 import ./access { Credential, Manager }
-import ./handover_lists { Account, named }
+import ./api { NamedAccount }
 import ./inventory { Footing, Inventory, Loss }
 import ./owners { Owner }
 import ./rehearsals { Asked, Supposition }
@@ -22,7 +22,13 @@ pub fn add_routes(edit router: http.Router<Credential>) {
 type DeviceOwner = agency | client
 
 // Only a device has an `owner`.
-data WeakPoint { id: Int, name: Text, owner: DeviceOwner?, count: Int, accounts: List<Account> }
+data WeakPoint {
+  id: Int,
+  name: Text,
+  owner: DeviceOwner?,
+  count: Int,
+  accounts: List<NamedAccount>,
+}
 
 data WeakPoints is Json {
   people: List<WeakPoint>,
@@ -189,7 +195,7 @@ fn weak_point(footing: Footing, id: Int, name: Str, owner: DeviceOwner?) -> Weak
 
   cost = footing.cost_of(if owner is none { :person(id) } else { :device(id) })
   if cost.is_empty() { return none }
-  accounts = cost.first_items(max_accounts_shown).map(account => named(account, footing.loaded))
+  accounts = cost.first_items(max_accounts_shown).map(account => footing.loaded.named(account))
   WeakPoint { id, name, owner, count: cost.size, accounts }
 }
 
