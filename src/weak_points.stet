@@ -1,4 +1,5 @@
 // Finds each person and device whose loss alone would cost an owner an account that's safe now.
+import format { Flat }
 import json { Json }
 import server/db
 import server/http
@@ -21,18 +22,15 @@ pub fn add_routes(edit router: http.Router<Credential>) {
 
 type DeviceOwner = agency | client
 
-// Only a device has an `owner`.
-data WeakPoint {
-  id: Int,
-  name: Text,
-  owner: DeviceOwner?,
-  count: Int,
-  accounts: List<NamedAccount>,
-}
+// The safe accounts that a loss would take.
+data Cost { count: Int, accounts: List<NamedAccount> }
+
+data WeakPerson { id: Int, name: Text, cost: Flat<Cost> }
+data WeakDevice { id: Int, name: Text, owner: DeviceOwner, cost: Flat<Cost> }
 
 data WeakPoints is Json {
-  people: List<WeakPoint>,
-  devices: List<WeakPoint>,
+  people: List<WeakPerson>,
+  devices: List<WeakDevice>,
   supposing: Supposition? = none,
 }
 
@@ -69,139 +67,132 @@ fn show(manager: Manager, owner: Owner, asked: Asked, request: http.Request) -> 
 
 // ## What the claims mean
 
-spec fn WeakPoint.loss(self) -> Loss {
-  if @owner is none { :person(@id) } else { :device(@id) }
-}
-
-// It counts all of `own` that hang on it, which isn't none, and has the first 20.
-spec fn WeakPoint.is_exact(self, loaded: Inventory, own: [Int]) -> Bool {
+// It counts all of `own` that hang on the loss, which isn't none, and has the first 20.
+spec fn Cost.is_exact(self, loss: Loss, loaded: Inventory, own: [Int]) -> Bool {
   opaque
-  hanging = own.filter(account => loaded.hangs_on(@loss(), account))
+  hanging = own.filter(account => loaded.hangs_on(loss, account))
   @count == hanging.size
     and @count > 0
     and @accounts.size == min(@count, 20)
     and every at, account in @accounts { account.id == hanging[at] }
 }
 
-// The loss is listed if any of `own` hangs on it.
-spec fn covers(points: [WeakPoint], loss: Loss, loaded: Inventory, own: [Int]) -> Bool {
-  (any point in points { point.loss() == loss })
-    or every account in own { not loaded.hangs_on(loss, account) }
+spec fn costs_nothing(loss: Loss, loaded: Inventory, own: [Int]) -> Bool {
+  every account in own { not loaded.hangs_on(loss, account) }
+}
+
+// The person is listed if any of `own` hangs on them.
+spec fn covers_person(people: [WeakPerson], id: Int, loaded: Inventory, own: [Int]) -> Bool {
+  (any person in people { person.id == id }) or costs_nothing(:person(id), loaded, own)
+}
+
+spec fn covers_device(devices: [WeakDevice], id: Int, loaded: Inventory, own: [Int]) -> Bool {
+  (any device in devices { device.id == id }) or costs_nothing(:device(id), loaded, own)
 }
 
 // ## Finding them
 
 fn find(loaded: Inventory) -> WeakPoints {
   spec own = loaded.records().accounts
-  claim every point in result.people {
-    point.owner is none and point.id != access.admin_id and point.is_exact(loaded, own)
+  claim every person in result.people {
+    person.id != access.admin_id and person.cost.value.is_exact(:person(person.id), loaded, own)
   }
 
-  claim every point in result.devices { point.owner is not none and point.is_exact(loaded, own) }
+  claim every device in result.devices {
+    device.cost.value.is_exact(:device(device.id), loaded, own)
+  }
+
   claim every id: Int {
-    id == access.admin_id or covers(result.people, :person(id), loaded, own)
+    id == access.admin_id or covers_person(result.people, id, loaded, own)
   }
 
-  claim every id: Int { covers(result.devices, :device(id), loaded, own) }
+  claim every id: Int { covers_device(result.devices, id, loaded, own) }
 
   footing = Footing(loaded)
-  WeakPoints {
-    people: worst_first(weak_people(footing)),
-    devices: worst_first(weak_devices(footing)),
-  }
+  var people = weak_people(footing), devices = weak_devices(footing)
+  people.sort_by(person => person.cost.value.rank(person.id))
+  devices.sort_by(device => device.cost.value.rank(device.id))
+  WeakPoints { people, devices }
 }
 
-fn weak_people(footing: Footing) -> List<WeakPoint> {
-  claim every point in result {
-    point.owner is none
-      and point.id != access.admin_id
-      and point.is_exact(footing.loaded, footing.accounts)
+// The worst comes first, and a tie goes to the lower id.
+fn Cost.rank(self, id: Int) -> (Int, Int) { (-@count, id) }
+
+fn weak_people(footing: Footing) -> List<WeakPerson> {
+  claim every person in result {
+    person.id != access.admin_id
+      and person.cost.value.is_exact(:person(person.id), footing.loaded, footing.accounts)
   }
 
   claim every id: Int {
-    id == access.admin_id or covers(result, :person(id), footing.loaded, footing.accounts)
+    id == access.admin_id or covers_person(result, id, footing.loaded, footing.accounts)
   }
 
-  var points = List<WeakPoint>(), tried = Set<Int>()
+  var people = List<WeakPerson>(), tried = Set<Int>()
   for at, held in footing.held {
-    invariant every id in tried {
-      covers(points, :person(id), footing.loaded, footing.accounts)
-    }
-
+    invariant every id in tried { covers_person(people, id, footing.loaded, footing.accounts) }
     invariant every done in footing.held[..at] {
       if done.holder is some(id) { id == access.admin_id or tried.has(id) }
     }
 
     if held.holder is some(id) and id != access.admin_id and tried.add(id) {
+      cost = Cost.of(:person(id), footing) else continue
       name = footing.loaded.asset(held.device).holder_name else panic("a holder has a name")
-      if weak_point(footing, id, name, none) is some(point) { points.push(point) }
+      people.push(WeakPerson { id, name, cost: Flat(cost) })
     }
   }
 
   prove every id: Int {
     if id != access.admin_id and not tried.has(id) {
-      covers(points, :person(id), footing.loaded, footing.accounts)
+      covers_person(people, id, footing.loaded, footing.accounts)
     }
   } by {
     footing.nothing_hangs_on_the_rest(:person(id))
   }
 
-  points
+  people
 }
 
-fn weak_devices(footing: Footing) -> List<WeakPoint> {
-  claim every point in result {
-    point.owner is not none and point.is_exact(footing.loaded, footing.accounts)
+fn weak_devices(footing: Footing) -> List<WeakDevice> {
+  claim every device in result {
+    device.cost.value.is_exact(:device(device.id), footing.loaded, footing.accounts)
   }
 
-  claim every id: Int {
-    covers(result, :device(id), footing.loaded, footing.accounts)
-  }
+  claim every id: Int { covers_device(result, id, footing.loaded, footing.accounts) }
 
-  var points = List<WeakPoint>()
+  var devices = List<WeakDevice>()
   for at, held in footing.held {
     invariant every done in footing.held[..at] {
-      covers(points, :device(done.device), footing.loaded, footing.accounts)
+      covers_device(devices, done.device, footing.loaded, footing.accounts)
     }
 
+    cost = Cost.of(:device(held.device), footing) else continue
     row = footing.loaded.asset(held.device)
     owner: DeviceOwner = if row.client_id is none { :agency } else { :client }
-    if weak_point(footing, held.device, row.name, owner) is some(point) { points.push(point) }
+    devices.push(WeakDevice { id: held.device, name: row.name, owner, cost: Flat(cost) })
   }
 
   prove every id: Int {
     if (every held in footing.held { held.device != id }) {
-      covers(points, :device(id), footing.loaded, footing.accounts)
+      covers_device(devices, id, footing.loaded, footing.accounts)
     }
   } by {
     footing.nothing_hangs_on_the_rest(:device(id))
   }
 
-  points
+  devices
 }
 
-// It's a person if it has no owner. Returns none if nothing hangs on it.
-fn weak_point(footing: Footing, id: Int, name: Str, owner: DeviceOwner?) -> WeakPoint? {
-  claim if result is some(point) {
-    point.id == id and point.owner == owner and point.is_exact(footing.loaded, footing.accounts)
+// Returns none if nothing hangs on the loss.
+fn Cost.of(loss: Loss, footing: Footing) -> Cost? {
+  claim if result is some(cost) {
+    cost.is_exact(loss, footing.loaded, footing.accounts)
   } else {
-    covers(
-      [],
-      if owner is none { :person(id) } else { :device(id) },
-      footing.loaded,
-      footing.accounts,
-    )
+    costs_nothing(loss, footing.loaded, footing.accounts)
   }
 
-  cost = footing.cost_of(if owner is none { :person(id) } else { :device(id) })
-  if cost.is_empty() { return none }
-  accounts = cost.first_items(max_accounts_shown).map(account => footing.loaded.named(account))
-  WeakPoint { id, name, owner, count: cost.size, accounts }
-}
-
-fn worst_first(take points: List<WeakPoint>) -> List<WeakPoint> {
-  claim every point: WeakPoint { result.has(point) == (old points).has(point) }
-
-  points.sort_by(point => (-point.count, point.id))
-  points
+  hanging = footing.cost_of(loss)
+  if hanging.is_empty() { return none }
+  accounts = hanging.first_items(max_accounts_shown).map(account => footing.loaded.named(account))
+  Cost { count: hanging.size, accounts }
 }
