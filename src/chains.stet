@@ -140,12 +140,12 @@ pub fn Chains.extend(self, edit reached: Set<Int>, gained: [Int]) {
     }
 
     asset = waiting.remove(waiting.size - 1)
-    if reached.add(asset) { waiting += @opened_by(asset, reached) }
+    if reached.add(asset) { waiting += @recovered_with(asset, reached) }
   }
 }
 
 // The accounts of the methods that need `asset`, and have all that they need.
-fn Chains.opened_by(self, asset: Int, reached: Set<Int>) -> List<Int> {
+fn Chains.recovered_with(self, asset: Int, reached: Set<Int>) -> List<Int> {
   claim every method in @methods {
     if (method.first == asset or method.second == some(asset)) and method.works_with(reached) {
       result.has(method.account)

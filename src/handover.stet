@@ -147,7 +147,7 @@ spec fn is_still_needed(records: Records, done: [Step], asset: Int) -> Bool {
 spec fn shuts_out_leavers_and_finders(records: Records, steps: [Step]) -> Bool {
   opaque
   every device in records.devices {
-    if device.custody is :returnable | :leaving | :gone
+    if device.custody is :returnable | :kept_by_leaver | :gone
         and records.is_only_a_device(device)
         and device.id != new_phone {
       steps.has(:hand_over(device.id)) or not is_still_needed(records, steps, device.id)
@@ -249,10 +249,10 @@ type Planner {
   kept: Chains,
 
   // What could be entered after the steps, with the leavers' help.
-  open: Set<Int>,
+  enterable: Set<Int>,
   recorded: Chains,
 }
-  claim is_closed(@kept.methods, @safe) and is_closed(@recorded.methods, @open)
+  claim is_closed(@kept.methods, @safe) and is_closed(@recorded.methods, @enterable)
   claim every method in @kept.methods {
     @records.methods.has(method) and not @steps.has(:remove_method(method))
   }
@@ -263,17 +263,18 @@ type Planner {
       assets.has_all(@safe)
     }
   }
-  // `open` is exactly what could be entered. It may use a removed method, whose account is safe.
+  // `enterable` is exactly what could be entered. It may use a removed method, whose account is
+  // safe.
   claim @recorded.methods == @records.methods
-  claim has_devices(@open, @records, :today)
+  claim has_devices(@enterable, @records, :today)
   claim every assets: Set<Int> {
-    if assets.has_all(@open) { has_gains(assets, @steps) }
+    if assets.has_all(@enterable) { has_gains(assets, @steps) }
   }
   claim every assets: Set<Int> {
     if has_devices(assets, @records, :today)
         and has_gains(assets, @steps)
         and is_closed(@records.methods, assets) {
-      assets.has_all(@open)
+      assets.has_all(@enterable)
     }
   }
   claim every method in @records.methods {
@@ -287,8 +288,8 @@ fn Planner.new(take records: Records, take methods: List<Method>) -> Planner {
 
   (kept, recorded) = (Chains(methods), Chains(records.methods))
   safe = kept.regainable(records.held(:after_departures))
-  open = recorded.regainable(records.held(:today))
-  Planner { records, safe, kept, open, recorded }
+  enterable = recorded.regainable(records.held(:today))
+  Planner { records, safe, kept, enterable, recorded }
 }
 
 // Adds a step that makes `asset` safe.
@@ -308,7 +309,7 @@ fn Planner.gain(edit self, step: Step, asset: Int) {
   proof one_more_step(@records, @steps, step)
   @steps.push(step)
   @kept.extend(edit @safe, [asset])
-  @recorded.extend(edit @open, [asset])
+  @recorded.extend(edit @enterable, [asset])
 }
 
 // Returns the phone for new methods to use, and has the owner get one if that's needed.
@@ -351,19 +352,19 @@ fn Planner.secure(edit self, accounts: [Int], phone: Int) {
   claim only_adds_methods(old @steps, @steps)
 
   unsafe = accounts.filter(account => not @safe.has(account))
-  ordered = upstream_first(unsafe, @records.methods, @open)
+  ordered = upstream_first(unsafe, @records.methods, @enterable)
   for at, account in ordered {
     invariant @safe.has_all(old @safe) and has_each(@safe, ordered[..at])
     invariant only_adds_methods(old @steps, @steps)
 
     if @safe.has(account) { continue }
-    step: Step = if @open.has(account) {
+    step: Step = if @enterable.has(account) {
       :add_method(account, phone)
     } else {
       :reclaim(account, phone)
     }
 
-    proof open_is_what_can_be_entered(self, account)
+    proof enterable_is_exact(self, account)
     @gain(step, account)
   }
 }
@@ -400,12 +401,12 @@ fn Planner.remove_one(edit self, method: Method) {
 
 // Puts each account before those that it helps to recover, unless they recover it too. Securing a
 // mailbox then saves a step for each account behind it. A method is no help if it needs something
-// that's neither `open` nor one of these accounts, such as a lost phone.
-fn upstream_first(accounts: [Int], methods: [Method], open: Set<Int>) -> List<Int> {
+// that's neither `enterable` nor one of these accounts, such as a lost phone.
+fn upstream_first(accounts: [Int], methods: [Method], enterable: Set<Int>) -> List<Int> {
   claim every account: Int { result.has(account) == accounts.has(account) }
 
   among = Set.of(accounts)
-  within_reach = among.union(open)
+  within_reach = among.union(enterable)
   var edges = List<(Int, Int)>()
   for method in methods {
     if not method.works_with(within_reach) { continue }
@@ -464,6 +465,6 @@ proof fn safe_is_regainable(planner: Planner, done: [Step], asset: Int) {
   claim every horizon: Horizon { can_regain(planner.records, done, horizon, asset) }
 }
 
-proof fn open_is_what_can_be_entered(planner: Planner, asset: Int) {
-  claim planner.open.has(asset) == can_regain(planner.records, planner.steps, :today, asset)
+proof fn enterable_is_exact(planner: Planner, asset: Int) {
+  claim planner.enterable.has(asset) == can_regain(planner.records, planner.steps, :today, asset)
 }

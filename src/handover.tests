@@ -8,7 +8,7 @@ fn by(account: Int, first: Int, second: Int? = none) -> Method {
 
 test "the mailbox gets the client's phone before it loses the leaver's, and that saves the rest" {
   records = Records {
-    devices: [phone(1, :leaving), phone(2, :with_owner)],
+    devices: [phone(1, :kept_by_leaver), phone(2, :with_owner)],
     accounts: [10, 11, 12],
     methods: [by(10, 11), by(11, 12), by(12, 1)],
   }
@@ -53,7 +53,7 @@ test "a method that needs a lost phone makes no ring, so one reclaim still opens
 
 test "an account that can be entered today doesn't wait on a reclaim" {
   records = Records {
-    devices: [phone(1, :with_owner), phone(2, :leaving), phone(3, :gone)],
+    devices: [phone(1, :with_owner), phone(2, :kept_by_leaver), phone(3, :gone)],
     accounts: [10, 11],
     methods: [by(10, 3), by(11, 10), by(11, 2)],
   }
@@ -64,7 +64,7 @@ test "an account that can be entered today doesn't wait on a reclaim" {
 
 test "a provider isn't asked for an account that an earlier reclaim lets the leaver enter" {
   records = Records {
-    devices: [phone(1, :with_owner), phone(2, :leaving)],
+    devices: [phone(1, :with_owner), phone(2, :kept_by_leaver)],
     accounts: [10, 11],
     methods: [by(10, 11, 2)],
   }
@@ -74,11 +74,11 @@ test "a provider isn't asked for an account that an earlier reclaim lets the lea
 
 // ## Following generated lists, in a model that calls none of the code
 
-type World { staying: List<Int>, leaving: List<Int>, methods: List<Method> }
+type World { staying: List<Int>, leavers_devices: List<Int>, methods: List<Method> }
 
 // Searches backward, and never lets an asset help to recover itself.
 fn World.can_regain(self, asset: Int, with_leavers: Bool, trail: [Int] = []) -> Bool {
-  if @staying.has(asset) or with_leavers and @leaving.has(asset) { return true }
+  if @staying.has(asset) or with_leavers and @leavers_devices.has(asset) { return true }
   if trail.has(asset) { return false }
   deeper = trail + [asset]
   @methods.any(method => {
@@ -97,7 +97,7 @@ fn World.follow(edit self, step: Step) {
   match step {
     :get_phone => @staying.push(new_phone)
     :hand_over(device) => {
-      expect @leaving.has(device)
+      expect @leavers_devices.has(device)
       @staying.push(device)
     }
     :add_method(account, device) | :reclaim(account, device) => {
@@ -141,10 +141,10 @@ fn records_of(held: Held, links: Links) -> Records {
 }
 
 fn World.of(records: Records) -> World {
-  var world = World { staying: [], leaving: [], methods: records.methods }
+  var world = World { staying: [], leavers_devices: [], methods: records.methods }
   for device in records.devices {
     if device.custody is :with_owner | :with_staff { world.staying.push(device.id) }
-    if device.custody is :returnable | :leaving { world.leaving.push(device.id) }
+    if device.custody is :returnable | :kept_by_leaver { world.leavers_devices.push(device.id) }
   }
 
   world

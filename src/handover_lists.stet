@@ -74,12 +74,12 @@ fn still_open_after(loaded: Inventory, known: Records, steps: [Step]) -> List<Na
   proved require handover.hands_over_and_removes(known, steps)
   claim every id: Int {
     (any account in result { account.id == id })
-      == (loaded.has_account(id) and handover.is_left_open(known, steps, id))
+      == (loaded.has_account(id) and handover.is_still_open(known, steps, id))
   }
 
   claim if steps.is_empty() and result.is_empty() { loaded.is_shut_to_leavers_and_finders() }
 
-  open = handover.left_open(known, steps)
+  open = handover.still_open(known, steps)
   prove if steps.is_empty() { loaded.bounds_leavers_and_finders(open) } by {
     loaded.bound_from_records(known, open)
   }

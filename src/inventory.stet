@@ -41,7 +41,7 @@ fn Asset.custody(self, owner: Owner) -> Custody {
   is_owners = Owner.of(@client_id) == owner and not @is_personal
   match @holder_status else return :with_owner {
     :left => :gone
-    :leaving => if is_owners { :returnable } else { :leaving }
+    :leaving => if is_owners { :returnable } else { :kept_by_leaver }
 
     // The agency has no hands but its staff's.
     :active => if is_owners and owner is :agency { :with_owner } else { :with_staff }

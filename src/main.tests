@@ -6,7 +6,7 @@ import server/test_db
 // The server starts on an empty database.
 pub fn with_server(scene: fn()) { test_db.run(main, database.Migrations.steps, scene) }
 
-// Each is a database that an older build left, with the number of migrations that it had run.
+// Each is a database from an older build, with the number of migrations that it had run.
 pub table OldDatabase          | migrations: Size {
   before_issuers_were_recorded | 7
   before_names_were_strict     | 7  // A name could have white space at an end, or a control character.

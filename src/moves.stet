@@ -46,7 +46,7 @@ data Link is Row { id: Int, account_id: Int }
 // Refuses a move after which a client's thing would recover an account that isn't theirs. The
 // database would refuse it too, but couldn't say which method is in the way.
 fn check_links(member: Member, edit tx: Tx, id: Int, new_owner: Owner) {
-  // Whatever the account needs that isn't the agency's belongs to the client that it's leaving.
+  // Whatever the account needs that isn't the agency's belongs to its present client.
   needing_client = tx.one<Int>("""
     select method.id from {access.methods(member)}
     join {access.assets(member)} on asset.id in (method.first_id, method.second_id)

@@ -157,7 +157,7 @@ spec fn NumberedChains.is_followed(self, method: Method, marks: [Bool], waiting:
   }
 }
 
-// Marks each account that `need` opens along with what's marked, and has it wait its own turn.
+// Marks each account that `need` recovers along with what's marked, and has it wait its own turn.
 fn NumberedChains.follow(self, need: Size, edit is_reached: List<Bool>, edit waiting: List<Size>) {
   proved require is_reached.size == @assets.size, need < is_reached.size, is_reached[need]
   claim is_reached.size == @assets.size

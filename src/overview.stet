@@ -58,12 +58,12 @@ fn count(loaded: Inventory) -> Counts {
   spec planned = handover.plan(loaded.records())
   claim result.steps == planned.size
   claim result.still_open
-    == own.count(account => handover.is_left_open(loaded.records(), planned, account))
+    == own.count(account => handover.is_still_open(loaded.records(), planned, account))
 
   known = loaded.records()
   reach = known.reach()
   steps = handover.plan(known)
-  open = handover.left_open(known, steps)
+  open = handover.still_open(known, steps)
   Counts {
     at_risk: known.accounts.count(account => reach.standing(account) is :at_risk),
     locked_out: known.accounts.count(account => reach.standing(account) is :locked_out),

@@ -8,7 +8,7 @@ pub table Custody | works_today: Bool | lasts: Bool {
   with_owner      | true              | true
   with_staff      | true              | true
   returnable      | true              | false  // It's the owner's, but someone who's leaving holds it.
-  leaving         | true              | false  // Someone who's leaving holds it, and the owner can't ask for it.
+  kept_by_leaver  | true              | false  // Someone who's leaving holds it, and the owner can't ask for it.
   gone            | false             | false  // It's lost, or its holder has left.
 }
 
@@ -22,7 +22,7 @@ pub fn Device.works(self, horizon: Horizon) -> Bool {
   // and what a leaver holds counts only until they go.
   claim result == match @custody {
     :with_owner | :with_staff => true
-    :returnable | :leaving => horizon is :today
+    :returnable | :kept_by_leaver => horizon is :today
     :gone => false
   }
 
@@ -94,7 +94,7 @@ pub fn Records.reach(self) -> Reach {
     (result.standing(account) is :locked_out) == not follows(@methods, @held(:today), account)
   }
 
-  // No chain leads back to a device that's lost or leaving.
+  // No chain leads back to a device that's lost or a leaver's.
   claim every device in @devices {
     if @is_only_a_device(device) and not device.works(:after_departures) {
       not follows(@methods, @held(:after_departures), device.id)
@@ -203,8 +203,8 @@ pub proof fn what_the_agency_can_spare_its_clients_can(
   claim if client.is_last_way(method.id) returns is_last { not is_last }
 
   spec reach = agency.reach()
-  spec left = client.without(method.id).reach()
-  stays_closed(agency, client, own, method, :today, reach.today.union(own), left.today)
+  spec remaining = client.without(method.id).reach()
+  stays_closed(agency, client, own, method, :today, reach.today.union(own), remaining.today)
   stays_closed(
     agency,
     client,
@@ -212,11 +212,12 @@ pub proof fn what_the_agency_can_spare_its_clients_can(
     method,
     :after_departures,
     reach.after_departures.union(own),
-    left.after_departures,
+    remaining.after_departures,
   )
 }
 
-// `bound` is the most that the client could have, and `left` is what they have without the method.
+// `bound` is the most that the client could have, and `remaining` is what they have without the
+// method.
 proof fn stays_closed(
   agency: Records,
   client: Records,
@@ -224,7 +225,7 @@ proof fn stays_closed(
   method: Method,
   horizon: Horizon,
   bound: Set<Int>,
-  left: Set<Int>,
+  remaining: Set<Int>,
 ) {
   spec shared = agency.methods.filter(other => other.id != method.id)
   spec rest = client.methods.filter(other => other.id != method.id)
@@ -233,16 +234,17 @@ proof fn stays_closed(
   require every other in client.methods { other.id != method.id or other == method }
   require every asset: Int {
     bound.has(asset) == (own.has(asset) or follows(agency.methods, agency.held(horizon), asset))
-      and left.has(asset) == follows(rest, client.held(horizon), asset)
+      and remaining.has(asset) == follows(rest, client.held(horizon), asset)
       and (if follows(agency.methods, agency.held(horizon), asset) {
         follows(shared, agency.held(horizon), asset)
       })
   }
 
-  claim chains.has_each(left, client.held(horizon)) and chains.is_closed(client.methods, left)
+  claim chains.has_each(remaining, client.held(horizon))
+    and chains.is_closed(client.methods, remaining)
 
   prove chains.has_each(bound, client.held(horizon))
   prove chains.is_closed(rest, bound)
-  prove chains.is_closed(rest, left) and chains.has_each(left, client.held(horizon))
-  prove chains.has_each(left, agency.held(horizon)) and chains.is_closed(shared, left)
+  prove chains.is_closed(rest, remaining) and chains.has_each(remaining, client.held(horizon))
+  prove chains.has_each(remaining, agency.held(horizon)) and chains.is_closed(shared, remaining)
 }

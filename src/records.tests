@@ -1,8 +1,8 @@
-// Device 1 stays, device 2 is leaving and device 3 is gone. Methods are numbered from 0.
+// Device 1 stays, a leaver keeps device 2, and device 3 is gone. Methods are numbered from 0.
 fn records_of(links: [(Int, Int, Int?)]) -> Records {
   devices: List<Device> = [
     Device { id: 1, custody: :with_staff, is_phone: true },
-    Device { id: 2, custody: :leaving, is_phone: true },
+    Device { id: 2, custody: :kept_by_leaver, is_phone: true },
     Device { id: 3, custody: :gone, is_phone: true },
   ]
   methods = List.filled_by(links.size, id => {

@@ -6,7 +6,7 @@ part of handover
 // the methods which these steps leave.
 spec fn bounds_leavers(records: Records, steps: [Step], assets: Set<Int>) -> Bool {
   (every device in records.devices {
-    if device.custody is :leaving | :gone { assets.has(device.id) }
+    if device.custody is :kept_by_leaver | :gone { assets.has(device.id) }
   })
     and every method in records.methods {
       if method.works_with(assets) and not steps.has(:remove_method(method)) {
@@ -15,7 +15,7 @@ spec fn bounds_leavers(records: Records, steps: [Step], assets: Set<Int>) -> Boo
     }
 }
 
-pub spec fn is_left_open(records: Records, steps: [Step], asset: Int) -> Bool {
+pub spec fn is_still_open(records: Records, steps: [Step], asset: Int) -> Bool {
   opaque
   every assets: Set<Int> {
     if bounds_leavers(records, steps, assets) { assets.has(asset) }
@@ -27,9 +27,9 @@ pub spec fn is_left_open(records: Records, steps: [Step], asset: Int) -> Bool {
 //
 // The list cuts each of those devices off from the owner's accounts. So only the agency's can still
 // open one of a client's, and none can open one of the agency's.
-pub fn left_open(records: Records, steps: [Step]) -> Set<Int> {
+pub fn still_open(records: Records, steps: [Step]) -> Set<Int> {
   claim bounds_leavers(records, steps, result)
-  claim every asset: Int { result.has(asset) == is_left_open(records, steps, asset) }
+  claim every asset: Int { result.has(asset) == is_still_open(records, steps, asset) }
 
   var removed = Set<Method>()
   for at, step in steps {
@@ -41,8 +41,9 @@ pub fn left_open(records: Records, steps: [Step]) -> Set<Int> {
   }
 
   remaining = records.methods.filter(method => not removed.has(method))
-  start =
-    records.devices.filter(device => device.custody is :leaving | :gone).map(device => device.id)
+  start = records.devices
+    .filter(device => device.custody is :kept_by_leaver | :gone)
+    .map(device => device.id)
   prove every assets: Set<Int> {
     bounds_leavers(records, steps, assets)
       == (has_each(assets, start) and is_closed(remaining, assets))

@@ -48,7 +48,7 @@ fn show_for_agency(manager: Manager, asked: Asked, request: http.Request) -> htt
 }
 
 // At the quotas the search can take over a second, and the reply can be 70 MB. So both wait until
-// the transaction has ended, since Postgres would cancel one that's left idle.
+// the transaction has ended, since Postgres would cancel one that sat idle.
 fn show(manager: Manager, owner: Owner, asked: Asked, request: http.Request) -> http.Response {
   claim before inventory.load { Manager.check_again returned _ }
 

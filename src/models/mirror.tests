@@ -120,7 +120,7 @@ pub fn Mirror.change(edit self, change: Change) -> Int {
 }
 
 // Sends three changes at once. Some order of them has to explain all three answers, and what the
-// server is left with.
+// server has afterward.
 pub fn Mirror.race(edit self, changes: [Change; 3]) {
   before = copy self
   statuses = simulate(only: [], () => tasks.map_index(3, at => before.send(changes[at])))
@@ -406,7 +406,7 @@ pub fn Mirror.rehearse_and_record(edit self, supposed: Supposed) {
 
 // ## Following the lists
 
-// The steps that are left of a list, and the phone that its `get_phone` step recorded.
+// The steps that remain of a list, and the phone that its `get_phone` step recorded.
 type Progress { owner: Owner, steps: List<Step>, new_phone: Int? = none }
 
 // Fetches every owner's list, and then takes their steps in a random interleaving. What the lists
