@@ -133,6 +133,7 @@ fn NumberedChains.mark(self, held: [Int]) -> List<Bool> {
   }
 
   while not waiting.is_empty() {
+    // No mark is ever taken away.
     invariant every id in held { @is_marked(is_reached, id) }
 
     invariant every asset in waiting { asset < is_reached.size and is_reached[asset] }

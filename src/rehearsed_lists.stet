@@ -69,5 +69,6 @@ proof fn spare_in_reality(supposed: Records, real: Records, done: [Step], step: 
     }
   }
 
+  // So no removed method is missed in reality either, and the step loses nothing there.
   more_steps_lose_nothing(real, done, done + [step])
 }
