@@ -166,116 +166,61 @@ of just `{"is_lost": true}`. Any other write of theirs gets 403, whatever their 
 - A role can't be changed, and two members of staff can have one name. So someone who's added again has
   two records, and each has to be marked `left`.
 
-## What's proved, and what's tested
+## What's proved, and what's only tested
+`stet prove` checks the proofs, and `stet test --scripts` runs the tests, including the example above.
+
 ### Proved
-Chains and standings, for any records (src/chains.stet, src/records.stet):
-- An account is safe exactly when a chain of methods leads to it from devices that are staying, and
-  locked out exactly when none does even with the help of those who are leaving.
-- A method that needs two things counts only with both, and accounts that can only recover one another
-  are never regained.
-- A method counts as a last way in exactly when the owner would lose something without it, either
-  today or once the leavers have gone.
-- The check on an assistant's removal passes exactly when the method's account is safe without it.
+These hold for any records, once they've been loaded.
+- **Standings.** Each of an owner's accounts is listed with exactly the standing that its chains give it.
+  A method that needs two things counts only with both, and accounts that can only recover one another
+  are never regained. A list's `at_risk` and `locked_out` have exactly the accounts of that standing.
+- **Removals.** `DELETE /methods/:id` deletes a method only if its owner loses nothing by that, either
+  today or once the leavers have gone. For an assistant, its account also has to be safe without it.
+  What the agency can spare, each client can too.
+- **Following a list.** No step loses anything that the owner could regain before it, and once every
+  step has succeeded, all of their accounts are safe. For a client, that holds however their list and
+  the agency's are interleaved. A step signs in only to an account that can be entered by then, asks a
+  provider only for one that can't, and adds only a phone that the owner has by then.
+- **Shutting leavers out.** A list hands over exactly the owner's devices that someone who's leaving
+  holds, unless they're lost or personal. It removes exactly those of the owner's methods that need a
+  lost device, one that a leaver keeps or, for a client, an agency account that isn't safe. Each goes
+  only once its account is safe. Afterward none of the owner's methods needs such a device.
+- **What's still open.** `still_open` has exactly the owner's accounts that the remaining methods would
+  recover from lost devices and those that leavers keep. If a list has no steps and nothing still open,
+  none of its owner's accounts can be recovered from leavers' devices and lost ones alone.
+- **Replies.** A list's actions and ids are those of the proved steps, and the overview's counts are exact.
+- **Rehearsals.** A rehearsal supposes what it's given and nothing else, and that never improves
+  anything. No step of a rehearsed list loses a real way in, whether all, some or none of it has
+  happened. Nor does a step of the agency's harm a client, when both lists suppose the same.
+- **Weak points.** A device, or a person other than the admin, is listed exactly when one of the owner's
+  accounts is safe and wouldn't be after that loss alone. Its `count` is exact, and `accounts` has the
+  ids of 20 of those accounts, or of all if there are fewer.
 
-One owner's list, for any records (src/handover.stet):
-- No step loses anything that the owner could regain before it, with the leavers' help or without. If
-  every step succeeds, all of the owner's accounts end up safe.
-- A step signs in only to an account that can be entered by then, and a provider is asked only for
-  one that can't. A new method uses a phone that the owner has by then.
-- It hands over exactly the owner's devices that someone who's leaving holds, unless they're lost or
-  personal.
-- It removes exactly those methods of the owner's accounts that need a lost device, one that a leaver
-  keeps or, in a client's list, an agency account that isn't safe. Each goes only once its own account
-  is safe.
-- Afterward no method of the owner's accounts needs a lost device, or one that a leaver keeps.
-
-The agency and a client together (src/two_lists.stet, src/records.stet):
-- However their two lists are interleaved, no step of either takes anything from the client, and the
-  client's accounts are all safe once their own list is done.
-- If one of the agency's methods isn't a last way in for the agency, it isn't one for the client.
-
-Working out an answer from the rows that were loaded (src/inventory.stet and the routes' modules):
-- Each of the owner's accounts is listed with the standing that the rows give it. A list's `at_risk`
-  and `locked_out` have exactly those accounts, and the overview counts them and the list's steps.
-- A list's actions and ids are those of the proved plan. It never asks for a device that's lost,
-  personal or another owner's.
-- `still_open` has exactly the owner's accounts that the methods which the list leaves would recover
-  from lost devices, and from leavers' that it doesn't hand over (src/still_open.stet). The overview
-  counts those too.
-- If a list has no steps and nothing still open, none of its owner's accounts can be recovered from
-  leavers' devices and lost ones alone.
-- `DELETE /methods/:id` deletes only after the check for a last way in has said no and, unless the
-  caller is a manager, the check that the account is safe without the method has said yes.
-- A lock is asked for before any caller is let in (src/callers.stet). That writes then take turns is
-  only tested.
-
-Rehearsals (src/supposing.stet, src/rehearsed_lists.stet):
-- A rehearsal treats the named devices as lost and the named people as leaving or left, and supposes
-  nothing else. It never counts on a device that wouldn't count without it.
-- No step of a rehearsed list loses anything that the owner could really regain, whether all, some or
-  none of the events have happened. Nor does a step of the agency's take anything from a client, when
-  both lists suppose the same.
-
-Weak points, from the rows that were loaded (src/weak_points.stet, src/losses.stet):
-- A device, or a person other than the admin, is listed exactly when one of the owner's accounts is
-  safe and wouldn't be after that loss alone. The admin is never listed.
-- Its `count` is exactly the number of those accounts, and `accounts` has the ids of 20 of them, or
-  of all if there are fewer.
-- A second check of the caller runs before the rows are loaded. Whom it refuses isn't proved.
-
-### Where the proofs stop
-- Nothing is proved about who may call a route, or about tokens, names, quotas or moves.
-- The proofs don't cover reading a request, running SQL or sending the reply. So they take it that the
-  right owner's rows were loaded, all of them, and that a client's include the agency's. They also take
-  it that a route supposes what its query names, and sends each answer unchanged, for the right owner.
+### What the proofs take on trust
+- They don't cover reading a request, running SQL or sending a reply. So they assume that all of the
+  right owner's rows were loaded, that a route supposes what its query names, and that its answer is
+  sent unchanged. They don't rule out a request that crashes or runs out of time.
 - They rely on the database for these: ids start at 1 and are never shared, a device has no methods,
-  staff hold each of the agency's devices, and no client's thing recovers an agency account.
-- A list only shuts a leaver out of the methods that need their device itself. What they can reach
-  through an account of the agency's is reported in `still_open`, and waits for the agency's list.
-- They take it that a leaver keeps nothing of a device that's been handed over. Nothing records
-  whether backup codes were then replaced.
-- They don't rule out a request that crashes or runs out of time.
-- They take it that a provider grants a reclaim, and that nothing else changes during a list.
+  staff hold each of the agency's devices, and a client's things recover only that client's accounts.
+- They assume that a provider grants a reclaim, that nothing else changes during a list, and that a
+  leaver keeps nothing of a device that's been handed over. Nothing records whether backup codes were
+  then replaced.
 
-### Checked by the database on every write
-A client's things recover only that client's accounts, only accounts have methods, a personal device
-is the agency's, a device never changes owner, someone who has left has no token, and nobody is marked
-as left while a token that's recorded as known to them still works (src/database.stet).
+The database also checks, on every write, that a personal device is the agency's, that no device changes
+owner, and that nobody is marked `left` while their token, or one recorded as known to them, still works.
 
 ### Only tested
-- The path from the routes through SQL. Random histories have to get the same refusals, standings,
-  `still_open` and counts as a plain model of the whole agency (src/models).
-- That an assistant's removal is accepted whenever its account is safe without the method. Random
-  histories have one try each method.
-- That the server accepts each step, with everyone's lists interleaved, that no step is repeated, and
-  that the lists are then empty.
-- That only the agency's devices count toward `still_open`, that a list's new methods add nothing to
-  it, that it's in order, and that it's empty in the agency's own list.
-- That no provider is asked for an account that the other steps would open, unless it's in a ring. The
-  rest of a list's order has fixed examples.
-- That a rehearsal's reply is the real event's, byte for byte, and that it changes nothing. Random
-  histories rehearse on each route, and then record the events. Which queries are refused has examples.
-- That the server accepts a rehearsed list's steps, while its events happen partway or not at all.
-- The weak points' order, names and `owner`, and that none is listed twice. Random histories also lose
-  each person and device in the model.
-- That a move changes no method or standing, and that a refused one changes nothing. Random histories
-  move accounts in the model too. The quotas have examples, on both sides of each limit.
-- That a step's words name the things that its ids do, even where two owners use the same name.
-- That exactly the steps which should say to pair the phone do. Random histories check each step.
-- Which names are refused, and that backup codes are to be replaced. Random histories add, rename and
-  move under names that clash, and three writes race for one name.
-- Races: removals on one account or in a ring, and a slow removal beside each other kind of write.
-  A move is raced with a new method, with a read, and with another move into the last place.
-- Who knows each token, and that a departure ends exactly the leaver's own and those known to them.
-  Random histories try every token against a plain model (src/models/tokens.tests), and a departure is raced
-  with the issue of new ones.
-- Who may call each route, and that someone who has left learns nothing from any of them.
-- That someone who's leaving can only add and report a loss. Every route that writes is tried in both
-  roles, and each change is raced with its sender's notice.
-- That each write is refused if its token ends while its body is arriving, and that none is saved
-  after the end of its token has been confirmed.
-- That each write which reads a body refuses a `password` in it, and that no password or token reaches
-  the database or the log.
-- Lists, standings, rehearsals and moves at the quotas, on the built server, and that weak points then
-  take under five seconds (test/largest.py). Many such requests at once share the cores, and take
-  longer. Twelve of each large read at once get the answer that one gets alone.
+- **The whole path through the routes and SQL.** Random histories have to get the same answers as a plain
+  model of the agency. They also check that the server accepts each step of a list, that the lists are
+  then empty, and that a rehearsal changes nothing and gives the real event's reply.
+- **Who may do what.** Every route is tried by someone who has left and by an assistant, and every write
+  by someone who's leaving. Random histories try each token against a model of who knew it.
+- **That writes take turns.** It's proved only that a lock is asked for before a caller is let in, and
+  that weak points check their caller again. The tests race removals, moves, names, notices and tokens.
+- **Names, quotas and moves,** and which queries a rehearsal refuses.
+- **The rest of a reply.** That covers a step's words, the order of lists and of weak points, that no
+  step or weak point is repeated, that only the agency's devices count toward `still_open`, and that a
+  list's new methods add nothing to it.
+- **Secrets.** A write that reads a body refuses a `password` in it, and no password or token reaches the
+  database or the log.
+- **Size and speed.** The built server is run at the quotas, with twelve of each large read at once.
