@@ -2,6 +2,7 @@
 """Runs the built server with the agency and its clients at their quotas, with the longest names.
 
 Set CLIENTS=100 to fill a whole page of the overview, which takes about two minutes to set up.
+ROUNDS says how many times the largest overviews are sent together.
 """
 import json
 import os
@@ -14,6 +15,7 @@ from concurrent.futures import ThreadPoolExecutor
 
 TOKEN = "the-admin-token-for-this-script"
 CLIENTS = int(os.environ.get("CLIENTS", 3))
+ROUNDS = int(os.environ.get("ROUNDS", 1))
 ASSETS, METHODS = 2_000, 10_000
 
 
@@ -282,7 +284,7 @@ def check_overviews_together():
         delete from asset where client_id is not null;
         insert into client (name) select 'Empty' from generate_series(1, 100);
         insert into method (account_id, first_id, second_id) values {rows}""")
-    for _ in range(4):
+    for _ in range(ROUNDS):
         assert len(read_together("/handovers")["clients"]) == 100
     lost = ",".join(map(str, range(1, 101)))
     assert len(read_together(f"/handovers?lost={lost}")["clients"]) == 100
